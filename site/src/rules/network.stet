@@ -1,0 +1,78 @@
+// The living roots. A root lives only while living wood joins it to a tree, and a Network can't
+// hold one that isn't joined.
+import ./lattice { Gap, Spot, gap_count, spot_count, tree_spots, triangles }
+import ./root { Root }
+import ./trails { Trail }
+
+// Each closed triangle adds this much to the strength of every joined root that it touches.
+pub const brace_percent = 20
+
+pub type Network { pub readonly roots: List<Root?>, lifelines: List<Trail?> }
+  claim @roots.size == gap_count and @lifelines.size == spot_count
+  // A lifeline runs from a tree to its spot, through joined roots of this network.
+  claim every spot in 0..spot_count {
+    if @lifelines[spot] is some(trail) { trail.end() == spot and carries_sap(trail, @roots) }
+  }
+  // Every spot that could have a lifeline has one.
+  claim every trail: Trail {
+    if carries_sap(trail, @roots) { @lifelines[trail.end()] is not none }
+  }
+  // Every root sprouts from a spot that has one.
+  claim every gap in 0..gap_count {
+    if @roots[gap] is some(root) { @lifelines[root.base_spot(gap)] is not none }
+  }
+
+pub spec fn carries_sap(trail: Trail, roots: [Root?]) -> Bool {
+  tree_spots.has(trail.start())
+    and every gap in trail.gaps { roots[gap] is some(root) and root.tip is :settled | :fused }
+}
+
+pub fn Network.new() -> Network { Network.of(List.filled(gap_count, none)) }
+
+// Keeps those of these roots that are joined to a tree, and lets the rest die.
+pub fn Network.of(roots: [Root?]) -> Network {
+  require roots.size == gap_count
+  claim every gap in 0..gap_count { result.roots[gap] is none or result.roots[gap] == roots[gap] }
+
+  // No root dies while it's joined.
+  claim every gap in 0..gap_count {
+    if roots[gap] is some(root) and result.has_wood_at(root.base_spot(gap)) {
+      result.roots[gap] == root
+    }
+  }
+
+  claim every trail: Trail {
+    if carries_sap(trail, roots) { result.has_wood_at(trail.end()) }
+  }
+
+  lifelines = trails.explore(tree_spots, roots.map(found => is_joined(found)))
+  living = List.filled_by(gap_count, gap => if_fed(roots[gap], gap, lifelines))
+  Network { roots: living, lifelines }
+}
+
+fn is_joined(found: Root?) -> Bool { found is some(root) and root.is_joined() }
+
+fn if_fed(found: Root?, gap: Gap, lifelines: [Trail?]) -> Root? {
+  root = try found
+  if lifelines[root.base_spot(gap)] is none { none } else { root }
+}
+
+// Whether there's living wood at this spot, not counting tips that have yet to join it.
+pub fn Network.has_wood_at(self, spot: Spot) -> Bool { @lifelines[spot] is not none }
+
+pub fn Network.steps_from_tree(self, spot: Spot) -> Int? { @lifelines[spot]?.gaps.size }
+
+pub fn Network.is_closed(self, triangle: lattice.Triangle) -> Bool {
+  triangle.sides.all(side => is_joined(@roots[side]))
+}
+
+pub fn Network.brace_count(self, gap: Gap) -> Int {
+  if not is_joined(@roots[gap]) { return 0 }
+  triangles.count(triangle => triangle.touches(gap) and @is_closed(triangle))
+}
+
+// The weight that the root in this gap bears.
+pub fn Network.strength(self, gap: Gap) -> Int {
+  root = @roots[gap] else return 0
+  root.sound_wood() * (100 + brace_percent * @brace_count(gap)) / 100
+}
