@@ -76,3 +76,27 @@ pub fn Network.strength(self, gap: Gap) -> Int {
   root = @roots[gap] else return 0
   root.sound_wood() * (100 + brace_percent * @brace_count(gap)) / 100
 }
+
+// Every root that's joined in `before` is joined in `after` too.
+pub spec fn keeps_joints(before: [Root?], after: [Root?]) -> Bool {
+  every gap in 0..gap_count {
+    if is_joined(before[gap]) { is_joined(after[gap]) }
+  }
+}
+
+// Wood lives on for as long as no joint is lost.
+pub proof fn keeps_wood(before: Network, after: Network) {
+  require keeps_joints(before.roots, after.roots)
+  claim every spot in 0..spot_count {
+    if before.has_wood_at(spot) { after.has_wood_at(spot) }
+  }
+}
+
+pub proof fn loses_nothing(before: Network, roots: [Root?]) {
+  require roots.size == gap_count and keeps_joints(before.roots, roots)
+  claim every spot in 0..spot_count {
+    if before.has_wood_at(spot) {
+      any trail: Trail { trail.end() == spot and carries_sap(trail, roots) }
+    }
+  }
+}
