@@ -1,0 +1,92 @@
+// The jobs that the bridge's keepers can do in the dry season.
+import json { Json }
+import ./lattice { Gap, Side, ends_of, gap_count }
+import ./network { Network, loses_nothing }
+import ./root { Root, bamboo_seasons }
+
+// Leading a root takes a day to lash the bamboo, and another to lay the root along it.
+pub table Task | days: Int {
+  lead         | 2
+  twist        | 1
+  stone        | 1
+  bamboo       | 1
+  clear        | 1
+}
+
+pub data Job { task: Task, gap: Gap }
+pub Job is Json
+
+pub table Refusal  | reason: Str {
+  no_days          | "There aren't enough days left this year."
+  taken            | "A root is already growing there."
+  out_of_reach     | "A root has to sprout from a tree, or from living wood."
+  no_root          | "There's no root there yet."
+  still_reaching   | "That root is still on its way. Give it a year."
+  nothing_to_twist | "That root has no loose tip to twist."
+  not_joined       | "A stone would slip off a loose root. Let it fuse first."
+  fresh_bamboo     | "That bamboo is new."
+  no_rot           | "That root is sound."
+}
+
+// Cutting out rot takes a tenth of the wood for each year that it has had.
+const cut_percent = 10
+
+// The bridge once the job is done. A stone is laid if there's none, and otherwise lifted.
+pub fn after_job(network: Network, job: Job) -> Network {
+  // A job changes only its own root, and kills none.
+  claim if succeeds {
+    result.roots[job.gap] is not none
+      and every gap in 0..gap_count { gap == job.gap or result.roots[gap] == network.roots[gap] }
+  }
+
+  // No job joins roots or hurries them. It can only start one growing, or start a twist's count.
+  claim if succeeds and result.roots[job.gap] is some(after) {
+    match network.roots[job.gap] {
+      none => after.tip == :reaching(0)
+      some(before) =>
+        after.tip == before.tip or (before.tip == :touching and after.tip == :twisted(0))
+    }
+  }
+
+  var roots = copy network.roots
+  roots[job.gap] = worked(network, job)
+  proof loses_nothing(network, roots)
+  Network.of(roots)
+}
+
+// Why the job can't be done, if it can't.
+pub fn refusal_of(network: Network, job: Job) -> Refusal? {
+  _ = worked(network, job) catch refusal { return refusal }
+  none
+}
+
+fn worked(network: Network, job: Job) -> Root {
+  root = network.roots[job.gap] else {
+    if job.task != :lead { fail Refusal.no_root }
+    return Root { heading: heading_for(network, job.gap) else fail Refusal.out_of_reach }
+  }
+
+  match job.task {
+    :lead => fail Refusal.taken
+    :twist if root.tip is :reaching(_) => fail Refusal.still_reaching
+    :twist if root.tip != :touching => fail Refusal.nothing_to_twist
+    :twist => Root { ..root, tip: :twisted(0) }
+    :stone if not root.is_joined() => fail Refusal.not_joined
+    :stone => Root { ..root, has_stone: not root.has_stone }
+    :bamboo if root.bamboo == bamboo_seasons => fail Refusal.fresh_bamboo
+    :bamboo => Root { ..root, bamboo: bamboo_seasons }
+    :clear if root.rot == 0 => fail Refusal.no_rot
+    :clear => Root { ..root, rot: 0, wood: root.wood - root.wood * root.rot * cut_percent / 100 }
+  }
+}
+
+// A new root sprouts from whichever end of its gap is closer to a tree.
+pub fn heading_for(network: Network, gap: Gap) -> Side? {
+  ends = ends_of(gap)
+  match (network.steps_from_tree(ends.west), network.steps_from_tree(ends.east)) {
+    (some(west), some(east)) => if west <= east { :east } else { :west }
+    (some(_), none) => :east
+    (none, some(_)) => :west
+    (none, none) => none
+  }
+}

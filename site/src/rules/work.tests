@@ -1,0 +1,45 @@
+import ./helpers { between, deck, grown, network_of }
+
+fn root_after(network: Network, task: Task, a: lattice.Spot, b: lattice.Spot) -> Root? {
+  after_job(network, Job { task, gap: between(a, b) }).roots[between(a, b)]
+}
+
+test "a root sprouts only from living wood, and heads away from it" {
+  expect root_after(Network(), :lead, 9, 10) == Root { heading: :east }
+  expect root_after(Network(), :lead, 15, 16) == Root { heading: :west }
+  expect root_after(Network(), :lead, 10, 11) fails Refusal.out_of_reach
+  reaching = network_of([grown(9, 10, tip: :reaching(2))])
+  expect root_after(reaching, :lead, 10, 11) fails Refusal.out_of_reach
+  expect root_after(reaching, :lead, 9, 10) fails Refusal.taken
+}
+
+test "only a loose tip can be twisted, and only once" {
+  expect root_after(network_of(deck(:touching)), :twist, 12, 13)?.tip == some(:twisted(0))
+  expect root_after(network_of(deck(:twisted(4))), :twist, 12, 13) fails Refusal.nothing_to_twist
+  expect root_after(network_of(deck(:reaching(1))), :twist, 12, 13) fails Refusal.still_reaching
+  expect root_after(Network(), :twist, 12, 13) fails Refusal.no_root
+}
+
+test "a stone is laid on a joined root, and lifted again" {
+  job = Job { task: :stone, gap: between(9, 10) }
+  laid = after_job(network_of(deck(:touching)), job)
+  expect laid.roots[job.gap]?.has_stone == true
+  expect root_after(laid, :stone, 9, 10)?.has_stone == false
+  expect root_after(laid, :stone, 12, 13) fails Refusal.not_joined
+}
+
+test "clearing rot costs more wood the longer it was left" {
+  (gap, root) = grown(9, 10, wood: 200)
+  for (rot, wood) in [(1, 180), (3, 140)] {
+    expect root_after(network_of([(gap, Root { ..root, rot })]), :clear, 9, 10)
+      == Root { ..root, wood }
+  }
+
+  expect root_after(network_of([(gap, root)]), :clear, 9, 10) fails Refusal.no_rot
+}
+
+test "bamboo is renewed unless it's new" {
+  (gap, root) = grown(9, 10)
+  expect root_after(network_of([(gap, Root { ..root, bamboo: 0 })]), :bamboo, 9, 10) == root
+  expect root_after(network_of([(gap, root)]), :bamboo, 9, 10) fails Refusal.fresh_bamboo
+}
