@@ -15,7 +15,9 @@ pub type Network { pub readonly roots: List<Root?>, lifelines: List<Trail?> }
   }
   // Every spot that could have a lifeline has one.
   claim every trail: Trail {
-    if carries_sap(trail, @roots) { @lifelines[trail.end()] is not none }
+    if carries_sap(trail, @roots) {
+      every spot in trail.spots { @lifelines[spot] is not none }
+    }
   }
   // Every root sprouts from a spot that has one.
   claim every gap in 0..gap_count {

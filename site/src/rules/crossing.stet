@@ -1,0 +1,74 @@
+// Who may cross. Villagers cross only along a connected path that's strong enough for their load,
+// and the only way to get a Crossing is to have such a path.
+import ./lattice { Gap, east_landing, gap_count, west_landing }
+import ./network { Network }
+import ./trails { Trail }
+
+// In the order that they come to the bridge. A party keeps together, so every root on its path has
+// to bear the whole load.
+pub table Party | load: Int {
+  child         | 25
+  basket        | 70
+  harvest       | 180
+  wedding       | 400
+  village       | 720
+}
+
+pub type Crossing {
+  pub readonly party: Party,
+  pub readonly bridge: Network,
+  pub readonly trail: Trail,
+}
+  claim is_safe(@trail, @bridge, @party.load)
+  // Nobody ever sets foot on dead wood.
+  claim every spot in @trail.spots { @bridge.has_wood_at(spot) }
+
+// The trail goes from bank to bank, over joined roots that each bear the load and their own stone.
+pub spec fn is_safe(trail: Trail, bridge: Network, load: Int) -> Bool {
+  trail.start() == west_landing and trail.end() == east_landing and every gap in trail.gaps {
+    bridge.roots[gap] is some(root)
+      and root.tip is :settled | :fused
+      and bridge.strength(gap) >= load + root.stone_load()
+  }
+}
+
+pub fn Crossing.find(bridge: Network, party: Party) -> Crossing? {
+  claim if result is some(crossing) { crossing.party == party and crossing.bridge == bridge }
+
+  // Nobody is turned back while there's a safe way over.
+  claim if result is none {
+    every trail: Trail { not is_safe(trail, bridge, party.load) }
+  }
+
+  trail = try way_across(spares_of(bridge), party.load)
+  prove network.carries_sap(trail, bridge.roots)
+  Crossing { party, bridge, trail }
+}
+
+// What someone could carry over the root in this gap, or none if it can't be walked on at all.
+pub fn spare_at(bridge: Network, gap: Gap) -> Int? {
+  root = try bridge.roots[gap]
+  if root.is_joined() { bridge.strength(gap) - root.stone_load() } else { none }
+}
+
+fn spares_of(bridge: Network) -> List<Int?> {
+  List.filled_by(gap_count, gap => spare_at(bridge, gap))
+}
+
+fn way_across(spares: [Int?], load: Int) -> Trail? {
+  open = spares.map(found => found is some(spare) and spare >= load)
+  trails.explore([west_landing], open)[east_landing]
+}
+
+// The strongest way across, and the most that it could take.
+pub data Verdict { trail: Trail, load: Int }
+
+// Returns none if the banks aren't joined yet.
+pub fn judge(bridge: Network) -> Verdict? {
+  spares = spares_of(bridge)
+  for load in reverse spares.filter_map(spare => spare).sorted() {
+    if way_across(spares, load) is some(trail) { return Verdict { trail, load: max(load, 0) } }
+  }
+
+  none
+}
