@@ -44,7 +44,7 @@ test "a monsoon snaps a root that can't hold its force, even with its bamboo" {
 }
 
 test "the flood reaches only the roots below the deck" {
-  root = Root { heading: :east, tip: :settled, wood: 54, bamboo: 0 }
+  root = Root { heading: :east, tip: :settled, wood: 49, bamboo: 0 }
   expect alone(root, in_season(:monsoon, :heavy), from: 9, to: 1) is not none
   expect alone(root, in_season(:monsoon, :heavy), from: 9, to: 18) is none
 }

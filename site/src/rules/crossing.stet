@@ -9,9 +9,9 @@ import ./trails { Trail }
 pub table Party | load: Int {
   child         | 25
   basket        | 70
-  harvest       | 180
-  wedding       | 400
-  village       | 720
+  harvest       | 160
+  wedding       | 360
+  village       | 600
 }
 
 pub type Crossing {

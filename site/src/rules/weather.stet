@@ -15,8 +15,8 @@ pub table Season | title: Str {
 pub table Monsoon | wind: Int | flood: Int | rot_percent: Int {
   gentle          | 10        | 0          | 2
   steady          | 22        | 5          | 3
-  heavy           | 40        | 15         | 5
-  fierce          | 56        | 30         | 6
+  heavy           | 40        | 10         | 5
+  fierce          | 56        | 24         | 6
 }
 
 pub fn Monsoon.force_on(self, gap: Gap) -> Int {

@@ -28,8 +28,8 @@ pub table Refusal  | reason: Str {
   no_rot           | "That root is sound."
 }
 
-// Cutting out rot takes a tenth of the wood for each year that it has had.
-const cut_percent = 10
+// Cutting out rot takes a twentieth of the wood for each year that it has had.
+const cut_percent = 5
 
 // The bridge once the job is done. A stone is laid if there's none, and otherwise lifted.
 pub fn after_job(network: Network, job: Job) -> Network {

@@ -30,7 +30,7 @@ test "a stone is laid on a joined root, and lifted again" {
 
 test "clearing rot costs more wood the longer it was left" {
   (gap, root) = grown(9, 10, wood: 200)
-  for (rot, wood) in [(1, 180), (3, 140)] {
+  for (rot, wood) in [(1, 190), (3, 170)] {
     expect root_after(network_of([(gap, Root { ..root, rot })]), :clear, 9, 10)
       == Root { ..root, wood }
   }

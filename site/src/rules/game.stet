@@ -1,0 +1,65 @@
+// A game goes a year at a time. The keepers spend the dry season's days on jobs, the seasons pass,
+// and then the next party tries the bridge.
+import ./crossing { Crossing, Party }
+import ./network { Network }
+import ./weather { Monsoon, Seed }
+import ./work { Job, Refusal }
+import ./year { Year }
+
+const first_days = 6
+
+// The first crossing by a party, with the bridge as it was that day.
+pub data Photo { year: Int, crossing: Crossing }
+
+pub type Game {
+  pub readonly seed: Seed,
+  pub readonly year: Int,
+  pub readonly days_left: Int,
+  pub readonly bridge: Network,
+  pub readonly album: List<Photo>,
+}
+  claim @year >= 1 and 0 <= @days_left <= first_days + @album.size
+  // The album has each party once at most, in order.
+  claim every i in 0..@album.size { Int(@album[i].crossing.party) == i }
+
+pub fn Game.new(seed: Seed) -> Game {
+  Game { seed, year: 1, days_left: first_days, bridge: Network(), album: [] }
+}
+
+// Each new crossing brings another neighbor to help.
+pub fn Game.days_a_year(self) -> Int { first_days + @album.size }
+
+// It's none once the whole village has crossed.
+pub fn Game.next_party(self) -> Party? { Party.all.first_where(party => Int(party) == @album.size) }
+
+pub fn Game.monsoon_after(self, years: Size) -> Monsoon { weather.monsoon_in(@seed, @year + years) }
+
+pub fn Game.refusal_of(self, job: Job) -> Refusal? {
+  if work.refusal_of(@bridge, job) is some(refusal) { return refusal }
+  if job.task.days > @days_left { :no_days } else { none }
+}
+
+pub fn Game.work(edit self, job: Job) {
+  claim if fails { identical(self, old self) } else { @days_left == old @days_left - job.task.days }
+
+  if @refusal_of(job) is some(refusal) { fail refusal }
+  @bridge = work.after_job(@bridge, job)
+  @days_left -= job.task.days
+}
+
+// What will happen if the year passes with the bridge as it is.
+pub fn Game.year_ahead(self) -> Year { Year.of(@bridge, weather.weather_in(@seed, @year)) }
+
+pub fn Game.pass_year(edit self) {
+  // A photo is never lost or changed, and a new one shows this bridge.
+  claim @album[..(old @album).size] == old @album
+  claim every photo in @album[(old @album).size..] { photo.crossing.bridge == @bridge }
+
+  @bridge = @year_ahead().bridge_at_end()
+  if @next_party() is some(party) and Crossing.find(@bridge, party) is some(crossing) {
+    @album.push(Photo { year: @year, crossing })
+  }
+
+  @year += 1
+  @days_left = @days_a_year()
+}

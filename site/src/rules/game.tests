@@ -1,0 +1,66 @@
+import ./diary { Diary }
+import ./helpers { between }
+import ./lattice { Gap, gap_count }
+import ./player
+import ./work { Task }
+
+test "a year has six days of work, and the days that aren't used aren't kept" {
+  var game = Game(1)
+  game.work(Job { task: :lead, gap: between(9, 10) })
+  game.work(Job { task: :lead, gap: between(15, 16) })
+  expect game.days_left == 2
+  game.pass_year()
+  expect (game.year, game.days_left) == (2, 6)
+  for (a, b) in [(10, 11), (14, 15), (0, 1)] { game.work(Job { task: :lead, gap: between(a, b) }) }
+  expect game.work(Job { task: :bamboo, gap: between(9, 10) }) fails Refusal.no_days
+}
+
+test "a careful player gets the whole village across in about thirty years" {
+  set_time_limit(120s)
+  for seed in 1..=6 {
+    game = player.play(u32(seed), 60).game()
+    expect game.album.map(photo => photo.crossing.party) == Party.all
+    expect 24 <= game.album[4].year <= 36
+    expect game.days_a_year() == 11
+  }
+}
+
+test "a single cable carries the harvest, but never a wedding" {
+  expect player.play(1, 60, builds_braces: false).game().next_party() == some(:wedding)
+}
+
+test "a diary's refused jobs change nothing" {
+  stray = Job { task: :lead, gap: between(12, 13) }
+  expect Diary { seed: 1, jobs: [stray] }.game() == Game(1)
+}
+
+// A job's number picks one of the jobs that are allowed, since few random ones would be.
+fn do_some_job(edit game: Game, pick: u8) {
+  jobs = Task.all.flat_map(task => lattice.gaps_where(_ => true).map(gap => Job { task, gap }))
+  allowed = jobs.filter(job => game.refusal_of(job) is none)
+  if not allowed.is_empty() {
+    game.work(allowed[Int(pick) % allowed.size]) catch _ { panic("refused") }
+  }
+}
+
+test "however a game is played, each fusion comes in the sixth season after its twist" (
+  seed: Seed,
+  picks: [[u8; 5]; 8],
+) {
+  set_time_limit(120s)
+  var game = Game(seed), held = Map<Gap, Int>()
+  for year_picks in picks {
+    for pick in year_picks { do_some_job(edit game, pick) }
+    for stage in game.year_ahead().stages {
+      for gap in 0..gap_count {
+        is_twisted = stage.before.roots[gap] is some(root) and root.tip is :twisted(_)
+        held[gap] = if is_twisted { (held.get(gap) else 0) + 1 } else { 0 }
+        is_fused = stage.after.roots[gap]?.tip == some(:fused)
+        if is_fused and stage.before.roots[gap]?.tip != some(:fused) { expect held.get(gap) == 6 }
+        if stage.event_at(gap) == some(:loosened) { held[gap] = 0 }
+      }
+    }
+
+    game.pass_year()
+  }
+}

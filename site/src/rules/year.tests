@@ -1,0 +1,17 @@
+import ./helpers { between, deck, grown, network_of }
+import ./root { Root }
+
+test "a year tells the root that snapped from those that withered with it" {
+  (gap, root) = grown(9, 10, wood: 10)
+  bridge = network_of(deck(:twisted(0)) + [(gap, Root { ..root, bamboo: 0 })])
+  year = Year.of(bridge, Weather { monsoon: :steady, spores: [between(15, 16)] })
+  expect year.events_at(gap) == [Event.snapped]
+  expect year.count(:withered) == 3
+  expect year.events_at(between(15, 16)) == [Event.began_to_rot]
+}
+
+test "footsteps thicken the path that's walked, and no other root" {
+  year = Year.of(network_of(deck(:fused) + [grown(0, 1)]), Weather { monsoon: :gentle })
+  expect year.bridge_at_end().roots[between(12, 13)]?.wood == 62
+  expect year.bridge_at_end().roots[between(0, 1)]?.wood == 50
+}
