@@ -1,0 +1,42 @@
+// Puts the picture together, from back to front.
+import browser
+import ./brush { Pen }
+import ./camera { Camera }
+import ./mood { Mood }
+import ./valley
+
+// The parts that never move take the longest to paint, so they're painted once and kept.
+pub data Backdrop { camera: Camera, hills: HTMLCanvasElement }
+
+pub fn Backdrop.new(camera: Camera) -> Backdrop {
+  Backdrop { camera, hills: layer(camera, pen => valley.paint_hills(pen, camera)) }
+}
+
+fn layer(camera: Camera, paint_layer: fn(Pen)) -> HTMLCanvasElement {
+  canvas = document.create_element("canvas")
+  paint_layer(fitted_pen(canvas, camera))
+  canvas
+}
+
+// Sizes the canvas for the camera, which wipes it.
+pub fn fitted_pen(canvas: HTMLCanvasElement, camera: Camera) -> Pen {
+  canvas.width = camera.width.to_int_clamped(low: 1)
+  canvas.height = camera.height.to_int_clamped(low: 1)
+  pen = canvas.get_context("2d") else panic("a canvas has a 2D context")
+  brush.aim(pen, camera)
+  pen
+}
+
+fn paste(pen: Pen, canvas: HTMLCanvasElement) {
+  pen.save()
+  pen.reset_transform()
+  pen.draw_image(canvas, 0, 0)
+  pen.restore()
+}
+
+pub fn paint(pen: Pen, backdrop: Backdrop, mood: Mood, seconds: F64) {
+  valley.paint_sky(pen, backdrop.camera, mood, seconds)
+  paste(pen, backdrop.hills)
+  valley.paint_mist(pen, seconds)
+  valley.paint_river(pen, mood, seconds)
+}
