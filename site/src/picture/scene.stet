@@ -1,15 +1,31 @@
 // Puts the picture together, from back to front.
 import browser
+import ./banks
 import ./brush { Pen }
 import ./camera { Camera }
 import ./mood { Mood }
+import ./trees
 import ./valley
 
 // The parts that never move take the longest to paint, so they're painted once and kept.
-pub data Backdrop { camera: Camera, hills: HTMLCanvasElement }
+pub data Backdrop { camera: Camera, hills: HTMLCanvasElement, banks: HTMLCanvasElement }
 
 pub fn Backdrop.new(camera: Camera) -> Backdrop {
-  Backdrop { camera, hills: layer(camera, pen => valley.paint_hills(pen, camera)) }
+  Backdrop {
+    camera,
+    hills: layer(camera, pen => valley.paint_hills(pen, camera)),
+    banks: layer(camera, paint_banks),
+  }
+}
+
+fn paint_banks(pen: Pen) {
+  for side in [-1, 1] {
+    pen.save()
+    pen.scale(side, 1)
+    banks.paint_bank(pen, side)
+    trees.paint_tree(pen, side)
+    pen.restore()
+  }
 }
 
 fn layer(camera: Camera, paint_layer: fn(Pen)) -> HTMLCanvasElement {
@@ -39,4 +55,5 @@ pub fn paint(pen: Pen, backdrop: Backdrop, mood: Mood, seconds: F64) {
   paste(pen, backdrop.hills)
   valley.paint_mist(pen, seconds)
   valley.paint_river(pen, mood, seconds)
+  paste(pen, backdrop.banks)
 }

@@ -39,9 +39,9 @@ const plateau = Ridge {
 }
 
 const ridges: List<Ridge> = [
-  Ridge { floor: -15.0, notch: -40.0, climb: 260.0, crowns: 6.0, color: rgb(134, 178, 160) },
-  Ridge { floor: 95.0, notch: 50.0, climb: 340.0, crowns: 9.0, color: rgb(104, 158, 130) },
-  Ridge { floor: 186.0, notch: -5.0, climb: 400.0, crowns: 13.0, color: rgb(66, 126, 96) },
+  Ridge { floor: -15.0, notch: -40.0, climb: 260.0, crowns: 6.0, color: rgb(140, 183, 166) },
+  Ridge { floor: 95.0, notch: 50.0, climb: 340.0, crowns: 9.0, color: rgb(116, 168, 142) },
+  Ridge { floor: 186.0, notch: -5.0, climb: 400.0, crowns: 13.0, color: rgb(88, 146, 116) },
 ]
 
 fn Ridge.height(self, x: F64) -> F64 {
