@@ -1,8 +1,8 @@
 // The canvas, which fills the window behind the controls.
 import browser
 import ./picture/camera { Camera }
-import ./picture/mood
-import ./picture/scene { Backdrop }
+import ./picture/scene { Backdrop, Scene }
+import ./saved
 
 pub view Stage() {
   <canvas id="gorge" role="img" aria-label="The gorge" on.mount={await animate(element)}></canvas>
@@ -22,7 +22,7 @@ fn animate(canvas: HTMLCanvasElement) {
     (pen, backdrop) = (scene.fitted_pen(canvas, camera), Backdrop(camera))
     var seconds = 0.0
     while camera_for(canvas) == camera {
-      scene.paint(pen, backdrop, mood.dry_season, seconds)
+      Scene.of(saved.game.bridge).paint(pen, backdrop, seconds)
       seconds = (await Window.next_frame()) / 1000.0
     }
   }

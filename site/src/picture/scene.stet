@@ -1,9 +1,11 @@
 // Puts the picture together, from back to front.
 import browser
+import ../rules/network { Network }
 import ./banks
 import ./brush { Pen }
 import ./camera { Camera }
 import ./mood { Mood }
+import ./span
 import ./trees
 import ./valley
 
@@ -50,10 +52,16 @@ fn paste(pen: Pen, canvas: HTMLCanvasElement) {
   pen.restore()
 }
 
-pub fn paint(pen: Pen, backdrop: Backdrop, mood: Mood, seconds: F64) {
-  valley.paint_sky(pen, backdrop.camera, mood, seconds)
+// One instant of the gorge. The bridge is this share of the way from `before` to `after`.
+pub data Scene { before: Network, after: Network, share: F64 = 1.0, mood: Mood = mood.dry_season }
+
+pub fn Scene.of(bridge: Network) -> Scene { Scene { before: bridge, after: bridge } }
+
+pub fn Scene.paint(self, pen: Pen, backdrop: Backdrop, seconds: F64) {
+  valley.paint_sky(pen, backdrop.camera, @mood, seconds)
   paste(pen, backdrop.hills)
   valley.paint_mist(pen, seconds)
-  valley.paint_river(pen, mood, seconds)
+  valley.paint_river(pen, @mood, seconds)
   paste(pen, backdrop.banks)
+  span.paint_span(pen, @before, @after, @share)
 }

@@ -1,0 +1,12 @@
+// The game in progress. Its diary is kept in the browser, and is the same in every tab.
+import storage
+import ./rules/diary { Diary }
+
+live slot = storage.slot("diary", Diary {})
+
+// The past years are replayed apart from this one, so that a job doesn't replay them all.
+live seed = @slot.value.seed
+live years = @slot.value.years
+live new_year = diary.after_years(@seed, @years)
+
+pub live game = diary.with_jobs(@new_year, @slot.value.jobs)

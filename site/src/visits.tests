@@ -1,0 +1,39 @@
+// Ways for page tests to open a game and to point at its gaps.
+import json
+import test_tabs { BrowserTab, TestColor, css, open_blank_tab }
+import ./picture/camera { Camera }
+import ./picture/geometry { Point }
+import ./picture/layout
+import ./rules/diary { Diary }
+import ./rules/helpers { between }
+import ./rules/lattice { Spot }
+
+// Few frames are drawn, since each takes a while without a graphics card.
+pub fn open_game(diary: Diary) -> BrowserTab {
+  tab = open_blank_tab()
+  tab.store(:local, "diary", json.encode(diary))
+  tab.set_frame_rate(4)
+  tab.visit("/")
+  tab
+}
+
+pub fn gorge() -> Text { css("#gorge") }
+
+pub fn pixel_of(tab: BrowserTab, point: Point) -> Point {
+  box = tab.bounding_box(gorge())
+  Camera.fitting(box.width, box.height).to_pixel(point)
+}
+
+pub fn color_at(tab: BrowserTab, point: Point) -> TestColor {
+  pixel = pixel_of(tab, point)
+  tab.color_at(gorge(), pixel.x, pixel.y)
+}
+
+// Wood is redder than it's green, and the hills behind it are the other way round. This looks a
+// third of the way along the gap, clear of any stone or marker.
+pub fn shows_wood(tab: BrowserTab, a: Spot, b: Spot) -> Bool {
+  curve = layout.gap_curve(between(a, b))
+  [-2.0, 0.0, 2.0]
+    .map(offset => color_at(tab, curve.beside(0.3, offset)))
+    .any(it => it.r > it.g + 8)
+}
