@@ -1,11 +1,43 @@
 @import "stet/look";
 
-@palette { color: #e2b252; gray: warm }
+@palette { color: #f0c35c; gray: warm }
 
+:root {
+  --font-heading: "Iowan Old Style", "Palatino Linotype", Palatino, Georgia, "Liberation Serif", serif;
+  --radius: 12px;
+  --cream: #fbf3dc;
+  --faded: #c3cdb4;
+  --gold: #f5cd68;
+  --ember: #ff9d80;
+  --forest: #12261e;
+}
+
+body { background: var(--forest) }
+
+/* The controls float over the canvas, and let the pointer through between them. */
 .game {
   position: relative;
+  display: flex;
+  flex-direction: column;
+  justify-content: space-between;
   height: 100dvh;
+  padding: 14px;
   overflow: hidden;
+  color: var(--cream);
+}
+
+.game > header,
+.game > footer {
+  position: relative;
+  display: flex;
+  gap: 8px;
+  pointer-events: none;
+}
+
+.game > footer {
+  flex-direction: column;
+  align-items: center;
+  margin-top: auto;
 }
 
 #gorge {
@@ -13,4 +45,35 @@
   inset: 0;
   width: 100%;
   height: 100%;
+  touch-action: none;
+  outline-offset: -3px;
+}
+
+#gorge.has-target { cursor: pointer }
+
+.panel {
+  margin: 0;
+  padding: 10px 16px;
+  border: 1px solid rgb(255 240 200 / 0.14);
+  border-radius: 16px;
+  background: rgb(16 34 27 / 0.9);
+  box-shadow: 0 6px 24px rgb(0 0 0 / 0.25);
+}
+
+.panel button { pointer-events: auto }
+
+.refusal { color: var(--ember) }
+
+.bar {
+  display: flex;
+  gap: 18px;
+  align-items: center;
+  padding: 8px 14px 8px 8px;
+  pointer-events: auto;
+}
+
+.year-controls {
+  display: flex;
+  gap: 10px;
+  align-items: center;
 }

@@ -1,6 +1,7 @@
 // The game in progress. Its diary is kept in the browser, and is the same in every tab.
 import storage
 import ./rules/diary { Diary }
+import ./rules/work { Job }
 
 live slot = storage.slot("diary", Diary {})
 
@@ -10,3 +11,10 @@ live years = @slot.value.years
 live new_year = diary.after_years(@seed, @years)
 
 pub live game = diary.with_jobs(@new_year, @slot.value.jobs)
+pub live can_undo = not @slot.value.jobs.is_empty()
+
+pub fn add_job(job: Job) { @slot.change(it => it.jobs.push(job)) }
+
+pub fn undo_job() {
+  @slot.change(it => { _ = it.jobs.pop() })
+}

@@ -1,11 +1,47 @@
 // The canvas, which fills the window behind the controls.
 import browser
+import extra/gestures
+import ./picture/brush { Pen }
 import ./picture/camera { Camera }
+import ./picture/geometry { Point, at }
+import ./picture/marks
 import ./picture/scene { Backdrop, Scene }
 import ./saved
+import ./tending
 
 pub view Stage() {
-  <canvas id="gorge" role="img" aria-label="The gorge" on.mount={await animate(element)}></canvas>
+  var pointers = gestures.Pointers.new()
+
+  <canvas
+    id="gorge"
+    role="application"
+    aria-label="The gorge. The left and right arrows choose a place, and Enter works there."
+    tabindex="0"
+    class.has-target={tending.chosen is some(gap) and tending.targets.has(gap)}
+    on.mount={await animate(element)}
+    on.pointerdown={if event.button == 0 { @pointers.press(event) }}
+    on.pointermove={
+      here = point_of(event, event.x, event.y)
+      match @pointers.move(event) {
+        some(motion) if motion.pointer_count == 1 =>
+          tending.drag(point_of(event, motion.x - motion.dx, motion.y - motion.dy), here)
+        else => tending.point_at(here)
+      }
+    }
+    on.pointerup={
+      if @pointers.lift(event) {
+        tending.point_at(point_of(event, event.x, event.y))
+        tending.work_on_chosen()
+      }
+    }
+    on.pointercancel={@pointers.cancel(event)}
+    on.pointerleave={if not event.touch { tending.look_away() }}
+    on.keydown.enter={if not event.repeat { tending.work_on_chosen() }}
+  ></canvas>
+}
+
+fn point_of(event: PointerEvent, x: F64, y: F64) -> Point {
+  Camera.fitting(event.width, event.height).to_picture(at(x, y))
 }
 
 // More pixels than this would cost more than they'd show.
@@ -22,8 +58,13 @@ fn animate(canvas: HTMLCanvasElement) {
     (pen, backdrop) = (scene.fitted_pen(canvas, camera), Backdrop(camera))
     var seconds = 0.0
     while camera_for(canvas) == camera {
-      Scene.of(saved.game.bridge).paint(pen, backdrop, seconds)
+      paint(pen, backdrop, seconds)
       seconds = (await Window.next_frame()) / 1000.0
     }
   }
+}
+
+fn paint(pen: Pen, backdrop: Backdrop, seconds: F64) {
+  Scene.of(saved.game.bridge).paint(pen, backdrop, seconds)
+  marks.paint_targets(pen, tending.tool, tending.targets, tending.chosen, seconds)
 }

@@ -7,6 +7,7 @@ import ./picture/layout
 import ./rules/diary { Diary }
 import ./rules/helpers { between }
 import ./rules/lattice { Spot }
+import ./rules/work { Job, Task }
 
 // Few frames are drawn, since each takes a while without a graphics card.
 pub fn open_game(diary: Diary) -> BrowserTab {
@@ -37,3 +38,23 @@ pub fn shows_wood(tab: BrowserTab, a: Spot, b: Spot) -> Bool {
     .map(offset => color_at(tab, curve.beside(0.3, offset)))
     .any(it => it.r > it.g + 8)
 }
+
+pub fn point_to(tab: BrowserTab, point: Point) {
+  pixel = pixel_of(tab, point)
+  tab.point_at(gorge(), pixel.x, pixel.y)
+}
+
+pub fn click_gap(tab: BrowserTab, a: Spot, b: Spot) {
+  point_to(tab, layout.gap_middle(between(a, b)))
+  tab.pointer_down()
+  tab.pointer_up()
+}
+
+pub fn days_left(tab: BrowserTab) -> Text { tab.texts(css(".days")).join("") }
+
+// This year's jobs, as they've been saved.
+pub fn saved_jobs(tab: BrowserTab) -> List<Job> {
+  json.try_decode<Diary>(tab.stored(:local, "diary") else "")?.jobs else panic("no diary is saved")
+}
+
+pub fn job(task: Task, a: Spot, b: Spot) -> Job { Job { task, gap: between(a, b) } }

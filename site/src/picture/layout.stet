@@ -41,16 +41,3 @@ pub fn gap_middle(gap: Gap) -> Point { gap_curve(gap).point(0.5) }
 
 // How far a root's surface is from its line.
 pub fn root_radius(wood: F64) -> F64 { 0.8 + wood.sqrt() * 0.66 }
-
-// The one of these gaps whose middle is nearest to the point, if any is within reach.
-pub fn nearest_gap(point: Point, gaps: [Gap], reach: F64) -> Gap? {
-  nearest = try gaps.min_by(gap => (gap_middle(gap) - point).length())
-  if (gap_middle(nearest) - point).length() <= reach { nearest } else { none }
-}
-
-test "no two gaps' markers overlap" {
-  for gap in 0..lattice.gap_count {
-    others = lattice.gaps_where(other => other != gap)
-    expect nearest_gap(gap_middle(gap), others, 30.0) is none
-  }
-}

@@ -1,0 +1,92 @@
+import test_tabs { css }
+import ./picture/layout { gap_middle, spot_point }
+import ./rules/diary { Diary }
+import ./rules/helpers { between }
+import ./rules/player
+import ./visits { click_gap, days_left, gorge, job, open_game, pixel_of, point_to, saved_jobs }
+
+with test_tabs
+
+test "a click leads a root for two days, and Undo gives them back, even after a reload" {
+  tab = open_game(Diary {})
+  expect days_left(tab) == "6 days left" and tab.is_disabled("Undo")
+  click_gap(tab, 9, 10)
+  click_gap(tab, 15, 16)
+  expect days_left(tab) == "2 days left"
+  tab.reload()
+  tab.click("Undo")
+  expect days_left(tab) == "4 days left" and saved_jobs(tab) == [job(:lead, 9, 10)]
+}
+
+test "a job that can't be done says why, and costs nothing" {
+  tab = open_game(Diary {})
+  click_gap(tab, 12, 13)
+  expect tab.texts(css(".refusal")) == ["A root has to sprout from a tree, or from living wood."]
+  click_gap(tab, 9, 10)
+  expect tab.count(css(".refusal")) == 0
+  click_gap(tab, 9, 10)
+  expect tab.texts(css(".refusal")) == ["A root is already growing there."]
+  for (a, b) in [(15, 16), (0, 1), (7, 8)] { click_gap(tab, a, b) }
+  expect tab.texts(css(".refusal")) == ["There aren't enough days left this year."]
+  expect saved_jobs(tab) == [job(:lead, 9, 10), job(:lead, 15, 16), job(:lead, 0, 1)]
+}
+
+test "a drag from the landing leads a root the way that it goes" {
+  tab = open_game(Diary {})
+  point_to(tab, spot_point(9))
+  tab.pointer_down()
+  point_to(tab, spot_point(1))
+  tab.pointer_up()
+  expect saved_jobs(tab) == [job(:lead, 9, 1)]
+}
+
+test "a drag to and fro lays each stone once, and only a click lifts one" {
+  tab = open_game(player.play(4, 2))
+  tab.click("Stone")
+  point_to(tab, spot_point(9))
+  tab.pointer_down()
+  for spot in [12, 9] { point_to(tab, spot_point(spot)) }
+  tab.pointer_up()
+  expect saved_jobs(tab) == [job(:stone, 9, 10), job(:stone, 10, 11)]
+  click_gap(tab, 9, 10)
+  expect saved_jobs(tab).size == 3
+}
+
+test "a tap works, and a touch that's interrupted doesn't" {
+  tab = open_game(Diary {})
+  pixel = pixel_of(tab, gap_middle(between(9, 10)))
+  tab.finger_down(gorge(), pixel.x, pixel.y)
+  tab.cancel_touch()
+  expect days_left(tab) == "6 days left"
+  tab.finger_down(gorge(), pixel.x, pixel.y)
+  tab.finger_up()
+  expect saved_jobs(tab) == [job(:lead, 9, 10)]
+}
+
+test "the keyboard chooses a tool and a place, and works there" {
+  tab = open_game(player.play(4, 4))
+  expect tab.texts(css(".tool-twist .waiting")) == ["1"]
+  for key in ["2", "left", "enter"] { tab.press(key) }
+  expect saved_jobs(tab) == [job(:twist, 12, 13)]
+  expect tab.count(css(".tool-twist .waiting")) == 0
+  tab.press("ctrl+z")
+  expect saved_jobs(tab).is_empty()
+}
+
+test "two tabs share one game, and one year's days" {
+  first = open_game(Diary {})
+  second = test_tabs.open_tab("/")
+  click_gap(first, 9, 10)
+  click_gap(second, 9, 10)
+  click_gap(second, 15, 16)
+  expect days_left(first) == "2 days left" and days_left(second) == "2 days left"
+  expect saved_jobs(first) == [job(:lead, 9, 10), job(:lead, 15, 16)]
+}
+
+test "the game goes on when nothing more can be saved" {
+  tab = open_game(Diary {})
+  tab.set_storage_full(true)
+  click_gap(tab, 9, 10)
+  click_gap(tab, 15, 16)
+  expect days_left(tab) == "2 days left"
+}

@@ -1,0 +1,29 @@
+import ../rules/helpers { between }
+import ./layout { spot_point }
+
+test "a tap on a gap's middle picks it, even when all the others are targets" {
+  for gap in 0..lattice.gap_count {
+    expect gap_near(gap_middle(gap), gaps_where(other => other != gap)) == gap
+  }
+}
+
+test "a tap on a loose tip picks the root that can be twisted" {
+  expect gap_near(spot_point(13), [between(12, 13)]) == between(12, 13)
+  expect gap_near(geometry.at(0.0, -300.0), [between(12, 13)]) is none
+}
+
+test "a drag along the deck passes none of the braces" {
+  expect gaps_passed(spot_point(13), spot_point(11)) == [between(12, 13), between(11, 12)]
+}
+
+test "an arrow key visits every target in turn" {
+  for side in lattice.Side.all {
+    var current: Gap? = none, seen = Set<Gap>()
+    for _ in 0..lattice.gap_count {
+      current = next_target(current, gaps_where(_ => true), side)
+      if current is some(gap) { seen.add(gap) }
+    }
+
+    expect seen.size == lattice.gap_count
+  }
+}

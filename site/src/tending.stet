@@ -1,0 +1,53 @@
+// The tool in hand, and what happens when it's used.
+import ./picture/geometry { Point }
+import ./picture/picking
+import ./rules/lattice { Gap, Side, gaps_where }
+import ./rules/work { Job, Refusal, Task }
+import ./saved
+
+pub var tool = Task.lead
+
+// The gap that's under the pointer, or that the arrow keys have got to.
+pub var chosen: Gap? = none
+
+// Why the last job that was tried couldn't be done.
+pub var refusal: Refusal? = none
+
+pub live targets = gaps_where(gap => saved.game.refusal_of(Job { task: @tool, gap }) is none)
+
+pub fn take_up(task: Task) {
+  @tool = task
+  @refusal = none
+}
+
+pub fn point_at(point: Point) { @chosen = picking.gap_near(point, @targets) }
+
+pub fn look_away() { @chosen = none }
+
+pub fn step_to(side: Side) { @chosen = picking.next_target(@chosen, @targets, side) }
+
+pub fn work_on_chosen() {
+  if @chosen is some(gap) { work_on(gap) }
+}
+
+fn work_on(gap: Gap) {
+  job = Job { task: @tool, gap }
+  @refusal = saved.game.refusal_of(job)
+  if @refusal is none { saved.add_job(job) }
+}
+
+// A drag passes over what doesn't need the tool, and never lifts a stone.
+pub fn drag(from: Point, to: Point) {
+  for gap in picking.gaps_passed(from, to) {
+    would_lift = @tool == :stone and saved.game.bridge.roots[gap]?.has_stone == true
+    is_needed = work.refusal_of(saved.game.bridge, Job { task: @tool, gap }) is none
+    if is_needed and not would_lift { work_on(gap) }
+  }
+
+  point_at(to)
+}
+
+pub fn undo() {
+  @refusal = none
+  saved.undo_job()
+}

@@ -1,0 +1,71 @@
+.tools {
+  display: flex;
+  gap: 4px;
+}
+
+.tool {
+  position: relative;
+  display: grid;
+  justify-items: center;
+  width: 78px;
+  padding: 8px 0 6px;
+  border-radius: 11px;
+  font-size: 0.875rem;
+  line-height: 1.25;
+  white-space: nowrap;
+}
+
+.tool :global(svg) {
+  width: 22px;
+  height: 22px;
+  margin-bottom: 3px;
+}
+
+.tool small {
+  color: inherit;
+  font-size: 0.72rem;
+  opacity: 0.75;
+}
+
+.tool:hover { background: rgb(255 255 255 / 0.09) }
+
+.tool[aria-pressed="true"] {
+  background: var(--cream);
+  color: var(--forest);
+}
+
+.waiting {
+  position: absolute;
+  top: 3px;
+  right: 7px;
+  min-width: 18px;
+  border-radius: 9px;
+  background: #c93b26;
+  color: white;
+  font-size: 0.72rem;
+  line-height: 18px;
+  text-align: center;
+}
+
+.days {
+  display: grid;
+  gap: 5px;
+  min-width: 84px;
+  font-size: 0.875rem;
+  white-space: nowrap;
+}
+
+.suns {
+  display: flex;
+  gap: 3px;
+}
+
+.suns i {
+  width: 10px;
+  height: 10px;
+  border-radius: 50%;
+  background: var(--gold);
+  transition: background 0.2s;
+}
+
+.suns i.spent { background: rgb(255 255 255 / 0.16) }

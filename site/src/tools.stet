@@ -1,0 +1,72 @@
+// The bar of tools along the bottom.
+import icons { Icon }
+import ./rules/lattice { gaps_where }
+import ./rules/work { Job, Task }
+import ./saved
+import ./tending
+
+pub table label_of(task: Task) -> Str {
+  :lead   => "Lead"
+  :twist  => "Twist"
+  :stone  => "Stone"
+  :bamboo => "Bamboo"
+  :clear  => "Clear rot"
+}
+
+pub table purpose_of(task: Task) -> Str {
+  :lead   => "Lash a bamboo pole, and lead a young root along it."
+  :twist  => "Twist a loose tip round the wood that it touches, so that they can fuse."
+  :stone  => "Lay a stone to make a root thicken, or lift one off."
+  :bamboo => "Put a fresh pole under a root, to hold it through the monsoon."
+  :clear  => "Cut out rot before it spreads."
+}
+
+pub fn key_of(task: Task) -> Text { "{Int(task) + 1}" }
+
+pub view Tools() {
+  <div class="tools" role="group" aria-label="Tools">
+    for task in Task.all { <Tool task={task}/> }
+  </div>
+}
+
+view Tool(task: Task) {
+  // Loose tips and rot are easy to miss, so their tools count them.
+  live waiting = if task is :twist | :clear {
+    gaps_where(gap => work.refusal_of(saved.game.bridge, Job { task, gap }) is none).size
+  } else {
+    0
+  }
+
+  <button
+    class="plain tool tool-{task.name}"
+    aria-label={label_of(task)}
+    aria-pressed={tending.tool == task}
+    data-tip={purpose_of(task)}
+    data-tip-keys={key_of(task)}
+    on.click={tending.take_up(task)}
+  >
+    <ToolIcon task={task}/>
+    <span>{label_of(task)}</span>
+    <small>{task.days.with_noun("day", "days")}</small>
+    if @waiting > 0 { <b class="waiting">{@waiting}</b> }
+  </button>
+}
+
+pub view ToolIcon(task: Task) {
+  match task {
+    :lead => <Icon name={icons.sprout}/>
+    :twist => <Icon name={icons.dna}/>
+    :stone => <Icon name={icons.weight}/>
+    :bamboo => <Icon name={icons.fence}/>
+    :clear => <Icon name={icons.scissors}/>
+  }
+}
+
+pub view Days() {
+  <div class="days">
+    <span>"{saved.game.days_left.with_noun("day", "days")} left"</span>
+    <span class="suns" aria-hidden="true">
+      for day in 0..saved.game.days_a_year() { <i class.spent={day >= saved.game.days_left}></i> }
+    </span>
+  </div>
+}
