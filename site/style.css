@@ -77,3 +77,9 @@ body { background: var(--forest) }
   gap: 10px;
   align-items: center;
 }
+
+.move-on {
+  width: 164px;
+  height: 48px;
+  font-weight: 600;
+}

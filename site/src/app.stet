@@ -1,14 +1,16 @@
 import icons { Icon }
 import widgets/shortcuts { Command }
 import widgets/tooltips
+import ./almanac { Almanac }
 import ./rules/lattice { Side }
 import ./rules/work { Task }
 import ./saved
+import ./showing
 import ./stage { Stage }
 import ./tending
 import ./tools { Days, Tools }
 
-type Order = take_up(Task) | step_to(Side) | undo
+type Order = take_up(Task) | step_to(Side) | undo | move_on
 
 live commands = Task.all.map(task => Command {
   id: Order.take_up(task),
@@ -19,6 +21,7 @@ live commands = Task.all.map(task => Command {
     Command { id: Order.step_to(:west), label: "Choose the next place to the west", keys: "left" },
     Command { id: Order.step_to(:east), label: "Choose the next place to the east", keys: "right" },
     Command { id: Order.undo, label: "Undo", keys: "mod+z" },
+    Command { id: Order.move_on, label: "Let the year pass, or skip ahead", keys: "n" },
   ]
 
 fn obey(order: Order) {
@@ -29,6 +32,11 @@ fn obey(order: Order) {
       tending.step_to(side)
     }
     :undo => tending.undo()
+    :move_on if showing.is_playing => showing.skip_ahead()
+    :move_on => {
+      tending.forget_refusal()
+      showing.pass_year()
+    }
   }
 }
 
@@ -37,9 +45,12 @@ view Page() {
 
   <main
     class="game dark"
-    on.keydown={if @listener.press(event, @commands) is some(order) { obey(order) }}
+    on.keydown={
+      if not event.repeat and @listener.press(event, @commands) is some(order) { obey(order) }
+    }
   >
     <Stage/>
+    <header><Almanac/></header>
     <footer>
       if tending.refusal is some(refusal) {
         <p class="panel refusal" role="alert">{refusal.reason}</p>
@@ -56,6 +67,9 @@ view Page() {
             on.click={obey(:undo)}
           >
             <Icon name={icons.undo_2}/>
+          </button>
+          <button class="primary move-on" on.click={obey(:move_on)}>
+            if showing.is_playing { "Skip ahead" } else { "Let the year pass" }
           </button>
         </div>
       </div>

@@ -18,3 +18,5 @@ pub fn add_job(job: Job) { @slot.change(it => it.jobs.push(job)) }
 pub fn undo_job() {
   @slot.change(it => { _ = it.jobs.pop() })
 }
+
+pub fn end_year() { @slot.change(it => it.end_year()) }

@@ -7,6 +7,7 @@ import ./picture/geometry { Point, at }
 import ./picture/marks
 import ./picture/scene { Backdrop, Scene }
 import ./saved
+import ./showing
 import ./tending
 
 pub view Stage() {
@@ -65,6 +66,10 @@ fn animate(canvas: HTMLCanvasElement) {
 }
 
 fn paint(pen: Pen, backdrop: Backdrop, seconds: F64) {
+  if showing.shot is some(shot) {
+    return shot.scene(showing.share).paint(pen, backdrop, seconds)
+  }
+
   Scene.of(saved.game.bridge).paint(pen, backdrop, seconds)
   marks.paint_targets(pen, tending.tool, tending.targets, tending.chosen, seconds)
 }

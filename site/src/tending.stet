@@ -4,6 +4,7 @@ import ./picture/picking
 import ./rules/lattice { Gap, Side, gaps_where }
 import ./rules/work { Job, Refusal, Task }
 import ./saved
+import ./showing
 
 pub var tool = Task.lead
 
@@ -31,6 +32,7 @@ pub fn work_on_chosen() {
 }
 
 fn work_on(gap: Gap) {
+  if showing.is_playing { return }
   job = Job { task: @tool, gap }
   @refusal = saved.game.refusal_of(job)
   if @refusal is none { saved.add_job(job) }
@@ -46,6 +48,8 @@ pub fn drag(from: Point, to: Point) {
 
   point_at(to)
 }
+
+pub fn forget_refusal() { @refusal = none }
 
 pub fn undo() {
   @refusal = none

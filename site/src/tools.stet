@@ -2,7 +2,7 @@
 import icons { Icon }
 import ./rules/lattice { gaps_where }
 import ./rules/work { Job, Task }
-import ./saved
+import ./showing
 import ./tending
 
 pub table label_of(task: Task) -> Str {
@@ -32,7 +32,7 @@ pub view Tools() {
 view Tool(task: Task) {
   // Loose tips and rot are easy to miss, so their tools count them.
   live waiting = if task is :twist | :clear {
-    gaps_where(gap => work.refusal_of(saved.game.bridge, Job { task, gap }) is none).size
+    gaps_where(gap => work.refusal_of(showing.game.bridge, Job { task, gap }) is none).size
   } else {
     0
   }
@@ -64,9 +64,11 @@ pub view ToolIcon(task: Task) {
 
 pub view Days() {
   <div class="days">
-    <span>"{saved.game.days_left.with_noun("day", "days")} left"</span>
+    <span>"{showing.game.days_left.with_noun("day", "days")} left"</span>
     <span class="suns" aria-hidden="true">
-      for day in 0..saved.game.days_a_year() { <i class.spent={day >= saved.game.days_left}></i> }
+      for day in 0..showing.game.days_a_year() {
+        <i class.spent={day >= showing.game.days_left}></i>
+      }
     </span>
   </div>
 }

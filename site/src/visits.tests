@@ -30,12 +30,12 @@ pub fn color_at(tab: BrowserTab, point: Point) -> TestColor {
   tab.color_at(gorge(), pixel.x, pixel.y)
 }
 
-// Wood is redder than it's green, and the hills behind it are the other way round. This looks a
-// third of the way along the gap, clear of any stone or marker.
-pub fn shows_wood(tab: BrowserTab, a: Spot, b: Spot) -> Bool {
+// Wood is redder than it's green, and the hills behind it are the other way round. By default this
+// looks a third of the way along the gap, clear of any stone or marker.
+pub fn shows_wood(tab: BrowserTab, a: Spot, b: Spot, along: F64 = 0.3) -> Bool {
   curve = layout.gap_curve(between(a, b))
   [-2.0, 0.0, 2.0]
-    .map(offset => color_at(tab, curve.beside(0.3, offset)))
+    .map(offset => color_at(tab, curve.beside(along, offset)))
     .any(it => it.r > it.g + 8)
 }
 

@@ -5,6 +5,7 @@ import ./banks
 import ./brush { Pen }
 import ./camera { Camera }
 import ./mood { Mood }
+import ./rain
 import ./span
 import ./trees
 import ./valley
@@ -64,4 +65,5 @@ pub fn Scene.paint(self, pen: Pen, backdrop: Backdrop, seconds: F64) {
   valley.paint_river(pen, @mood, seconds)
   paste(pen, backdrop.banks)
   span.paint_span(pen, @before, @after, @share)
+  rain.paint_weather(pen, backdrop.camera, @mood, seconds)
 }

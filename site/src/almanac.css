@@ -1,0 +1,45 @@
+.almanac { width: 250px }
+
+h1 {
+  margin: 0;
+  color: var(--gold);
+  font: italic 500 1.05rem/1.3 var(--font-heading);
+}
+
+.date {
+  display: flex;
+  gap: 10px;
+  align-items: baseline;
+  margin: 0 0 4px;
+  color: var(--faded);
+  font-size: 0.875rem;
+  white-space: nowrap;
+}
+
+.date strong {
+  color: var(--cream);
+  font: 600 1.75rem/1.25 var(--font-heading);
+}
+
+dl {
+  display: flex;
+  gap: 22px;
+  margin: 0;
+}
+
+dt {
+  color: var(--faded);
+  font-size: 0.75rem;
+}
+
+dd {
+  display: flex;
+  gap: 5px;
+  align-items: center;
+  margin: 0;
+  font-size: 0.9rem;
+}
+
+.heavy dd { color: var(--gold) }
+
+.fierce dd { color: var(--ember) }

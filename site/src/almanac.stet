@@ -1,0 +1,34 @@
+// The year, the season, and the monsoons that are coming.
+import icons { Icon }
+import ./rules/weather { Monsoon }
+import ./showing
+
+pub view Almanac() {
+  <section class="panel almanac" aria-label="Almanac">
+    <h1>"The Bridge We Grew"</h1>
+    <p class="date">
+      <strong>"Year {showing.shot?.year else showing.game.year}"</strong>
+      " "
+      <span>{showing.shot?.season.title else "Dry season"}</span>
+    </p>
+    <dl>
+      <Forecast label="This monsoon" monsoon={showing.game.monsoon_after(0)}/>
+      <Forecast label="The next" monsoon={showing.game.monsoon_after(1)}/>
+    </dl>
+  </section>
+}
+
+view Forecast(label: Str, monsoon: Monsoon) {
+  <div class="forecast {monsoon.name}">
+    <dt>{label}</dt>
+    <dd>
+      match monsoon {
+        :gentle => <Icon name={icons.cloud_drizzle}/>
+        :steady => <Icon name={icons.cloud_rain}/>
+        :heavy => <Icon name={icons.cloud_rain_wind}/>
+        :fierce => <Icon name={icons.cloud_lightning}/>
+      }
+      {monsoon.name}
+    </dd>
+  </div>
+}

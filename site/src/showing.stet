@@ -1,0 +1,52 @@
+// What's on show. A year is saved the moment that it's begun, and then its film is played, so a
+// reload or a skip can't change how it turns out.
+import ./film { Shot }
+import ./rules/game { Game }
+import ./saved
+
+// The shot that's playing, and how much of it has gone by.
+pub var shot: Shot? = none
+pub var share = 0.0
+
+var game_before_film: Game? = none
+var is_skipping = false
+
+pub live is_playing = @game_before_film is not none
+
+// While a film plays, the figures stay as they were, so as not to give away its ending.
+pub live game = @game_before_film else saved.game
+pub live bridge = @shot?.before else saved.game.bridge
+
+pub action pass_year() {
+  skip if running
+
+  before = saved.game
+  saved.end_year()
+  await play(film.seasons_of(before.year_ahead(), before.year), before)
+}
+
+pub fn skip_ahead() { @is_skipping = true }
+
+fn play(shots: [Shot], before: Game) {
+  (@game_before_film, @is_skipping) = (before, false)
+  for next in shots {
+    (@shot, @share) = (next, 0.0)
+    await run_for(next.seconds)
+  }
+
+  (@game_before_film, @shot) = (none, none)
+}
+
+// A hidden tab gets no frames, so a long wait between two counts as a short one.
+const longest_frame_seconds = 0.25
+
+fn run_for(seconds: F64) {
+  var last_frame = Clock.monotonic()
+  while @share < 1.0 and not @is_skipping {
+    _ = await Window.next_frame()
+    now = Clock.monotonic()
+    passed = min(F64((now - last_frame).ms()) / 1000.0, longest_frame_seconds)
+    @share = min(@share + passed / seconds, 1.0)
+    last_frame = now
+  }
+}

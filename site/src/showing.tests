@@ -1,0 +1,55 @@
+import test_tabs { css, wait }
+import ./picture/geometry { at }
+import ./rules/diary { Diary }
+import ./rules/player
+import ./visits { click_gap, color_at, days_left, open_game, saved_jobs, shows_wood }
+
+with test_tabs
+
+test "a year plays its four seasons, and the root that was led grows across its gap" {
+  tab = open_game(Diary {})
+  click_gap(tab, 9, 10)
+  expect not shows_wood(tab, 9, 10, along: 0.8)
+  clear_sky = color_at(tab, at(0.0, -300.0))
+  tab.click("Let the year pass")
+  expect tab.texts(css(".date")) == ["Year 1 Spring"]
+  wait(2s)
+  expect tab.texts(css(".date")) == ["Year 1 Monsoon"]
+  expect color_at(tab, at(0.0, -300.0)).r < clear_sky.r - 30
+  wait(3s)
+  expect tab.texts(css(".date")) == ["Year 2 Dry season"]
+  expect days_left(tab) == "6 days left" and tab.is_disabled("Undo")
+  expect shows_wood(tab, 9, 10, along: 0.8)
+}
+
+test "no work is done while the year passes, and a second press only skips ahead" {
+  tab = open_game(Diary {})
+  tab.press("n")
+  click_gap(tab, 9, 10)
+  tab.click("Skip ahead")
+  wait(500ms)
+  expect tab.texts(css(".date")) == ["Year 2 Dry season"] and saved_jobs(tab).is_empty()
+}
+
+test "holding the key down passes one year" {
+  tab = open_game(Diary {})
+  tab.key_down("n")
+  for _ in 0..12 {
+    wait(500ms)
+    tab.key_repeat("n")
+  }
+
+  expect tab.texts(css(".date")) == ["Year 2 Dry season"]
+}
+
+test "a reload in the middle of a year comes back to its end" {
+  tab = open_game(Diary {})
+  tab.click("Let the year pass")
+  tab.reload()
+  expect tab.texts(css(".date")) == ["Year 2 Dry season"]
+}
+
+test "the almanac foretells two monsoons" {
+  tab = open_game(player.play(4, 5))
+  expect tab.texts(css(".forecast")) == ["This monsoon steady", "The next heavy"]
+}
