@@ -34,6 +34,8 @@ body { background: var(--forest) }
   pointer-events: none;
 }
 
+.game > header { align-items: flex-start }
+
 .game > footer {
   flex-direction: column;
   align-items: center;

@@ -2,6 +2,7 @@ import icons { Icon }
 import widgets/shortcuts { Command }
 import widgets/tooltips
 import ./almanac { Almanac }
+import ./goal { Goal }
 import ./rules/lattice { Side }
 import ./rules/work { Task }
 import ./saved
@@ -50,7 +51,7 @@ view Page() {
     }
   >
     <Stage/>
-    <header><Almanac/></header>
+    <header><Almanac/><Goal/></header>
     <footer>
       if tending.refusal is some(refusal) {
         <p class="panel refusal" role="alert">{refusal.reason}</p>

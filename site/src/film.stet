@@ -1,7 +1,10 @@
 // The passing of time, as a list of shots to play one after another.
 import ./picture/geometry { ease }
 import ./picture/mood { Mood, mood_of }
+import ./picture/procession { walk_length }
 import ./picture/scene { Scene }
+import ./rules/crossing { Crossing }
+import ./rules/game { Game, Photo }
 import ./rules/network { Network }
 import ./rules/weather { Season }
 import ./rules/year { Year }
@@ -14,10 +17,12 @@ pub data Shot {
   after: Network,
   mood_before: Mood = mood.dry_season,
   mood_after: Mood = mood.dry_season,
+  crossing: Crossing? = none,
 }
 
 // The light changes early in a shot, so that most of a season is seen in its own weather.
 pub fn Shot.scene(self, share: F64) -> Scene {
+  if @crossing is some(crossing) { return Scene.of_crossing(crossing, share) }
   mood = @mood_before.toward(@mood_after, ease(share * 2.5))
   Scene { before: @before, after: @after, share, mood }
 }
@@ -45,4 +50,36 @@ pub fn seasons_of(year: Year, number: Int) -> List<Shot> {
   }
 
   shots
+}
+
+const first_crossing_speed = 170.0
+
+pub fn first_crossing(photo: Photo) -> Shot {
+  Shot {
+    year: photo.year,
+    season: :winter,
+    seconds: walk_length(photo.crossing.party) / first_crossing_speed,
+    before: photo.crossing.bridge,
+    after: photo.crossing.bridge,
+    crossing: photo.crossing,
+  }
+}
+
+// Those who have crossed before, and still can, come by while the keepers work.
+pub fn regulars(game: Game) -> List<Crossing> {
+  game.album
+    .filter(photo => photo.crossing.party is :child | :basket | :harvest)
+    .filter_map(photo => Crossing.find(game.bridge, photo.crossing.party))
+}
+
+const stroll_seconds = 22.0
+
+// The gorge between one film and the next.
+pub fn everyday_scene(bridge: Network, crossings: [Crossing], seconds: F64) -> Scene {
+  if crossings.is_empty() { return Scene.of(bridge) }
+  strolls = seconds / stroll_seconds
+  Scene.of_crossing(
+    crossings[strolls.to_int_clamped(low: 0) % crossings.size],
+    strolls.floor_mod(1.0),
+  )
 }

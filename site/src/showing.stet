@@ -17,12 +17,19 @@ pub live is_playing = @game_before_film is not none
 pub live game = @game_before_film else saved.game
 pub live bridge = @shot?.before else saved.game.bridge
 
+pub live regulars = film.regulars(saved.game)
+
 pub action pass_year() {
   skip if running
 
   before = saved.game
   saved.end_year()
-  await play(film.seasons_of(before.year_ahead(), before.year), before)
+  var shots = film.seasons_of(before.year_ahead(), before.year)
+  if saved.game.album.get(before.album.size) is some(photo) {
+    shots.push(film.first_crossing(photo))
+  }
+
+  await play(shots, before)
 }
 
 pub fn skip_ahead() { @is_skipping = true }

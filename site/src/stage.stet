@@ -1,11 +1,12 @@
 // The canvas, which fills the window behind the controls.
 import browser
 import extra/gestures
+import ./film
 import ./picture/brush { Pen }
 import ./picture/camera { Camera }
 import ./picture/geometry { Point, at }
 import ./picture/marks
-import ./picture/scene { Backdrop, Scene }
+import ./picture/scene { Backdrop }
 import ./saved
 import ./showing
 import ./tending
@@ -70,6 +71,6 @@ fn paint(pen: Pen, backdrop: Backdrop, seconds: F64) {
     return shot.scene(showing.share).paint(pen, backdrop, seconds)
   }
 
-  Scene.of(saved.game.bridge).paint(pen, backdrop, seconds)
+  film.everyday_scene(saved.game.bridge, showing.regulars, seconds).paint(pen, backdrop, seconds)
   marks.paint_targets(pen, tending.tool, tending.targets, tending.chosen, seconds)
 }

@@ -58,3 +58,17 @@ pub fn saved_jobs(tab: BrowserTab) -> List<Job> {
 }
 
 pub fn job(task: Task, a: Spot, b: Spot) -> Job { Job { task, gap: between(a, b) } }
+
+// The first years of a game in which nothing is grown but the deck. Its halves meet in the fourth
+// year, are twisted in the fifth, and fuse in the sixth.
+pub fn deck_years(count: Size) -> Diary {
+  jobs: List<List<Job>> = [
+    [job(:lead, 9, 10), job(:lead, 15, 16)],
+    [job(:lead, 10, 11), job(:lead, 14, 15)],
+    [job(:lead, 11, 12), job(:lead, 13, 14)],
+    [job(:lead, 12, 13)],
+    [job(:twist, 12, 13)],
+  ]
+
+  Diary { years: List.filled_by(count, year => jobs.get(year) else []) }
+}

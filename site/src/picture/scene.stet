@@ -1,10 +1,12 @@
 // Puts the picture together, from back to front.
 import browser
+import ../rules/crossing { Crossing }
 import ../rules/network { Network }
 import ./banks
 import ./brush { Pen }
 import ./camera { Camera }
 import ./mood { Mood }
+import ./procession { Procession }
 import ./rain
 import ./span
 import ./trees
@@ -54,9 +56,19 @@ fn paste(pen: Pen, canvas: HTMLCanvasElement) {
 }
 
 // One instant of the gorge. The bridge is this share of the way from `before` to `after`.
-pub data Scene { before: Network, after: Network, share: F64 = 1.0, mood: Mood = mood.dry_season }
+pub data Scene {
+  before: Network,
+  after: Network,
+  share: F64 = 1.0,
+  mood: Mood = mood.dry_season,
+  procession: Procession? = none,
+}
 
 pub fn Scene.of(bridge: Network) -> Scene { Scene { before: bridge, after: bridge } }
+
+pub fn Scene.of_crossing(crossing: Crossing, share: F64) -> Scene {
+  Scene { ..Scene.of(crossing.bridge), procession: Procession { crossing, share } }
+}
 
 pub fn Scene.paint(self, pen: Pen, backdrop: Backdrop, seconds: F64) {
   valley.paint_sky(pen, backdrop.camera, @mood, seconds)
@@ -65,5 +77,6 @@ pub fn Scene.paint(self, pen: Pen, backdrop: Backdrop, seconds: F64) {
   valley.paint_river(pen, @mood, seconds)
   paste(pen, backdrop.banks)
   span.paint_span(pen, @before, @after, @share)
+  if @procession is some(walking) { walking.paint(pen) }
   rain.paint_weather(pen, backdrop.camera, @mood, seconds)
 }

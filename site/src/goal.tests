@@ -1,0 +1,36 @@
+import test_tabs { BrowserTab, css, wait }
+import ./picture/geometry { at }
+import ./visits { click_gap, color_at, deck_years, open_game }
+
+with test_tabs
+
+fn goal(tab: BrowserTab) -> List<Text> { tab.texts(css(".goal small, .goal p")) }
+
+// The child's dress is the only strong red on the bridge once its twists have fused.
+fn shows_child(tab: BrowserTab) -> Bool {
+  List
+    .filled_by(30, i => color_at(tab, at(-150.0 + F64(i) * 10.0, 8.0)))
+    .any(it => it.r > 200 and it.g < 90)
+}
+
+test "the child waits until the middle has fused, and then crosses" {
+  tab = open_game(deck_years(5))
+  expect goal(tab) == ["Waiting to cross", "A child 25 kg", "The banks aren't joined"]
+  tab.click("Let the year pass")
+  expect test_tabs.becomes_true(6s, () => tab.is_visible("Crossing now"))
+  expect not shows_child(tab)
+  wait(3250ms)
+  expect shows_child(tab)
+  wait(4s)
+
+  // The middle root sprouted with 2 kg of wood, and has put on 8 kg in each of three years.
+  expect goal(tab) == ["Waiting to cross", "A full basket 70 kg", "The bridge bears 26 kg"]
+  expect tab.attribute(css("progress"), "max") == "70"
+}
+
+test "a stone's weight comes off what the bridge bears" {
+  tab = open_game(deck_years(6))
+  tab.click("Stone")
+  click_gap(tab, 12, 13)
+  expect tab.texts(css(".bearing")) == ["The bridge bears 16 kg"]
+}
