@@ -85,3 +85,43 @@ body { background: var(--forest) }
   height: 48px;
   font-weight: 600;
 }
+
+.corner {
+  display: grid;
+  gap: 8px;
+  justify-items: end;
+  margin-left: auto;
+}
+
+.corner nav {
+  display: flex;
+  gap: 2px;
+  padding: 4px;
+}
+
+dialog.paper {
+  max-width: none;
+  background: #f5ebd2;
+  color: #35291a;
+}
+
+dialog.paper h2 { font: 600 1.6rem/1.2 var(--font-heading) }
+
+.note {
+  max-width: 520px;
+  padding: 8px 16px;
+  background: rgb(251 243 220 / 0.95);
+  color: #2c2414;
+  font-size: 0.85rem;
+  line-height: 1.35;
+  text-align: center;
+}
+
+.note p { margin: 0 }
+
+.danger-ahead {
+  color: #b02a16;
+  font-weight: 600;
+}
+
+.toasts { --toasts-inset: 14px calc(50% - 180px) auto calc(50% - 180px) }

@@ -1,45 +1,18 @@
 import icons { Icon }
-import widgets/shortcuts { Command }
+import widgets/shortcuts
+import widgets/toasts
 import widgets/tooltips
+import ./album { Album, NewPhoto }
 import ./almanac { Almanac }
 import ./goal { Goal }
-import ./rules/lattice { Side }
-import ./rules/work { Task }
+import ./notes
+import ./orders { obey }
+import ./outlook
 import ./saved
 import ./showing
 import ./stage { Stage }
 import ./tending
 import ./tools { Days, Tools }
-
-type Order = take_up(Task) | step_to(Side) | undo | move_on
-
-live commands = Task.all.map(task => Command {
-  id: Order.take_up(task),
-  label: tools.label_of(task),
-  keys: tools.key_of(task),
-})
-  + [
-    Command { id: Order.step_to(:west), label: "Choose the next place to the west", keys: "left" },
-    Command { id: Order.step_to(:east), label: "Choose the next place to the east", keys: "right" },
-    Command { id: Order.undo, label: "Undo", keys: "mod+z" },
-    Command { id: Order.move_on, label: "Let the year pass, or skip ahead", keys: "n" },
-  ]
-
-fn obey(order: Order) {
-  match order {
-    :take_up(task) => tending.take_up(task)
-    :step_to(side) => {
-      Window.focus("gorge")
-      tending.step_to(side)
-    }
-    :undo => tending.undo()
-    :move_on if showing.is_playing => showing.skip_ahead()
-    :move_on => {
-      tending.forget_refusal()
-      showing.pass_year()
-    }
-  }
-}
 
 view Page() {
   var listener = shortcuts.Listener()
@@ -47,34 +20,72 @@ view Page() {
   <main
     class="game dark"
     on.keydown={
-      if not event.repeat and @listener.press(event, @commands) is some(order) { obey(order) }
+      if not event.repeat and @listener.press(event, orders.commands) is some(order) { obey(order) }
     }
   >
     <Stage/>
-    <header><Almanac/><Goal/></header>
+    <header>
+      <Almanac/>
+      <div class="corner"><Goal/><Menu/></div>
+    </header>
     <footer>
+      <Inspector/>
       if tending.refusal is some(refusal) {
         <p class="panel refusal" role="alert">{refusal.reason}</p>
       }
-      <div class="panel bar">
-        <Tools/>
-        <div class="year-controls">
-          <Days/>
-          <button
-            class="ghost icon"
-            aria-label="Undo"
-            data-tip="Undo"
-            disabled={not saved.can_undo}
-            on.click={obey(:undo)}
-          >
-            <Icon name={icons.undo_2}/>
-          </button>
-          <button class="primary move-on" on.click={obey(:move_on)}>
-            if showing.is_playing { "Skip ahead" } else { "Let the year pass" }
-          </button>
-        </div>
-      </div>
+      <div class="panel bar"><Tools/><YearControls/></div>
     </footer>
+    <Overlays/>
+    <toasts.ToastList/>
     <tooltips.Tooltips/>
   </main>
+}
+
+view Menu() {
+  <nav class="panel" aria-label="Game">
+    <button class="ghost small" aria-label="Album" on.click={obey(:open(:album))}>
+      <Icon name={icons.book_image}/>
+      "Album"
+    </button>
+  </nav>
+}
+
+view Inspector() {
+  <div role="status" aria-label="The chosen root">
+    if not showing.is_playing and tending.chosen is some(gap) {
+      note = notes.note_on(saved.game.bridge, gap, outlook.year_ahead)
+      <div class="panel note">
+        <strong>{note.title}</strong>
+        <p>{note.facts.join(" ")}</p>
+        if note.warning is some(warning) { <p class="danger-ahead">{warning}</p> }
+      </div>
+    }
+  </div>
+}
+
+view YearControls() {
+  <div class="year-controls">
+    <Days/>
+    <button
+      class="ghost icon"
+      aria-label="Undo"
+      data-tip="Undo"
+      disabled={not saved.can_undo}
+      on.click={obey(:undo)}
+    >
+      <Icon name={icons.undo_2}/>
+    </button>
+    <button class="primary move-on" on.click={obey(:move_on)}>
+      if showing.is_playing { "Skip ahead" } else { "Let the year pass" }
+    </button>
+  </div>
+}
+
+view Overlays() {
+  overlay = showing.overlay else return
+
+  match overlay {
+    :album => <Album photos={showing.game.album} on.close={showing.close_overlay()}/>
+    :new_photo(photo) => <NewPhoto photo={photo} on.close={showing.close_overlay()}/>
+  }
 }

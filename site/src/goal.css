@@ -1,6 +1,5 @@
 .goal {
   width: 280px;
-  margin-left: auto;
 }
 
 small {

@@ -1,12 +1,19 @@
 // What's on show. A year is saved the moment that it's begun, and then its film is played, so a
 // reload or a skip can't change how it turns out.
+import widgets/toasts
 import ./film { Shot }
-import ./rules/game { Game }
+import ./notes
+import ./rules/game { Game, Photo }
 import ./saved
 
 // The shot that's playing, and how much of it has gone by.
 pub var shot: Shot? = none
 pub var share = 0.0
+
+// What's open over the gorge.
+pub type Overlay = album | new_photo(Photo)
+
+pub var overlay: Overlay? = none
 
 var game_before_film: Game? = none
 var is_skipping = false
@@ -24,13 +31,18 @@ pub action pass_year() {
 
   before = saved.game
   saved.end_year()
-  var shots = film.seasons_of(before.year_ahead(), before.year)
-  if saved.game.album.get(before.album.size) is some(photo) {
-    shots.push(film.first_crossing(photo))
-  }
-
+  year = before.year_ahead()
+  var shots = film.seasons_of(year, before.year)
+  new_photo = copy saved.game.album.get(before.album.size)
+  if new_photo is some(photo) { shots.push(film.first_crossing(photo)) }
   await play(shots, before)
+  if notes.report_of(year, before.year) is some(report) { toasts.show(report) }
+  if new_photo is some(photo) { @overlay = :new_photo(photo) }
 }
+
+pub fn open(overlay: Overlay) { @overlay = overlay }
+
+pub fn close_overlay() { @overlay = none }
 
 pub fn skip_ahead() { @is_skipping = true }
 

@@ -2,6 +2,7 @@
 import browser
 import extra/gestures
 import ./film
+import ./outlook
 import ./picture/brush { Pen }
 import ./picture/camera { Camera }
 import ./picture/geometry { Point, at }
@@ -72,5 +73,8 @@ fn paint(pen: Pen, backdrop: Backdrop, seconds: F64) {
   }
 
   film.everyday_scene(saved.game.bridge, showing.regulars, seconds).paint(pen, backdrop, seconds)
+  for tag in outlook.tags { marks.paint_tag(pen, tag) }
+  marks.paint_dials(pen, saved.game.bridge)
+  for gap in outlook.in_danger { marks.paint_warning(pen, gap) }
   marks.paint_targets(pen, tending.tool, tending.targets, tending.chosen, seconds)
 }

@@ -1,7 +1,10 @@
-// The markers that show where a tool can be used.
+// The markers over the bridge: where a tool can be used, what each root bears, and what's in
+// danger.
 import browser
 import math { tau }
 import ../rules/lattice { Gap }
+import ../rules/network { Network }
+import ../rules/root { seasons_to_fuse }
 import ../rules/work { Task }
 import ./brush { Pen, dot, ink, line, outline }
 import ./geometry { Point, at }
@@ -43,4 +46,59 @@ fn ring(pen: Pen, center: Point, radius: F64, color: Str) {
   outline(pen, geometry.sample(24, t => center + geometry.polar(t * tau, radius)))
   ink(pen, shadow, 5.5)
   ink(pen, color, 3.0)
+}
+
+pub data Tag { gap: Gap, load: Int, is_enough: Bool }
+
+pub fn tag_point(gap: Gap) -> Point { gap_middle(gap) + at(0.0, 25.0) }
+
+pub fn paint_tag(pen: Pen, tag: Tag) {
+  center = tag_point(tag.gap)
+  line(
+    pen,
+    [center - at(15.0, 0.0), center + at(15.0, 0.0)],
+    if tag.is_enough { "#1f5c3a" } else { "#f5cd68" },
+    17.0,
+  )
+  write(pen, "{tag.load} kg", center, 11, if tag.is_enough { cream } else { "#33240a" })
+}
+
+pub fn warning_point(gap: Gap) -> Point { gap_curve(gap).point(0.27) + at(0.0, -6.0) }
+
+pub fn paint_warning(pen: Pen, gap: Gap) {
+  center = warning_point(gap)
+  brush.shape(
+    pen,
+    [center + at(0.0, -12.0), center + at(11.0, 8.0), center + at(-11.0, 8.0)],
+    "#d8321e",
+  )
+  pen.close_path()
+  ink(pen, cream, 1.8)
+  write(pen, "!", center + at(0.0, 1.0), 13, "white")
+}
+
+// A dial on each twist fills as its seasons in contact go by.
+pub fn paint_dials(pen: Pen, bridge: Network) {
+  for gap in 0..lattice.gap_count {
+    root = bridge.roots[gap] else continue
+    :twisted(held) = root.tip else continue
+    center = layout.root_curve(gap, root.heading).point(0.7) + at(0.0, -15.0)
+    dot(pen, center, 10.0, "#1b3328")
+    swept = F64(held) / F64(seasons_to_fuse) * tau
+    line(
+      pen,
+      geometry.sample(12, t => center + geometry.polar(t * swept - tau / 4.0, 9.0)),
+      gold,
+      2.5,
+    )
+    write(pen, "{seasons_to_fuse - held}", center, 11, cream)
+  }
+}
+
+fn write(pen: Pen, text: Str, center: Point, size: Int, color: Str) {
+  pen.font = "700 {size}px system-ui, sans-serif"
+  pen.text_align = :center
+  pen.text_baseline = :middle
+  pen.fill_style = color
+  pen.fill_text(text, center.x, center.y + 0.5)
 }

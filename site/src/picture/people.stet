@@ -15,6 +15,7 @@ pub data Person {
   is_gray: Bool = false,
 }
 
+const stature = 1.12
 const skin = "#b67b52"
 const wicker = "#d9b36a"
 
@@ -22,7 +23,7 @@ const wicker = "#d9b36a"
 pub fn paint_person(pen: Pen, person: Person, feet: Point, stride: F64) {
   pen.save()
   pen.translate(feet.x, feet.y - stride.sin().abs() * 1.2)
-  pen.scale(person.size, person.size)
+  pen.scale(person.size * stature, person.size * stature)
   for swing in [stride.sin(), -stride.sin()] {
     line(pen, [at(0.0, -20.0), at(swing * 6.5, -1.0), at(swing * 6.5 + 3.0, -1.0)], "#7c4f33", 3.2)
   }

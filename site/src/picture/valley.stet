@@ -149,8 +149,8 @@ fn paint_boulder(pen: Pen, key: Int) {
 
 // The fiercest flood comes up to the roots below the deck.
 fn paint_flood(pen: Pen, flood: F64, seconds: F64) {
-  for wave in 0..3 {
-    level = mix(270.0, 96.0, flood) + F64(wave) * 34.0
+  for wave in 0..7 {
+    level = mix(270.0, 96.0, flood) + F64(wave) * (26.0 + F64(wave) * 3.0)
     phase = seconds * (5.0 + F64(wave)) + F64(wave) * 2.0
     crest = sample(
       60,
@@ -159,7 +159,7 @@ fn paint_flood(pen: Pen, flood: F64, seconds: F64) {
         level + ((t * 46.0 + phase).sin() + (t * 19.0 - phase).sin()) * 5.0,
       ),
     )
-    water = rgb(176, 156, 120).toward(rgb(104, 84, 58), F64(wave) / 2.0)
+    water = rgb(214, 190, 146).toward(rgb(140, 112, 74), F64(wave) / 6.0)
     opacity = min(flood * 3.0, 0.85)
     brush.shape(
       pen,

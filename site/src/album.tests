@@ -1,0 +1,62 @@
+import test_tabs { css, role, wait }
+import ./picture/layout
+import ./rules/diary { Diary }
+import ./rules/player
+import ./visits { days_left, deck_years, open_game }
+
+with test_tabs
+
+test "an empty album says what each crossing will take" {
+  tab = open_game(Diary {})
+  tab.press("a")
+  expect tab.count(css("figure")) == 0
+  expect tab.texts(css(".blank small"))
+    == [25, 70, 160, 360, 600].map(load => "will cross when the bridge bears {load} kg")
+}
+
+test "a first crossing gets its photo once, even if its film is skipped, and brings a helper" {
+  tab = open_game(deck_years(5))
+  tab.click("Let the year pass")
+  tab.click("Skip ahead")
+  wait(500ms)
+  expect tab.texts(css("h3, figure small"))
+    == ["The first child", "Year 6, when Iba kept the bridge"]
+  tab.click("Keep growing")
+  expect days_left(tab) == "7 days left"
+  for _ in 0..2 { tab.press("n") }
+  wait(500ms)
+  expect tab.count(role(:dialog)) == 0
+  tab.reload()
+  tab.click("Album")
+  expect tab.texts(css("figure h3")) == ["The first child"] and tab.count(css(".blank")) == 4
+}
+
+test "a photo shows the bridge as it was that day" {
+  tab = open_game(player.play(4, 60))
+  tab.click("Album")
+  expect tab.texts(css("figure small"))
+    == [(6, "Iba"), (10, "Iba"), (16, "Daphi"), (21, "Daphi"), (26, "Larisa")].map(
+      ((year, keeper)) => "Year {year}, when {keeper} kept the bridge"
+    )
+
+  // The east half of the handrail was grown after the child crossed.
+  expect not shows_handrail(tab, :child) and shows_handrail(tab, :village)
+}
+
+fn shows_handrail(tab: test_tabs.BrowserTab, party: Party) -> Bool {
+  photo = role(:img, "{story.title_of(party)} on the bridge")
+  camera = camera_for(party)
+  pixel = camera.to_pixel(layout.spot_point(5)) * (tab.bounding_box(photo).width / camera.width)
+  color = tab.color_at(photo, pixel.x, pixel.y)
+  color.r > color.g
+}
+
+test "the last crossing says how long the bridge took" {
+  var diary = player.play(4, 60)
+  diary.jobs = diary.years.pop() else []
+  tab = open_game(diary)
+  for _ in 0..2 { tab.press("n") }
+  wait(500ms)
+  expect tab.texts(css(".outcome"))
+    == ["You grew a bridge for the whole village in 26 years, over 3 generations."]
+}

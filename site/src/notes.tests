@@ -1,0 +1,85 @@
+import test_tabs { BrowserTab, css, wait }
+import ./picture/geometry { at }
+import ./picture/layout { gap_middle }
+import ./picture/marks { tag_point, warning_point }
+import ./rules/helpers { between, deck, grown, network_of }
+import ./rules/lattice { Spot }
+import ./rules/weather { Weather }
+import ./visits { click_gap, color_at, deck_years, open_game, point_to }
+
+test "a root's note accounts for its rot and its triangles" {
+  (gap, root) = grown(9, 10, wood: 100)
+  bridge =
+    network_of([(gap, Root { ..root, rot: 1, bamboo: 0 }), grown(0, 1), grown(9, 1, tip: :fused)])
+  expect note_on(bridge, gap, Year.of(bridge, Weather { monsoon: :gentle })) == Note {
+    title: "Deck root, bears 90 kg",
+    facts: [
+      "It has 100 kg of wood, less 25% for rot, plus 20% from 1 triangle.",
+      "Rot has stopped its growth.",
+      "It has no bamboo.",
+    ],
+  }
+}
+
+test "a quiet year has no report" {
+  expect report_of(Year.of(network_of(deck(:fused)), Weather { monsoon: :gentle }), 9) is none
+}
+
+fn note_at(tab: BrowserTab, a: Spot, b: Spot) -> List<Text> {
+  point_to(tab, gap_middle(between(a, b)))
+  tab.texts(css(".note > *"))
+}
+
+fn shows_warning(tab: BrowserTab, a: Spot, b: Spot) -> Bool {
+  wait(300ms)
+  color = color_at(tab, warning_point(between(a, b)) + at(5.0, 4.0))
+  color.r > 200 and color.g < 80
+}
+
+test "pointing at a root says how it's doing" with test_tabs {
+  tab = open_game(deck_years(5))
+  expect note_at(tab, 12, 13) == [
+    "Deck root, bears 18 kg",
+    "It fuses in 2 seasons. It has 18 kg of wood. It's thickening slowly. Its bamboo lasts 4 more seasons.",
+  ]
+  expect note_at(tab, 12, 21)
+    == ["Lower brace, not yet grown", "It could close a triangle, but floods reach it."]
+}
+
+// The seventh monsoon pulls with 40 kg. The middle root has 26 kg of wood and the two beside it
+// have 34, and footsteps add 3 to each in the spring. The next to the east has 40, but it's
+// rotting.
+test "a warning marks each root that the monsoon will snap, and bamboo lifts it" with test_tabs {
+  tab = open_game(deck_years(6))
+  expect List.filled_by(7, i => shows_warning(tab, 9 + i, 10 + i))
+    == [false, false, true, true, true, true, false]
+  expect note_at(tab, 12, 13).last() == "This monsoon will snap it."
+  tab.click("Clear rot")
+  click_gap(tab, 14, 15)
+  tab.click("Bamboo")
+  click_gap(tab, 11, 12)
+  click_gap(tab, 12, 13)
+  expect [11, 12, 13, 14].map(west => shows_warning(tab, west, west + 1))
+    == [false, false, true, false]
+  for _ in 0..2 { tab.press("n") }
+  wait(500ms)
+  expect tab.has_text(css(".toast"), "Year 7: 1 root snapped")
+  expect tab.texts(css(".bearing")) == ["The banks aren't joined"]
+}
+
+test "the tags tell the roots that could carry the next party from those that couldn't"
+    with test_tabs {
+  var diary = deck_years(6)
+  diary.years.push(
+    [11, 12, 13].map(west => visits.job(:bamboo, west, west + 1)) + [visits.job(:clear, 14, 15)]
+  )
+  diary.years.push([])
+  tab = open_game(diary)
+  is_amber = List.filled_by(
+    7,
+    i => color_at(tab, tag_point(between(9 + i, 10 + i)) + at(-20.0, 0.0)).r > 200,
+  )
+
+  // Two years of footsteps have brought the end roots to 74 kg, and no other past 66.
+  expect is_amber == [false, true, true, true, true, true, false]
+}

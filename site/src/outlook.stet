@@ -1,0 +1,17 @@
+// What's known about the bridge and the year ahead, for the markers and the notes.
+import ./notes
+import ./picture/marks { Tag }
+import ./rules/crossing
+import ./rules/lattice { gaps_where }
+import ./saved
+
+pub live year_ahead = saved.game.year_ahead()
+pub live in_danger = gaps_where(gap => notes.danger_at(@year_ahead, gap) is not none)
+
+// Each root on the strongest way across is tagged with what it could carry.
+pub live tags = (crossing.judge(saved.game.bridge)?.trail.gaps else []).map(gap => tag_for(gap))
+
+fn tag_for(gap: lattice.Gap) -> Tag {
+  load = max(crossing.spare_at(saved.game.bridge, gap) else 0, 0)
+  Tag { gap, load, is_enough: load >= (saved.game.next_party()?.load else 0) }
+}
