@@ -64,6 +64,18 @@ body { background: var(--forest) }
 
 .panel button { pointer-events: auto }
 
+.advice,
+.refusal {
+  padding-block: 7px;
+  font: 1.05rem/1.35 var(--font-heading);
+  text-align: center;
+}
+
+.advice b {
+  margin-right: 6px;
+  color: var(--gold);
+}
+
 .refusal { color: var(--ember) }
 
 .bar {

@@ -11,6 +11,7 @@ import ./outlook
 import ./saved
 import ./showing
 import ./stage { Stage }
+import ./story
 import ./tending
 import ./tools { Days, Tools }
 
@@ -30,9 +31,7 @@ view Page() {
     </header>
     <footer>
       <Inspector/>
-      if tending.refusal is some(refusal) {
-        <p class="panel refusal" role="alert">{refusal.reason}</p>
-      }
+      if not showing.is_playing { <Keeper/> }
       <div class="panel bar"><Tools/><YearControls/></div>
     </footer>
     <Overlays/>
@@ -61,6 +60,16 @@ view Inspector() {
       </div>
     }
   </div>
+}
+
+view Keeper() {
+  if tending.refusal is some(refusal) {
+    <p class="panel refusal" role="alert">{refusal.reason}</p>
+  } else {
+    <p class="panel advice" role="status">
+      <b>{story.keeper_in(saved.game.year)}</b>" {outlook.counsel.words}"
+    </p>
+  }
 }
 
 view YearControls() {

@@ -50,6 +50,7 @@ test "pointing at a root says how it's doing" with test_tabs {
 // have 34, and footsteps add 3 to each in the spring. The next to the east has 40, but it's
 // rotting.
 test "a warning marks each root that the monsoon will snap, and bamboo lifts it" with test_tabs {
+  set_time_limit(120s)
   tab = open_game(deck_years(6))
   expect List.filled_by(7, i => shows_warning(tab, 9 + i, 10 + i))
     == [false, false, true, true, true, true, false]

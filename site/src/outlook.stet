@@ -1,4 +1,5 @@
 // What's known about the bridge and the year ahead, for the markers and the notes.
+import ./advice
 import ./notes
 import ./picture/marks { Tag }
 import ./rules/crossing
@@ -6,6 +7,7 @@ import ./rules/lattice { gaps_where }
 import ./saved
 
 pub live year_ahead = saved.game.year_ahead()
+pub live counsel = advice.advice_for(saved.game, @year_ahead)
 pub live in_danger = gaps_where(gap => notes.danger_at(@year_ahead, gap) is not none)
 
 // Each root on the strongest way across is tagged with what it could carry.

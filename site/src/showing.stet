@@ -5,6 +5,7 @@ import ./film { Shot }
 import ./notes
 import ./rules/game { Game, Photo }
 import ./saved
+import ./story
 
 // The shot that's playing, and how much of it has gone by.
 pub var shot: Shot? = none
@@ -37,6 +38,7 @@ pub action pass_year() {
   if new_photo is some(photo) { shots.push(film.first_crossing(photo)) }
   await play(shots, before)
   if notes.report_of(year, before.year) is some(report) { toasts.show(report) }
+  if story.handover_after(before.year) is some(news) { toasts.show(news) }
   if new_photo is some(photo) { @overlay = :new_photo(photo) }
 }
 

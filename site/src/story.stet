@@ -35,4 +35,10 @@ pub fn generation_in(year: Int) -> Int { (year - 1) / years_a_generation + 1 }
 
 pub fn keeper_in(year: Int) -> Text { keepers[(generation_in(year) - 1) % keepers.size] }
 
+// Returns none unless a new keeper takes over at the end of this year.
+pub fn handover_after(year: Int) -> Text? {
+  if generation_in(year + 1) == generation_in(year) { return none }
+  "{keeper_in(year)} hands the bridge down to her daughter {keeper_in(year + 1)}."
+}
+
 expect [1, 12, 13, 25, 73].map(year => keeper_in(year)) == ["Iba", "Iba", "Daphi", "Larisa", "Iba"]

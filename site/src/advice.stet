@@ -1,0 +1,81 @@
+// What the bridge's keeper thinks should be done next.
+import ./notes { danger_at }
+import ./rules/aging { strength_for_stone }
+import ./rules/crossing
+import ./rules/game { Game }
+import ./rules/lattice { Gap, ends_of, gaps_where }
+import ./rules/root { thickest_wood }
+import ./rules/work { Job, Task }
+import ./rules/year { Event, Year }
+
+pub table Advice | words: Str {
+  prop_up        | "This monsoon will snap the roots marked in red. Put fresh Bamboo under them."
+  hold_twist     | "The rains will work a twist loose. Put fresh Bamboo under it."
+  beyond_saving  | "Not even new bamboo will hold what's marked in red. Lead such roots in a gentler year."
+  rest           | "That's all that we can do this year. Now it's the trees' turn."
+  clear_rot      | "There's rot in the wood. Clear it before it spreads."
+  lift_stone     | "A stone is too heavy for its root. Lift it off until the root bears 20 kg."
+  twist          | "Two roots are touching. Twist them together, and in six seasons they'll fuse."
+  begin          | "Our grandchildren will walk here. Choose the golden + at each tree, to lead a root out."
+  lead_on        | "Lead the deck on from both banks, until its two halves meet."
+  let_grow       | "The deck needs time now. Any spare days can go on a handrail. Then let the year pass."
+  lay_stones     | "A root thickens under a modest load. Lay a Stone on each deck root that bears 20 kg."
+  brace          | "Close triangles beside the weakest roots. Each adds a fifth to every root that it touches."
+  keep           | "It's done, and it's never done. Keep the rot out, and it will outlive us all."
+}
+
+pub fn advice_for(game: Game, ahead: Year) -> Advice {
+  if game.days_left == 0 { return :rest }
+  urgent_advice(game, ahead) else building_advice(game)
+}
+
+fn urgent_advice(game: Game, ahead: Year) -> Advice? {
+  snapping = facing(ahead, :snapped)
+  if snapping.any(gap => can_be_propped(game, gap)) { return :prop_up }
+  if not facing(ahead, :loosened).is_empty() { return :hold_twist }
+  if not open_to(game, :clear).is_empty() { return :clear_rot }
+  if not snapping.is_empty() { return :beyond_saving }
+  if not gaps_where(gap => aging.load_on(game.bridge, gap, []) == :straining).is_empty() {
+    return :lift_stone
+  }
+
+  if open_to(game, :twist).is_empty() { none } else { :twist }
+}
+
+fn building_advice(game: Game) -> Advice {
+  if game.next_party() is none { return :keep }
+  if crossing.judge(game.bridge) is none {
+    if not open_to(game, :lead).any(is_deck) { return :let_grow }
+    return if game.year == 1 { :begin } else { :lead_on }
+  }
+
+  if game.album.is_empty() { return :let_grow }
+  if open_to(game, :stone).any(gap => is_deck(gap) and wants_stone(game, gap)) {
+    :lay_stones
+  } else {
+    :brace
+  }
+}
+
+fn facing(ahead: Year, danger: Event) -> List<Gap> {
+  gaps_where(gap => danger_at(ahead, gap) == danger)
+}
+
+fn open_to(game: Game, task: Task) -> List<Gap> {
+  gaps_where(gap => game.refusal_of(Job { task, gap }) is none)
+}
+
+fn is_deck(gap: Gap) -> Bool { ends_of(gap).is_along(:deck) }
+
+fn can_be_propped(game: Game, gap: Gap) -> Bool {
+  var trial = copy game
+  trial.work(Job { task: :bamboo, gap }) catch _ { return false }
+  danger_at(trial.year_ahead(), gap) != some(:snapped)
+}
+
+fn wants_stone(game: Game, gap: Gap) -> Bool {
+  root = game.bridge.roots[gap] else return false
+  not root.has_stone
+    and root.wood < thickest_wood
+    and game.bridge.strength(gap) >= strength_for_stone
+}

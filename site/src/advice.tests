@@ -1,0 +1,40 @@
+import test_tabs { css, wait }
+import ./rules/diary { Diary }
+import ./visits { click_gap, deck_years, job, open_game }
+
+fn advice_after(diary: Diary, jobs: [Job] = []) -> Advice {
+  game = Diary { ..diary, jobs }.game()
+  advice_for(game, game.year_ahead())
+}
+
+test "the keeper talks a new player through the first bridge" {
+  expect List.filled_by(7, years => advice_after(deck_years(years)))
+    == [Advice.begin, :lead_on, :lead_on, :lead_on, :twist, :let_grow, :prop_up]
+}
+
+test "once the storm is provided for, the keeper turns to rot, and then to stones" {
+  props = [11, 12, 13, 14].map(west => job(:bamboo, west, west + 1))
+  expect advice_after(deck_years(6), jobs: props) == :clear_rot
+  expect advice_after(deck_years(6), jobs: props + [job(:clear, 14, 15)]) == :lay_stones
+}
+
+test "the keeper notices a stone that's too heavy, and a twist that will work loose" {
+  expect advice_after(deck_years(1), jobs: [job(:stone, 9, 10)]) == :lift_stone
+  left_loose = Diary { years: [[job(:lead, 0, 1), job(:lead, 9, 1)], [], []] }
+  expect advice_after(left_loose, jobs: [job(:twist, 9, 1)]) == :hold_twist
+}
+
+test "the keeper doesn't suggest bamboo for a root that it couldn't save" {
+  before_fierce_monsoon = Diary { years: List.filled(20, []) }
+  expect advice_after(before_fierce_monsoon, jobs: [job(:lead, 9, 18)]) == :beyond_saving
+}
+
+test "the keeper's words follow the work, and the bridge is handed down" with test_tabs {
+  tab = open_game(Diary { years: List.filled(11, []) })
+  for (a, b) in [(9, 10), (15, 16), (0, 1)] { click_gap(tab, a, b) }
+  expect tab.texts(css(".advice")) == ["Iba {Advice.rest.words}"]
+  for _ in 0..2 { tab.press("n") }
+  wait(500ms)
+  expect tab.is_visible("Iba hands the bridge down to her daughter Daphi.")
+  expect tab.texts(css(".advice b")) == ["Daphi"]
+}
