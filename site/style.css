@@ -120,7 +120,7 @@ dialog.paper {
 dialog.paper h2 { font: 600 1.6rem/1.2 var(--font-heading) }
 
 .note {
-  max-width: 520px;
+  max-width: 680px;
   padding: 8px 16px;
   background: rgb(251 243 220 / 0.95);
   color: #2c2414;
@@ -129,7 +129,10 @@ dialog.paper h2 { font: 600 1.6rem/1.2 var(--font-heading) }
   text-align: center;
 }
 
-.note p { margin: 0 }
+.note p {
+  max-width: none;
+  margin: 0;
+}
 
 .danger-ahead {
   color: #b02a16;

@@ -77,6 +77,6 @@ fn camera_for(party: Party) -> Camera {
 
 fn develop(canvas: HTMLCanvasElement, photo: Photo) {
   camera = camera_for(photo.crossing.party)
-  Scene.of_crossing(photo.crossing, 0.5)
+  Scene.of_crossing(photo.year, photo.crossing, 0.5)
     .paint(scene.fitted_pen(canvas, camera), Backdrop(camera), 0.0)
 }

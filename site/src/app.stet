@@ -1,10 +1,12 @@
 import icons { Icon }
+import widgets/dialog
 import widgets/shortcuts
 import widgets/toasts
 import widgets/tooltips
 import ./album { Album, NewPhoto }
 import ./almanac { Almanac }
 import ./goal { Goal }
+import ./help { Help }
 import ./notes
 import ./orders { obey }
 import ./outlook
@@ -14,6 +16,9 @@ import ./stage { Stage }
 import ./story
 import ./tending
 import ./tools { Days, Tools }
+
+// A bridge is never thrown away without a yes.
+claim before saved.start_over() { dialog.confirm returned true }
 
 view Page() {
   var listener = shortcuts.Listener()
@@ -35,6 +40,7 @@ view Page() {
       <div class="panel bar"><Tools/><YearControls/></div>
     </footer>
     <Overlays/>
+    <dialog.ConfirmDialog/>
     <toasts.ToastList/>
     <tooltips.Tooltips/>
   </main>
@@ -45,6 +51,10 @@ view Menu() {
     <button class="ghost small" aria-label="Album" on.click={obey(:open(:album))}>
       <Icon name={icons.book_image}/>
       "Album"
+    </button>
+    <button class="ghost small" aria-label="Help" on.click={obey(:open(:help))}>
+      <Icon name={icons.circle_question_mark}/>
+      "Help"
     </button>
   </nav>
 }
@@ -95,6 +105,7 @@ view Overlays() {
 
   match overlay {
     :album => <Album photos={showing.game.album} on.close={showing.close_overlay()}/>
+    :help => <Help on.close={showing.close_overlay()} on.start_over={orders.ask_to_start_over()}/>
     :new_photo(photo) => <NewPhoto photo={photo} on.close={showing.close_overlay()}/>
   }
 }

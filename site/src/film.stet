@@ -22,9 +22,9 @@ pub data Shot {
 
 // The light changes early in a shot, so that most of a season is seen in its own weather.
 pub fn Shot.scene(self, share: F64) -> Scene {
-  if @crossing is some(crossing) { return Scene.of_crossing(crossing, share) }
+  if @crossing is some(crossing) { return Scene.of_crossing(@year, crossing, share) }
   mood = @mood_before.toward(@mood_after, ease(share * 2.5))
-  Scene { before: @before, after: @after, share, mood }
+  Scene { year: @year, before: @before, after: @after, share, mood }
 }
 
 table seconds_for(season: Season) -> F64 {
@@ -75,11 +75,9 @@ pub fn regulars(game: Game) -> List<Crossing> {
 const stroll_seconds = 22.0
 
 // The gorge between one film and the next.
-pub fn everyday_scene(bridge: Network, crossings: [Crossing], seconds: F64) -> Scene {
-  if crossings.is_empty() { return Scene.of(bridge) }
+pub fn everyday_scene(game: Game, crossings: [Crossing], seconds: F64) -> Scene {
+  if crossings.is_empty() { return Scene.of(game.year, game.bridge) }
   strolls = seconds / stroll_seconds
-  Scene.of_crossing(
-    crossings[strolls.to_int_clamped(low: 0) % crossings.size],
-    strolls.floor_mod(1.0),
-  )
+  crossing = crossings[strolls.to_int_clamped(low: 0) % crossings.size]
+  Scene.of_crossing(game.year, crossing, strolls.floor_mod(1.0))
 }

@@ -33,4 +33,5 @@ test "a stone's weight comes off what the bridge bears" {
   tab.click("Stone")
   click_gap(tab, 12, 13)
   expect tab.texts(css(".bearing")) == ["The bridge bears 16 kg"]
+  expect tab.texts(css(".note strong")) == ["Deck root, bears 26 kg, less 10 for its stone"]
 }

@@ -17,8 +17,9 @@ fn name_of(gap: Gap) -> Str {
 pub fn note_on(bridge: Network, gap: Gap, ahead: Year) -> Note {
   root = bridge.roots[gap] else return note_on_empty(gap)
   facts = [strength_fact(bridge, gap, root), growth_fact(bridge, gap, root), bamboo_fact(root)]
+  stone = if root.has_stone { ", less {root.stone_load()} for its stone" } else { "" }
   Note {
-    title: "{name_of(gap)}, bears {bridge.strength(gap)} kg",
+    title: "{name_of(gap)}, bears {bridge.strength(gap)} kg{stone}",
     facts: tip_facts(root) + facts,
     warning: danger_at(ahead, gap).map(event => warning_of(event)),
   }
@@ -86,7 +87,7 @@ table warning_of(event: Event) -> Text {
   :snapped  => "This monsoon will snap it."
   :rotted   => "It will rot through this year."
   :withered => "It will be cut off from the trees this year, and die."
-  else      => "This monsoon will work its twist loose."
+  else      => "Its twist will work loose this year."
 }
 
 fn phrase_for(event: Event, count: Int) -> Text {

@@ -1,7 +1,9 @@
 // What the page's buttons and keys can ask for.
+import widgets/dialog
 import widgets/shortcuts { Command }
 import ./rules/lattice { Side }
 import ./rules/work { Task }
+import ./saved
 import ./showing { Overlay }
 import ./tending
 import ./tools
@@ -18,6 +20,7 @@ pub live commands = Task.all.map(command_for) + [
   Command { id: Order.undo, label: "Undo", keys: "mod+z" },
   Command { id: Order.move_on, label: "Let the year pass, or skip ahead", keys: "n" },
   Command { id: Order.open(:album), label: "Open the album", keys: "a" },
+  Command { id: Order.open(:help), label: "How to play", keys: "?" },
 ]
 
 pub fn obey(order: Order) {
@@ -34,5 +37,22 @@ pub fn obey(order: Order) {
       showing.pass_year()
     }
     :open(overlay) => showing.open(overlay)
+  }
+}
+
+pub action ask_to_start_over() {
+  skip if running
+
+  detail = "This bridge and its album will be gone, and the new gorge will have its own weather."
+  if await dialog.confirm(
+    "Leave this bridge?",
+    detail: detail,
+    accept: "Start again",
+    decline: "Stay",
+    is_destructive: true,
+  ) {
+    showing.clear()
+    tending.take_up(:lead)
+    saved.start_over()
   }
 }

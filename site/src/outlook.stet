@@ -8,7 +8,10 @@ import ./saved
 
 pub live year_ahead = saved.game.year_ahead()
 pub live counsel = advice.advice_for(saved.game, @year_ahead)
-pub live in_danger = gaps_where(gap => notes.danger_at(@year_ahead, gap) is not none)
+
+// A root that would wither isn't marked, since the work that would save it is on another.
+pub live in_danger =
+  gaps_where(gap => notes.danger_at(@year_ahead, gap) is some(danger) and danger != :withered)
 
 // Each root on the strongest way across is tagged with what it could carry.
 pub live tags = (crossing.judge(saved.game.bridge)?.trail.gaps else []).map(gap => tag_for(gap))

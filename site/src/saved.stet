@@ -20,3 +20,5 @@ pub fn undo_job() {
 }
 
 pub fn end_year() { @slot.change(it => it.end_year()) }
+
+pub fn start_over() { @slot.set(Diary { seed: u32(Random.below(1_000_000)) }) }

@@ -12,7 +12,7 @@ pub var shot: Shot? = none
 pub var share = 0.0
 
 // What's open over the gorge.
-pub type Overlay = album | new_photo(Photo)
+pub type Overlay = album | help | new_photo(Photo)
 
 pub var overlay: Overlay? = none
 
@@ -45,6 +45,12 @@ pub action pass_year() {
 pub fn open(overlay: Overlay) { @overlay = overlay }
 
 pub fn close_overlay() { @overlay = none }
+
+// Stops any film, without the news that would have followed it.
+pub fn clear() {
+  pass_year.stop()
+  (@game_before_film, @shot, @overlay) = (none, none, none)
+}
 
 pub fn skip_ahead() { @is_skipping = true }
 

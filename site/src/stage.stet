@@ -72,7 +72,7 @@ fn paint(pen: Pen, backdrop: Backdrop, seconds: F64) {
     return shot.scene(showing.share).paint(pen, backdrop, seconds)
   }
 
-  film.everyday_scene(saved.game.bridge, showing.regulars, seconds).paint(pen, backdrop, seconds)
+  film.everyday_scene(saved.game, showing.regulars, seconds).paint(pen, backdrop, seconds)
   for tag in outlook.tags { marks.paint_tag(pen, tag) }
   marks.paint_dials(pen, saved.game.bridge)
   for gap in outlook.in_danger { marks.paint_warning(pen, gap) }

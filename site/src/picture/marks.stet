@@ -20,25 +20,32 @@ pub fn paint_targets(pen: Pen, task: Task, targets: [Gap], chosen: Gap?, seconds
   }
 
   for gap in targets {
-    color = if chosen == gap { gold } else { cream }
-    radius = if chosen == gap { 12.0 } else { 9.5 + (seconds * 3.0).sin() }
     if task == :lead {
-      paint_sprout(pen, gap, radius, color)
+      paint_sprout(pen, gap, chosen == gap, seconds)
     } else {
-      ring(pen, gap_middle(gap), radius + 4.0, color)
+      ring(
+        pen,
+        gap_middle(gap),
+        13.0 + (seconds * 3.0).sin(),
+        if chosen == gap { gold } else { cream },
+      )
     }
   }
 }
 
-fn paint_sprout(pen: Pen, gap: Gap, radius: F64, color: Str) {
+// The deck's markers stand out from the rest, since it matters most.
+fn paint_sprout(pen: Pen, gap: Gap, is_chosen: Bool, seconds: F64) {
+  is_deck = lattice.ends_of(gap).is_along(:deck)
+  color = if is_deck { gold } else if is_chosen { cream } else { "rgb(255 248 224 / 0.8)" }
+  radius = if is_chosen { 13.0 } else if is_deck { 11.5 + (seconds * 3.0).sin() } else { 6.5 }
   pen.set_line_dash([1.0, 7.0])
-  line(pen, gap_curve(gap).points(), color, 2.6)
+  line(pen, gap_curve(gap).points(), color, radius * 0.27)
   pen.set_line_dash(List<F64>())
   middle = gap_middle(gap)
-  dot(pen, middle, radius + 1.5, shadow)
+  if is_deck or is_chosen { dot(pen, middle, radius + 1.5, shadow) }
   dot(pen, middle, radius, color)
-  for arm in [at(4.5, 0.0), at(0.0, 4.5)] {
-    line(pen, [middle - arm, middle + arm], "#2c5a3c", 2.2)
+  for arm in [at(radius * 0.45, 0.0), at(0.0, radius * 0.45)] {
+    line(pen, [middle - arm, middle + arm], "#2c5a3c", radius * 0.22)
   }
 }
 
@@ -50,7 +57,7 @@ fn ring(pen: Pen, center: Point, radius: F64, color: Str) {
 
 pub data Tag { gap: Gap, load: Int, is_enough: Bool }
 
-pub fn tag_point(gap: Gap) -> Point { gap_middle(gap) + at(0.0, 25.0) }
+pub fn tag_point(gap: Gap) -> Point { gap_middle(gap) + at(0.0, 24.0) }
 
 pub fn paint_tag(pen: Pen, tag: Tag) {
   center = tag_point(tag.gap)

@@ -1,6 +1,7 @@
 // One villager, who faces east. The figure is drawn with its feet at the origin.
 import browser
 import math { pi }
+import ../story
 import ./brush { Pen, dot, line, oval, shape }
 import ./geometry { Point, at, smoothed }
 
@@ -110,4 +111,22 @@ fn paint_basket(pen: Pen, burden: Burden) {
   }
 
   line(pen, [at(-14.0, -40.0), at(3.0, -55.0)], wicker, 1.4)
+}
+
+const keeper_cloths: List<Text> = ["#a8342c", "#2f6fa8", "#c9822a", "#6a4a9c"]
+
+// The keeper watches from the east landing, and goes gray before she hands the bridge down.
+pub fn paint_keeper(pen: Pen, year: Int) {
+  is_gray = story.generation_in(year + 4) > story.generation_in(year)
+  keeper = Person {
+    cloth: keeper_cloths[(story.generation_in(year) - 1) % keeper_cloths.size],
+    shawl: "#f6ecd0",
+    burden: if is_gray { :stick } else { :nothing },
+    is_gray,
+  }
+
+  pen.save()
+  pen.scale(-1, 1)
+  paint_person(pen, keeper, at(-424.0, -6.0), 0.3)
+  pen.restore()
 }

@@ -6,6 +6,7 @@ import ./banks
 import ./brush { Pen }
 import ./camera { Camera }
 import ./mood { Mood }
+import ./people
 import ./procession { Procession }
 import ./rain
 import ./span
@@ -57,6 +58,7 @@ fn paste(pen: Pen, canvas: HTMLCanvasElement) {
 
 // One instant of the gorge. The bridge is this share of the way from `before` to `after`.
 pub data Scene {
+  year: Int,
   before: Network,
   after: Network,
   share: F64 = 1.0,
@@ -64,10 +66,12 @@ pub data Scene {
   procession: Procession? = none,
 }
 
-pub fn Scene.of(bridge: Network) -> Scene { Scene { before: bridge, after: bridge } }
+pub fn Scene.of(year: Int, bridge: Network) -> Scene {
+  Scene { year, before: bridge, after: bridge }
+}
 
-pub fn Scene.of_crossing(crossing: Crossing, share: F64) -> Scene {
-  Scene { ..Scene.of(crossing.bridge), procession: Procession { crossing, share } }
+pub fn Scene.of_crossing(year: Int, crossing: Crossing, share: F64) -> Scene {
+  Scene { ..Scene.of(year, crossing.bridge), procession: Procession { crossing, share } }
 }
 
 pub fn Scene.paint(self, pen: Pen, backdrop: Backdrop, seconds: F64) {
@@ -77,6 +81,7 @@ pub fn Scene.paint(self, pen: Pen, backdrop: Backdrop, seconds: F64) {
   valley.paint_river(pen, @mood, seconds)
   paste(pen, backdrop.banks)
   span.paint_span(pen, @before, @after, @share)
+  people.paint_keeper(pen, @year)
   if @procession is some(walking) { walking.paint(pen) }
   rain.paint_weather(pen, backdrop.camera, @mood, seconds)
 }

@@ -1,0 +1,34 @@
+import test_tabs { css, role, wait }
+import ./visits { deck_years, open_game }
+
+with test_tabs
+
+test "the game's keys do nothing while the help is open" {
+  tab = open_game(deck_years(2))
+  tab.press("?")
+  expect tab.is_visible("How to grow a bridge")
+  tab.press("n")
+  tab.press("escape")
+  expect tab.count(role(:dialog)) == 0 and tab.texts(css(".date")) == ["Year 3 Dry season"]
+}
+
+test "starting again asks first, and empties the album" {
+  tab = open_game(deck_years(6))
+  tab.click("Help")
+  tab.click("Start in a new gorge")
+  tab.click("Stay")
+  expect tab.texts(css(".date")) == ["Year 7 Dry season"]
+  tab.click("Start in a new gorge")
+  tab.click("Start again")
+  expect tab.texts(css(".date")) == ["Year 1 Dry season"]
+  tab.click("Album")
+  expect tab.count(css(".blank")) == 5
+}
+
+test "starting again in the middle of a year doesn't bring the old bridge's photo" {
+  tab = open_game(deck_years(5))
+  tab.click("Let the year pass")
+  for button in ["Help", "Start in a new gorge", "Start again"] { tab.click(button) }
+  wait(12s)
+  expect tab.count(role(:dialog)) == 0 and tab.texts(css(".date")) == ["Year 1 Dry season"]
+}
