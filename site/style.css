@@ -117,7 +117,10 @@ dialog.paper {
   color: #35291a;
 }
 
-dialog.paper h2 { font: 600 1.6rem/1.2 var(--font-heading) }
+dialog.paper h2 {
+  outline: none;
+  font: 600 1.6rem/1.2 var(--font-heading);
+}
 
 .note {
   max-width: 680px;

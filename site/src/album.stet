@@ -8,9 +8,9 @@ import ./rules/crossing { Party }
 import ./rules/game { Photo }
 import ./story
 
-pub view Album(photos: [Photo], on.close) {
+pub view Album(photos: [Photo], can_look_back: Bool, on.close, on.look_back) {
   <dialog.Dialog class="paper light album" aria-label="Album" on.close={on.close()}>
-    <h2>"The village album"</h2>
+    <h2 tabindex="-1" autofocus>"The village album"</h2>
     <ol>
       for party in Party.all {
         <li>
@@ -21,11 +21,14 @@ pub view Album(photos: [Photo], on.close) {
         </li>
       }
     </ol>
-    <footer><button class="primary" autofocus on.click={on.close()}>"Close"</button></footer>
+    <footer>
+      <button disabled={not can_look_back} on.click={on.look_back()}>"Watch it grow"</button>
+      <button class="primary" on.click={on.close()}>"Close"</button>
+    </footer>
   </dialog.Dialog>
 }
 
-pub view NewPhoto(photo: Photo, on.close) {
+pub view NewPhoto(photo: Photo, on.close, on.look_back) {
   <dialog.Dialog
     class="paper light new-photo"
     aria-label="A new page in the album"
@@ -40,7 +43,12 @@ pub view NewPhoto(photo: Photo, on.close) {
         "Another neighbor comes to help, so each year has one more day of work."
       }
     </p>
-    <footer><button class="primary" autofocus on.click={on.close()}>"Keep growing"</button></footer>
+    <footer>
+      if photo.crossing.party == :village {
+        <button on.click={on.look_back()}>"Watch it grow"</button>
+      }
+      <button class="primary" autofocus on.click={on.close()}>"Keep growing"</button>
+    </footer>
   </dialog.Dialog>
 }
 

@@ -9,7 +9,7 @@ with test_tabs
 test "an empty album says what each crossing will take" {
   tab = open_game(Diary {})
   tab.press("a")
-  expect tab.count(css("figure")) == 0
+  expect tab.count(css("figure")) == 0 and tab.is_disabled("Watch it grow")
   expect tab.texts(css(".blank small"))
     == [25, 70, 160, 360, 600].map(load => "will cross when the bridge bears {load} kg")
 }

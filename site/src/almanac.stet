@@ -9,7 +9,13 @@ pub view Almanac() {
     <p class="date">
       <strong>"Year {showing.shot?.year else showing.game.year}"</strong>
       " "
-      <span>{showing.shot?.season.title else "Dry season"}</span>
+      <span>
+        if showing.shot is some(shot) {
+          {shot.season?.title else "Looking back"}
+        } else {
+          "Dry season"
+        }
+      </span>
     </p>
     <dl>
       <Forecast label="This monsoon" monsoon={showing.game.monsoon_after(0)}/>

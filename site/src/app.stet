@@ -89,7 +89,7 @@ view YearControls() {
       class="ghost icon"
       aria-label="Undo"
       data-tip="Undo"
-      disabled={not saved.can_undo}
+      disabled={showing.is_playing or not saved.can_undo}
       on.click={obey(:undo)}
     >
       <Icon name={icons.undo_2}/>
@@ -104,8 +104,17 @@ view Overlays() {
   overlay = showing.overlay else return
 
   match overlay {
-    :album => <Album photos={showing.game.album} on.close={showing.close_overlay()}/>
+    :album => <Album
+      photos={showing.game.album}
+      can_look_back={saved.game.year > 1 and not showing.is_playing}
+      on.close={showing.close_overlay()}
+      on.look_back={showing.look_back()}
+    />
     :help => <Help on.close={showing.close_overlay()} on.start_over={orders.ask_to_start_over()}/>
-    :new_photo(photo) => <NewPhoto photo={photo} on.close={showing.close_overlay()}/>
+    :new_photo(photo) => <NewPhoto
+      photo={photo}
+      on.close={showing.close_overlay()}
+      on.look_back={showing.look_back()}
+    />
   }
 }

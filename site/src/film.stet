@@ -4,6 +4,7 @@ import ./picture/mood { Mood, mood_of }
 import ./picture/procession { walk_length }
 import ./picture/scene { Scene }
 import ./rules/crossing { Crossing }
+import ./rules/diary { Diary, with_jobs }
 import ./rules/game { Game, Photo }
 import ./rules/network { Network }
 import ./rules/weather { Season }
@@ -11,7 +12,7 @@ import ./rules/year { Year }
 
 pub data Shot {
   year: Int,
-  season: Season,
+  season: Season?,  // It's none in a time-lapse.
   seconds: F64,
   before: Network,
   after: Network,
@@ -64,6 +65,23 @@ pub fn first_crossing(photo: Photo) -> Shot {
     crossing: photo.crossing,
   }
 }
+
+// The whole history of a bridge, with a shot for each year. However long that is, it takes no more
+// than `longest_time_lapse` seconds.
+pub fn time_lapse(diary: Diary) -> List<Shot> {
+  seconds = min(0.5, longest_time_lapse / F64(max(diary.years.size, 1)))
+  var game = Game(diary.seed), shots = List<Shot>()
+  for jobs in diary.years {
+    game = with_jobs(game, jobs)
+    (year, before) = (game.year, game.bridge)
+    game.pass_year()
+    shots.push(Shot { year, season: none, seconds, before, after: game.bridge })
+  }
+
+  shots
+}
+
+const longest_time_lapse = 20.0
 
 // Those who have crossed before, and still can, come by while the keepers work.
 pub fn regulars(game: Game) -> List<Crossing> {

@@ -1,7 +1,5 @@
 .help { width: min(680px, 94vw) }
 
-h2 { outline: none }
-
 h3 {
   margin: 16px 0 0;
   font: 600 1.15rem/1.3 var(--font-heading);

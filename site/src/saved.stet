@@ -11,6 +11,7 @@ live years = @slot.value.years
 live new_year = diary.after_years(@seed, @years)
 
 pub live game = diary.with_jobs(@new_year, @slot.value.jobs)
+pub live record = @slot.value
 pub live can_undo = not @slot.value.jobs.is_empty()
 
 pub fn add_job(job: Job) { @slot.change(it => it.jobs.push(job)) }

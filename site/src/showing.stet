@@ -30,6 +30,7 @@ pub live regulars = film.regulars(saved.game)
 pub action pass_year() {
   skip if running
 
+  if @is_playing { return }
   before = saved.game
   saved.end_year()
   year = before.year_ahead()
@@ -42,6 +43,14 @@ pub action pass_year() {
   if new_photo is some(photo) { @overlay = :new_photo(photo) }
 }
 
+pub action look_back() {
+  skip if running
+
+  if @is_playing { return }
+  @overlay = none
+  await play(film.time_lapse(saved.record), saved.game)
+}
+
 pub fn open(overlay: Overlay) { @overlay = overlay }
 
 pub fn close_overlay() { @overlay = none }
@@ -49,6 +58,7 @@ pub fn close_overlay() { @overlay = none }
 // Stops any film, without the news that would have followed it.
 pub fn clear() {
   pass_year.stop()
+  look_back.stop()
   (@game_before_film, @shot, @overlay) = (none, none, none)
 }
 

@@ -53,3 +53,17 @@ test "the almanac foretells two monsoons" {
   tab = open_game(player.play(4, 5))
   expect tab.texts(css(".forecast")) == ["This monsoon steady", "The next heavy"]
 }
+
+test "the time-lapse runs from the first year to this one, and changes nothing" {
+  tab = open_game(visits.deck_years(6))
+  click_gap(tab, 0, 1)
+  tab.click("Album")
+  tab.click("Watch it grow")
+  expect tab.texts(css(".date")) == ["Year 1 Looking back"]
+  tab.press("ctrl+z")
+  wait(750ms)
+  expect tab.texts(css(".date")) == ["Year 2 Looking back"] and not shows_wood(tab, 12, 13)
+  wait(4s)
+  expect tab.texts(css(".date")) == ["Year 7 Dry season"] and shows_wood(tab, 12, 13)
+  expect saved_jobs(tab) == [visits.job(:lead, 0, 1)]
+}

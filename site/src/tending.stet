@@ -52,6 +52,7 @@ pub fn drag(from: Point, to: Point) {
 pub fn forget_refusal() { @refusal = none }
 
 pub fn undo() {
+  if showing.is_playing { return }
   @refusal = none
   saved.undo_job()
 }
