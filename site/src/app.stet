@@ -12,6 +12,7 @@ import ./orders { obey }
 import ./outlook
 import ./saved
 import ./showing
+import ./sounds
 import ./stage { Stage }
 import ./story
 import ./tending
@@ -55,6 +56,15 @@ view Menu() {
     <button class="ghost small" aria-label="Help" on.click={obey(:open(:help))}>
       <Icon name={icons.circle_question_mark}/>
       "Help"
+    </button>
+    <button
+      class="ghost small icon"
+      aria-label="Sound"
+      data-tip="Sound"
+      aria-pressed={sounds.is_on}
+      on.click={sounds.toggle()}
+    >
+      <Icon name={if sounds.is_on { icons.volume_2 } else { icons.volume_x }}/>
     </button>
   </nav>
 }

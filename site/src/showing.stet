@@ -5,6 +5,7 @@ import ./film { Shot }
 import ./notes
 import ./rules/game { Game, Photo }
 import ./saved
+import ./sounds
 import ./story
 
 // The shot that's playing, and how much of it has gone by.
@@ -68,6 +69,7 @@ fn play(shots: [Shot], before: Game) {
   (@game_before_film, @is_skipping) = (before, false)
   for next in shots {
     (@shot, @share) = (next, 0.0)
+    if not @is_skipping { sounds.accompany(next) }
     await run_for(next.seconds)
   }
 

@@ -5,6 +5,7 @@ import ./rules/lattice { Gap, Side, gaps_where }
 import ./rules/work { Job, Refusal, Task }
 import ./saved
 import ./showing
+import ./sounds
 
 pub var tool = Task.lead
 
@@ -35,7 +36,11 @@ fn work_on(gap: Gap) {
   if showing.is_playing { return }
   job = Job { task: @tool, gap }
   @refusal = saved.game.refusal_of(job)
-  if @refusal is none { saved.add_job(job) }
+  if @refusal is not none { return }
+  saved.add_job(job)
+
+  // The notes climb from the west bank to the east.
+  sounds.pluck(lattice.column_of(lattice.ends_of(gap).west) / 2)
 }
 
 // A drag passes over what doesn't need the tool, and never lifts a stone.
