@@ -117,6 +117,8 @@ dialog.paper {
   color: #35291a;
 }
 
+dialog.paper button:not(.primary, :disabled) { background: #e6d7b2 }
+
 dialog.paper h2 {
   outline: none;
   font: 600 1.6rem/1.2 var(--font-heading);
@@ -143,3 +145,57 @@ dialog.paper h2 {
 }
 
 .toasts { --toasts-inset: 14px calc(50% - 180px) auto calc(50% - 180px) }
+
+@media (max-width: 840px) {
+  .game { padding: 8px }
+
+  .panel { padding-inline: 11px }
+
+  .bar {
+    flex-direction: column;
+    gap: 8px;
+    align-items: stretch;
+    width: min(100%, 440px);
+    padding: 8px;
+  }
+
+  .year-controls { padding-left: 6px }
+
+  .move-on { flex: 1 }
+
+  .advice,
+  .refusal { font-size: 0.98rem }
+
+  .toasts { --toasts-inset: 160px 8px auto 8px }
+}
+
+/* A phone on its side has little room below the span, so the footer is made shorter. */
+@media (max-height: 520px) {
+  .game { padding: 6px }
+
+  .game > footer { gap: 3px }
+
+  .bar {
+    flex-direction: row;
+    align-items: center;
+    width: auto;
+    padding: 4px;
+  }
+
+  .corner {
+    display: flex;
+    flex-direction: row-reverse;
+    align-items: flex-start;
+  }
+
+  .move-on { height: 38px }
+
+  .advice,
+  .refusal,
+  .note {
+    padding-block: 2px;
+    font-size: 0.8rem;
+  }
+
+  .note p:not(.danger-ahead) { display: none }
+}

@@ -43,3 +43,31 @@ dd {
 .heavy dd { color: var(--gold) }
 
 .fierce dd { color: var(--ember) }
+
+@media (max-width: 840px), (max-height: 520px) {
+  .almanac { width: auto }
+
+  h1 { font-size: 0.9rem }
+
+  .date {
+    gap: 6px;
+    font-size: 0.75rem;
+  }
+
+  .date strong { font-size: 1.25rem }
+
+  dl { gap: 10px }
+
+  dt {
+    font-size: 0.68rem;
+    white-space: nowrap;
+  }
+
+  dd { font-size: 0.8rem }
+}
+
+@media (max-height: 520px) {
+  .almanac { padding-block: 4px }
+
+  h1 { display: none }
+}

@@ -25,6 +25,27 @@ progress {
   display: block;
   width: 100%;
   margin: 6px 0;
+  background: rgb(255 255 255 / 0.16);
 }
 
 .bearing { font-size: 0.9rem }
+
+@media (max-width: 840px), (max-height: 520px) {
+  .goal { width: 184px }
+
+  .party {
+    flex-wrap: wrap;
+    gap: 0 6px;
+    font-size: 0.75rem;
+  }
+
+  .party strong { font-size: 0.85rem }
+
+  .bearing { font-size: 0.78rem }
+}
+
+@media (max-height: 520px) {
+  .goal { padding-block: 4px }
+
+  small { display: none }
+}

@@ -62,7 +62,10 @@ fn animate(canvas: HTMLCanvasElement) {
     var seconds = 0.0
     while camera_for(canvas) == camera {
       paint(pen, backdrop, seconds)
-      seconds = (await Window.next_frame()) / 1000.0
+      now = await Window.next_frame()
+
+      // With its clock stopped, the mist, the rain and the passers-by keep still.
+      if not Window.matches_media("(prefers-reduced-motion: reduce)") { seconds = now / 1000.0 }
     }
   }
 }
@@ -73,7 +76,10 @@ fn paint(pen: Pen, backdrop: Backdrop, seconds: F64) {
   }
 
   film.everyday_scene(saved.game, showing.regulars, seconds).paint(pen, backdrop, seconds)
-  for tag in outlook.tags { marks.paint_tag(pen, tag) }
+
+  // A phone shows the span so small that the tags couldn't be read at their usual size.
+  zoom = if backdrop.camera.is_upright() { 1.6 } else { 1.0 }
+  for tag in outlook.tags { marks.paint_tag(pen, tag, zoom) }
   marks.paint_dials(pen, saved.game.bridge)
   for gap in outlook.in_danger { marks.paint_warning(pen, gap) }
   marks.paint_targets(pen, tending.tool, tending.targets, tending.chosen, seconds)

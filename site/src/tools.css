@@ -69,3 +69,20 @@
 }
 
 .suns i.spent { background: rgb(255 255 255 / 0.16) }
+
+@media (max-width: 840px) {
+  .tool {
+    flex: 1;
+    width: auto;
+    min-width: 56px;
+    font-size: 0.8rem;
+  }
+}
+
+@media (max-height: 520px) {
+  .tool { padding: 3px 4px }
+
+  .tool small { display: none }
+
+  .tool :global(svg) { margin: 0 }
+}

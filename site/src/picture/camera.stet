@@ -9,8 +9,17 @@ const least_height = 720.0
 // A narrow window shows little more than the span, so that the roots are as large as they can be.
 pub fn Camera.fitting(width: F64, height: F64) -> Camera {
   scale = min(width / width.clamp(930.0, 1280.0), height / min(least_height, height * 1.4))
-  Camera { width, height, scale, origin: at(width / 2.0, height * 0.48) }
+
+  // In an upright window, the controls are stacked higher below the span.
+  Camera {
+    width,
+    height,
+    scale,
+    origin: at(width / 2.0, height * (if height > width { 0.41 } else { 0.48 })),
+  }
 }
+
+pub fn Camera.is_upright(self) -> Bool { @height > @width }
 
 // The same view, on a canvas that has `ratio` times as many pixels each way.
 pub fn Camera.sharpened(self, ratio: F64) -> Camera {

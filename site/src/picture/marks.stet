@@ -59,15 +59,14 @@ pub data Tag { gap: Gap, load: Int, is_enough: Bool }
 
 pub fn tag_point(gap: Gap) -> Point { gap_middle(gap) + at(0.0, 24.0) }
 
-pub fn paint_tag(pen: Pen, tag: Tag) {
-  center = tag_point(tag.gap)
-  line(
-    pen,
-    [center - at(15.0, 0.0), center + at(15.0, 0.0)],
-    if tag.is_enough { "#1f5c3a" } else { "#f5cd68" },
-    17.0,
-  )
-  write(pen, "{tag.load} kg", center, 11, if tag.is_enough { cream } else { "#33240a" })
+pub fn paint_tag(pen: Pen, tag: Tag, zoom: F64) {
+  (paper, print) = if tag.is_enough { ("#1f5c3a", cream) } else { ("#f5cd68", "#33240a") }
+  pen.save()
+  pen.translate(tag_point(tag.gap).x, tag_point(tag.gap).y)
+  pen.scale(zoom, zoom)
+  line(pen, [at(-15.0, 0.0), at(15.0, 0.0)], paper, 17.0)
+  write(pen, "{tag.load} kg", at(0.0, 0.0), 11, print)
+  pen.restore()
 }
 
 pub fn warning_point(gap: Gap) -> Point { gap_curve(gap).point(0.27) + at(0.0, -6.0) }
