@@ -84,7 +84,7 @@ fn camera_for(party: Party) -> Camera {
 }
 
 fn develop(canvas: HTMLCanvasElement, photo: Photo) {
-  camera = camera_for(photo.crossing.party)
-  Scene.of_crossing(photo.year, photo.crossing, 0.5)
-    .paint(scene.fitted_pen(canvas, camera), Backdrop(camera), 0.0)
+  var backdrop = Backdrop(camera_for(photo.crossing.party))
+  pen = scene.fitted_pen(canvas, backdrop.camera)
+  Scene.of_crossing(photo.year, photo.crossing, 0.5).paint(pen, edit backdrop, 0.0)
 }

@@ -58,10 +58,10 @@ fn camera_for(canvas: HTMLCanvasElement) -> Camera {
 fn animate(canvas: HTMLCanvasElement) {
   loop {
     camera = camera_for(canvas)
-    (pen, backdrop) = (scene.fitted_pen(canvas, camera), Backdrop(camera))
-    var seconds = 0.0
+    pen = scene.fitted_pen(canvas, camera)
+    var backdrop = Backdrop(camera), seconds = 0.0
     while camera_for(canvas) == camera {
-      paint(pen, backdrop, seconds)
+      paint(pen, edit backdrop, seconds)
       now = await Window.next_frame()
 
       // With its clock stopped, the mist, the rain and the passers-by keep still.
@@ -70,12 +70,12 @@ fn animate(canvas: HTMLCanvasElement) {
   }
 }
 
-fn paint(pen: Pen, backdrop: Backdrop, seconds: F64) {
+fn paint(pen: Pen, edit backdrop: Backdrop, seconds: F64) {
   if showing.shot is some(shot) {
-    return shot.scene(showing.share).paint(pen, backdrop, seconds)
+    return shot.scene(showing.share).paint(pen, edit backdrop, seconds)
   }
 
-  film.everyday_scene(saved.game, showing.regulars, seconds).paint(pen, backdrop, seconds)
+  film.everyday_scene(saved.game, showing.regulars, seconds).paint(pen, edit backdrop, seconds)
 
   // A phone shows the span so small that the tags couldn't be read at their usual size.
   zoom = if backdrop.camera.is_upright() { 1.6 } else { 1.0 }

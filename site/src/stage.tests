@@ -47,3 +47,14 @@ test "the gorge keeps still for someone who has asked for less motion" {
     expect (mist.map(point => color_at(tab, point)) == before) == is_reduced
   }
 }
+
+test "a root is drawn as soon as it's led, and goes when that's undone" {
+  tab = open_game(player.play(4, 0))
+  visits.click_gap(tab, 9, 1)
+  tab.click("Clear rot")
+  test_tabs.wait(300ms)
+  expect shows_wood(tab, 9, 1, along: 0.15)
+  tab.click("Undo")
+  test_tabs.wait(300ms)
+  expect not shows_wood(tab, 9, 1, along: 0.15)
+}

@@ -14,14 +14,31 @@ import ./trees
 import ./valley
 
 // The parts that never move take the longest to paint, so they're painted once and kept.
-pub data Backdrop { camera: Camera, hills: HTMLCanvasElement, banks: HTMLCanvasElement }
+pub type Backdrop {
+  pub readonly camera: Camera,
+  hills: HTMLCanvasElement,
+  banks: HTMLCanvasElement,
+  span: HTMLCanvasElement,
+  painted_bridge: Network = Network(),
+}
 
 pub fn Backdrop.new(camera: Camera) -> Backdrop {
   Backdrop {
     camera,
     hills: layer(camera, pen => valley.paint_hills(pen, camera)),
     banks: layer(camera, paint_banks),
+    span: layer(camera, _ => {}),
   }
+}
+
+// A bridge that isn't growing is kept too, until it changes.
+fn Backdrop.paint_resting(edit self, pen: Pen, bridge: Network) {
+  if bridge != @painted_bridge {
+    span.paint_span(fitted_pen(@span, @camera), bridge, bridge, 1.0)
+    @painted_bridge = bridge
+  }
+
+  paste(pen, @span)
 }
 
 fn paint_banks(pen: Pen) {
@@ -74,13 +91,18 @@ pub fn Scene.of_crossing(year: Int, crossing: Crossing, share: F64) -> Scene {
   Scene { ..Scene.of(year, crossing.bridge), procession: Procession { crossing, share } }
 }
 
-pub fn Scene.paint(self, pen: Pen, backdrop: Backdrop, seconds: F64) {
+pub fn Scene.paint(self, pen: Pen, edit backdrop: Backdrop, seconds: F64) {
   valley.paint_sky(pen, backdrop.camera, @mood, seconds)
   paste(pen, backdrop.hills)
   valley.paint_mist(pen, seconds)
   valley.paint_river(pen, @mood, seconds)
   paste(pen, backdrop.banks)
-  span.paint_span(pen, @before, @after, @share)
+  if @before == @after {
+    backdrop.paint_resting(pen, @after)
+  } else {
+    span.paint_span(pen, @before, @after, @share)
+  }
+
   people.paint_keeper(pen, @year)
   if @procession is some(walking) { walking.paint(pen) }
   rain.paint_weather(pen, backdrop.camera, @mood, seconds)
