@@ -27,7 +27,10 @@ view Page() {
   <main
     class="game dark"
     on.keydown={
-      if not event.repeat and @listener.press(event, orders.commands) is some(order) { obey(order) }
+      order = @listener.press(event, orders.commands) else return
+
+      // An arrow key may be held down, but holding N mustn't pass year after year.
+      if not event.repeat or order is :step_to(_) { obey(order) }
     }
   >
     <Stage/>

@@ -2,6 +2,7 @@ import test_tabs { css }
 import ./picture/layout { gap_middle, spot_point }
 import ./rules/diary { Diary }
 import ./rules/helpers { between }
+import ./rules/lattice { ends_of }
 import ./rules/player
 import ./visits { click_gap, days_left, gorge, job, open_game, pixel_of, point_to, saved_jobs }
 
@@ -89,4 +90,46 @@ test "the game goes on when nothing more can be saved" {
   click_gap(tab, 9, 10)
   click_gap(tab, 15, 16)
   expect days_left(tab) == "2 days left"
+}
+
+test "a held arrow key goes on through the places" {
+  tab = open_game(Diary {})
+  tab.key_down("right")
+  for _ in 0..4 { tab.key_repeat("right") }
+  tab.key_up("right")
+  tab.press("enter")
+  expect saved_jobs(tab) == [job(:lead, 9, 10)]
+}
+
+test "a new player gets the first child across in six years" {
+  set_time_limit(120s)
+  tab = test_tabs.open_tab("/")
+  tab.set_frame_rate(4)
+  for jobs in visits.deck_years(6).years {
+    expect tab.texts(css(".bearing")) == ["The banks aren't joined"]
+    for planned in jobs {
+      tab.click(tools.label_of(planned.task))
+      click_gap(tab, ends_of(planned.gap).west, ends_of(planned.gap).east)
+    }
+
+    tab.click("Let the year pass")
+    tab.click("Skip ahead")
+    test_tabs.wait(500ms)
+  }
+
+  expect tab.is_visible("The first child")
+}
+
+test "a save that can't be read starts a new game" {
+  tab = open_game(Diary {})
+  tab.store(:local, "diary", `{"seed":4,"years":[[{"task":"lead","gap":51}]]}`)
+  tab.reload()
+  expect tab.texts(css(".date")) == ["Year 1 Dry season"]
+}
+
+test "nothing that's pressed at random breaks the page" {
+  set_time_limit(120s)
+  tab = open_game(player.play(4, 9))
+  tab.run_random_steps(40)
+  expect tab.count(gorge()) == 1
 }
