@@ -18,6 +18,7 @@ test "the child waits until the middle has fused, and then crosses" {
   expect goal(tab) == ["Waiting to cross", "A child 25 kg", "The banks aren't joined"]
   tab.click("Let the year pass")
   expect test_tabs.becomes_true(6s, () => tab.is_visible("Crossing now"))
+  expect goal(tab) == ["Crossing now", "A child 25 kg", "The bridge bears 26 kg"]
   expect not shows_child(tab)
   wait(3250ms)
   expect shows_child(tab)
@@ -26,6 +27,7 @@ test "the child waits until the middle has fused, and then crosses" {
   // The middle root sprouted with 2 kg of wood, and has put on 8 kg in each of three years.
   expect goal(tab) == ["Waiting to cross", "A full basket 70 kg", "The bridge bears 26 kg"]
   expect tab.attribute(css("progress"), "max") == "70"
+  expect tab.attribute(css("progress"), "value") == "26"
 }
 
 test "a stone's weight comes off what the bridge bears" {

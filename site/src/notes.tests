@@ -83,4 +83,10 @@ test "the tags tell the roots that could carry the next party from those that co
 
   // Two years of footsteps have brought the end roots to 74 kg, and no other past 66.
   expect is_amber == [false, true, true, true, true, true, false]
+
+  // A stone takes 10 kg from that.
+  tab.click("Stone")
+  click_gap(tab, 9, 10)
+  wait(300ms)
+  expect color_at(tab, tag_point(between(9, 10)) + at(-20.0, 0.0)).r > 200
 }

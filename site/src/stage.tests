@@ -1,7 +1,13 @@
-import test_tabs
-import ./picture/geometry { at }
+import math
+import test_tabs { BrowserTab, css, wait }
+import ./picture/geometry { at, polar }
+import ./picture/layout
+import ./picture/marks
+import ./rules/diary { Diary }
+import ./rules/helpers { between }
+import ./rules/lattice
 import ./rules/player
-import ./visits { color_at, open_game, shows_wood }
+import ./visits { click_gap, color_at, deck_years, open_game, pixel_of, shows_wood }
 
 with test_tabs
 
@@ -16,7 +22,7 @@ test "a root is drawn in each gap that has one, and in no other" {
 
   // This puts away the golden line that marks where a root could be led.
   tab.click("Clear rot")
-  test_tabs.wait(300ms)
+  wait(300ms)
   deck = List.filled_by(7, i => shows_wood(tab, 9 + i, 10 + i))
   expect deck == [true, true, true, false, true, true, true]
   expect shows_wood(tab, 0, 1) and not shows_wood(tab, 7, 8) and not shows_wood(tab, 18, 19)
@@ -27,10 +33,10 @@ test "on a phone, held either way, nothing spills over or covers the span" {
   tab = open_game(player.play(4, 21))
   for (width, height) in [(375, 667), (844, 390)] {
     tab.resize(width, height)
-    corner = visits.pixel_of(tab, at(-400.0, -95.0))
-    size = visits.pixel_of(tab, at(400.0, 105.0)) - corner
+    corner = pixel_of(tab, at(-400.0, -95.0))
+    size = pixel_of(tab, at(400.0, 105.0)) - corner
     span = test_tabs.BoundingBox { x: corner.x, y: corner.y, width: size.x, height: size.y }
-    for panel in tab.bounding_boxes(test_tabs.css(".panel")) {
+    for panel in tab.bounding_boxes(css(".panel")) {
       expect not panel.overlaps(span) and panel.x >= 0.0 and panel.x + panel.width <= F64(width)
     }
   }
@@ -41,20 +47,55 @@ test "the gorge keeps still for someone who has asked for less motion" {
   mist = List.filled_by(5, i => at(-200.0 + F64(i) * 100.0, 75.0))
   for is_reduced in [false, true] {
     tab.set_reduced_motion(is_reduced)
-    test_tabs.wait(500ms)
+    wait(500ms)
     before = mist.map(point => color_at(tab, point))
-    test_tabs.wait(3s)
+    wait(3s)
     expect (mist.map(point => color_at(tab, point)) == before) == is_reduced
   }
 }
 
 test "a root is drawn as soon as it's led, and goes when that's undone" {
   tab = open_game(player.play(4, 0))
-  visits.click_gap(tab, 9, 1)
+  click_gap(tab, 9, 1)
   tab.click("Clear rot")
-  test_tabs.wait(300ms)
+  wait(300ms)
   expect shows_wood(tab, 9, 1, along: 0.15)
   tab.click("Undo")
-  test_tabs.wait(300ms)
+  wait(300ms)
   expect not shows_wood(tab, 9, 1, along: 0.15)
+}
+
+// Whether the color is anywhere along the middle of a deck root, at this height above its line.
+fn deck_shows(
+  tab: BrowserTab,
+  west: lattice.Spot,
+  height: F64,
+  is_it: fn(test_tabs.TestColor) -> Bool,
+) -> Bool {
+  curve = layout.gap_curve(between(west, west + 1))
+  geometry
+    .sample(8, t => curve.point(0.2 + t * 0.6) - at(0.0, height))
+    .any(point => is_it(color_at(tab, point)))
+}
+
+test "a stone, rot and new bamboo are each drawn on their own root" {
+  set_time_limit(120s)
+  jobs = [visits.job(:stone, 9, 10), visits.job(:bamboo, 10, 11)]
+  tab = open_game(Diary { ..deck_years(6), jobs })
+  roots = [9, 10, 14]
+  expect roots.map(west => deck_shows(tab, west, 8.0, it => (it.r, it.g, it.b) == (169, 178, 176)))
+    == [true, false, false]
+  expect roots.map(west => deck_shows(tab, west, -6.5, it => (it.r, it.g, it.b) == (176, 208, 84)))
+    == [false, true, false]
+  expect roots.map(west => deck_shows(tab, west, 0.0, it => it.r < 80 and it.b > it.g))
+    == [false, false, true]
+}
+
+test "a twist's dial is two thirds full after four seasons" {
+  tab = open_game(deck_years(5))
+  center = marks.dial_point(between(12, 13), :east)
+  is_filled = [0.1, 0.55, 0.85].map(
+    turn => color_at(tab, center + polar((turn - 0.25) * math.tau, 9.0)).r > 180
+  )
+  expect is_filled == [true, true, false]
 }

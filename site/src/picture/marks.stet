@@ -83,12 +83,16 @@ pub fn paint_warning(pen: Pen, gap: Gap) {
   write(pen, "!", center + at(0.0, 1.0), 13, "white")
 }
 
+pub fn dial_point(gap: Gap, heading: lattice.Side) -> Point {
+  layout.root_curve(gap, heading).point(0.7) + at(0.0, -15.0)
+}
+
 // A dial on each twist fills as its seasons in contact go by.
 pub fn paint_dials(pen: Pen, bridge: Network) {
   for gap in 0..lattice.gap_count {
     root = bridge.roots[gap] else continue
     :twisted(held) = root.tip else continue
-    center = layout.root_curve(gap, root.heading).point(0.7) + at(0.0, -15.0)
+    center = dial_point(gap, root.heading)
     dot(pen, center, 10.0, "#1b3328")
     swept = F64(held) / F64(seasons_to_fuse) * tau
     line(

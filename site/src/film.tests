@@ -1,0 +1,12 @@
+import ./visits { deck_years, job }
+
+test "a child who has crossed before stays off a bridge that's no longer strong enough" {
+  expect regulars(deck_years(6).game()).map(regular => regular.party) == [crossing.Party.child]
+  weighed_down = Diary { ..deck_years(6), jobs: [job(:stone, 12, 13)] }.game()
+  expect everyday_scene(weighed_down, regulars(weighed_down), 11.0).procession is none
+}
+
+test "the time-lapse of a very long game is no longer than any other" {
+  shots = time_lapse(Diary { years: List.filled(160, []) })
+  expect shots.size == 160 and shots.all(shot => shot.seconds == 0.125)
+}
