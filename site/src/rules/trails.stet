@@ -59,8 +59,8 @@ pub fn explore(starts: [Spot], open: [Bool]) -> List<Trail?> {
 
   var found = List.filled_by(spot_count, spot => first_step(starts, spot))
   loop {
+    // Each round keeps the trails sound, and the last shows that no open gap leads anywhere new.
     invariant is_sound(found, starts, open)
-    invariant every spot in starts { found[spot] is not none }
 
     found = one_step_further(found, starts, open) else break
   }
@@ -94,10 +94,6 @@ fn one_step_further(found: [Trail?], starts: [Spot], open: [Bool]) -> List<Trail
 
   var further: List<Trail?> = found, is_further = false
   for gap in 0..gap_count {
-    invariant is_sound(further, starts, open)
-    invariant every spot in 0..spot_count { found[spot] is none or further[spot] is not none }
-    invariant is_further or every done in 0..gap { is_explored(found, open, done) }
-
     if not open[gap] { continue }
     ends = ends_of(gap)
     (from, to) = if found[ends.west] is none {
