@@ -60,7 +60,11 @@ fn if_fed(found: Root?, gap: Gap, lifelines: [Trail?]) -> Root? {
 }
 
 // Whether there's living wood at this spot, not counting tips that have yet to join it.
-pub fn Network.has_wood_at(self, spot: Spot) -> Bool { @lifelines[spot] is not none }
+pub fn Network.has_wood_at(self, spot: Spot) -> Bool {
+  claim result == any trail: Trail { trail.end() == spot and carries_sap(trail, @roots) }
+
+  @lifelines[spot] is not none
+}
 
 pub fn Network.steps_from_tree(self, spot: Spot) -> Int? { @lifelines[spot]?.gaps.size }
 
@@ -69,12 +73,29 @@ pub fn Network.is_closed(self, triangle: lattice.Triangle) -> Bool {
 }
 
 pub fn Network.brace_count(self, gap: Gap) -> Int {
+  claim result == triangles.count(triangle => braces(triangle, gap, @roots))
+
   if not is_joined(@roots[gap]) { return 0 }
   triangles.count(triangle => triangle.touches(gap) and @is_closed(triangle))
 }
 
+// A triangle braces a joined root that it touches, once all of its own sides are joined.
+spec fn braces(triangle: lattice.Triangle, gap: Gap, roots: [Root?]) -> Bool {
+  require roots.size == gap_count
+
+  roots[gap]?.tip is some(:settled | :fused)
+    and triangle.touches(gap)
+    and every side in triangle.sides { roots[side]?.tip is some(:settled | :fused) }
+}
+
 // The weight that the root in this gap bears.
 pub fn Network.strength(self, gap: Gap) -> Int {
+  // That's its wood, less a quarter for each year of rot, plus a fifth for each triangle.
+  claim match @roots[gap] {
+    some(root) => result == root.wood * (4 - root.rot) / 4 * (5 + @brace_count(gap)) / 5
+    none => result == 0
+  }
+
   root = @roots[gap] else return 0
   root.sound_wood() * (100 + brace_percent * @brace_count(gap)) / 100
 }

@@ -33,16 +33,30 @@ pub data Root {
 }
 
 // Where the root sprouted, if it's in this gap.
-pub fn Root.base_spot(self, gap: Gap) -> Spot { ends_of(gap).on(@heading.opposite()) }
+pub fn Root.base_spot(self, gap: Gap) -> Spot {
+  claim result == if @heading == :east { ends_of(gap).west } else { ends_of(gap).east }
 
-pub fn Root.tip_spot(self, gap: Gap) -> Spot { ends_of(gap).on(@heading) }
+  ends_of(gap).on(@heading.opposite())
+}
+
+pub fn Root.tip_spot(self, gap: Gap) -> Spot {
+  claim result == if @heading == :east { ends_of(gap).east } else { ends_of(gap).west }
+
+  ends_of(gap).on(@heading)
+}
 
 // Whether living wood runs right through it. Only such a root passes on sap, or can be walked on.
-pub fn Root.is_joined(self) -> Bool { @tip is :settled | :fused }
+pub fn Root.is_joined(self) -> Bool {
+  claim result == (@tip == :settled or @tip == :fused)
+
+  @tip is :settled | :fused
+}
 
 pub fn Root.sound_wood(self) -> Int { @wood * (rotted_through - @rot) / rotted_through }
 
 pub fn Root.stone_load(self) -> Int {
+  claim if @has_stone { result == 10 } else { result == 0 }
+
   if @has_stone { stone_weight } else { 0 }
 }
 
