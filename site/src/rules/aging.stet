@@ -81,12 +81,32 @@ pub fn rot_after(network: Network, gap: Gap, root: Root, conditions: Conditions)
   if is_infected { root.rot + 1 } else { 0 }
 }
 
+// There's a root in this gap, and the season neither snaps it nor rots it through.
+pub spec fn withstands(network: Network, gap: Gap, conditions: Conditions) -> Bool {
+  root = network.roots[gap] else return false
+  match conditions.season {
+    :monsoon => conditions.weather.monsoon.force_on(gap) <= network.strength(gap) + 5 * root.bamboo
+    :autumn => root.rot < 3 or root.tip is :reaching(_)
+    :spring | :winter => true
+  }
+}
+
+// A season never thins a root, heals its rot, renews its bamboo or moves its stone.
+pub spec fn is_older(before: Root, after: Root, season: Season) -> Bool {
+  after.heading == before.heading
+    and after.has_stone == before.has_stone
+    and after.bamboo == max(before.bamboo - 1, 0)
+    and before.wood <= after.wood <= before.wood + 4
+    and before.rot <= after.rot <= before.rot + (if season == :autumn { 1 } else { 0 })
+}
+
 // The root in this gap a season later, or none if it has snapped or rotted through.
 pub fn aged(network: Network, gap: Gap, conditions: Conditions) -> Root? {
+  claim (result is not none) == withstands(network, gap, conditions)
   claim if result is some(after) {
     network.roots[gap] is some(before)
       and after.tip == before.tip
-      and after.heading == before.heading
+      and is_older(before, after, conditions.season)
   }
 
   root = try network.roots[gap]

@@ -1,41 +1,35 @@
 // What a season does to the tips of the roots. Roots fuse only after they've stayed in contact for
 // `seasons_to_fuse` seasons in a row.
 import ./aging { Conditions }
-import ./lattice { Gap, gap_count, spot_count }
+import ./lattice { Gap, Spot, gap_count, spot_count }
 import ./network { Network, keeps_wood, loses_nothing }
 import ./root { Root, Tip, seasons_to_fuse, seasons_to_reach }
+import ./season { is_season, settles_singly, stays_fed, touches_only_wood }
 import ./weather { Season }
 
 // The whole bridge a season later. Roots that snap or rot go first, and those that they cut off
 // die with them, so a tip can't count a season against wood that has died in it.
 pub fn after_season(network: Network, conditions: Conditions) -> Network {
-  claim every gap in 0..gap_count {
-    if result.roots[gap] is some(after) {
-      network.roots[gap] is some(before) and is_earned(before.tip, after.tip)
-    }
-  }
+  claim is_season(network, conditions, result)
 
-  // A season counts only if there was living wood against the tip at its start and at its end.
-  claim every gap in 0..gap_count {
-    if result.roots[gap] is some(after) and network.roots[gap] is some(before) {
-      if before.tip is :twisted(_) and after.tip is :twisted(_) | :fused {
-        network.has_wood_at(after.tip_spot(gap)) and result.has_wood_at(after.tip_spot(gap))
-      }
-    }
-  }
-
-  survivors = Network.of(List.filled_by(gap_count, gap => aging.aged(network, gap, conditions)))
+  standing = List.filled_by(gap_count, gap => aging.aged(network, gap, conditions))
+  survivors = Network.of(standing)
   proof keeps_wood(survivors, network)
-  advance_tips(survivors, conditions.season)
-}
-
-// A twist's count goes up by one a season, and only a full count makes a fusion.
-pub spec fn is_earned(before: Tip, after: Tip) -> Bool {
-  match after {
-    :twisted(held) => before is :twisted(was) and held == was + 1
-    :fused => before is :fused or (before is :twisted(was) and was + 1 >= seasons_to_fuse)
-    else => true
+  prove every spot in 0..spot_count {
+    if survivors.has_wood_at(spot) { stays_fed(network, conditions, spot) }
   }
+
+  prove every spot in 0..spot_count {
+    if stays_fed(network, conditions, spot) { survivors.has_wood_at(spot) }
+  }
+
+  later = advance_tips(survivors, conditions.season)
+  prove season.keeps_the_living(network, conditions, later)
+  prove season.fuses_only_in_contact(network, later)
+  prove season.fuses_on_time(network, conditions, later)
+  prove season.settles_only_where_empty(network, conditions, later)
+  prove settles_singly(network, later)
+  later
 }
 
 fn advance_tips(network: Network, season: Season) -> Network {
@@ -43,35 +37,41 @@ fn advance_tips(network: Network, season: Season) -> Network {
     if network.has_wood_at(spot) { result.has_wood_at(spot) }
   }
 
-  claim every gap in 0..gap_count {
-    if result.roots[gap] is some(after) {
-      network.roots[gap] is some(before)
-        and after.heading == before.heading
-        and is_earned(before.tip, after.tip)
-        and if before.tip is :twisted(_) and after.tip is :twisted(_) | :fused {
-          network.has_wood_at(before.tip_spot(gap))
-        }
-    }
-  }
-
-  // Settling is no way round fusing: a tip settles only on an empty spot, and only one does.
-  claim every gap in 0..gap_count {
-    if has_just_settled(network, result, gap) and network.roots[gap] is some(root) {
-      not network.has_wood_at(root.tip_spot(gap)) and every earlier in 0..gap {
-        if has_just_settled(network, result, earlier) and network.roots[earlier] is some(other) {
-          other.tip_spot(earlier) != root.tip_spot(gap)
-        }
-      }
-    }
-  }
+  claim every gap in 0..gap_count { result.roots[gap] == advanced(network, gap, season) }
+  claim settles_singly(network, result)
+  claim touches_only_wood(result)
 
   roots = List.filled_by(gap_count, gap => advanced(network, gap, season))
   proof loses_nothing(network, roots)
-  Network.of(roots)
+  later = Network.of(roots)
+  prove every gap in 0..gap_count {
+    if arrival_at(network, gap) is some(spot) { later.has_wood_at(spot) }
+  } by {
+    spec first = first_to_arrive(network, gap, 0)
+    prove later.roots[first] == advanced(network, first, season)
+    prove network.roots[first] is some(root) and is_first_there(network, first, root)
+    prove arrival_at(network, gap) is some(spot)
+      and (network.has_wood_at(spot) or later.roots[first]?.tip == some(:settled))
+    prove later.roots[first] is some(root) and root.tip_spot(first) == arrival_at(network, gap)
+  }
+
+  later
 }
 
-spec fn has_just_settled(before: Network, after: Network, gap: Gap) -> Bool {
-  before.roots[gap]?.tip != some(:settled) and after.roots[gap]?.tip == some(:settled)
+spec fn arrival_at(network: Network, gap: Gap) -> Spot? {
+  root = try network.roots[gap]
+  if has_arrived(root) { root.tip_spot(gap) } else { none }
+}
+
+// Of the tips that arrive where this gap's does, the one that would take the spot if it were empty.
+spec fn first_to_arrive(network: Network, gap: Gap, from: Gap) -> Gap {
+  require from <= gap
+  decreases gap - from
+  claim arrival_at(network, result) == arrival_at(network, gap)
+  claim every earlier in from..result { arrival_at(network, earlier) != arrival_at(network, gap) }
+
+  if arrival_at(network, from) == arrival_at(network, gap) { return from }
+  first_to_arrive(network, gap, from + 1)
 }
 
 fn advanced(network: Network, gap: Gap, season: Season) -> Root? {
@@ -80,13 +80,6 @@ fn advanced(network: Network, gap: Gap, season: Season) -> Root? {
 }
 
 fn next_tip(network: Network, gap: Gap, root: Root, season: Season) -> Tip {
-  // A twist that's still held does go on, and fuses as soon as its time is up.
-  claim if root.tip is :twisted(held)
-      and network.has_wood_at(root.tip_spot(gap))
-      and root.bamboo > 0 {
-    if held + 1 >= seasons_to_fuse { result is :fused } else { result is :twisted(_) }
-  }
-
   if root.is_joined() { return root.tip }
   if root.tip is :reaching(crept) and not has_arrived(root) { return :reaching(crept + 1) }
   if not network.has_wood_at(root.tip_spot(gap)) {
@@ -109,6 +102,9 @@ fn has_arrived(root: Root) -> Bool {
 
 // If several tips get to an empty spot together, the one in the first gap takes it.
 fn is_first_there(network: Network, gap: Gap, root: Root) -> Bool {
+  claim result
+    == every earlier in 0..gap { arrival_at(network, earlier) != some(root.tip_spot(gap)) }
+
   for earlier in 0..gap {
     other = network.roots[earlier] else continue
     if has_arrived(other) and other.tip_spot(earlier) == root.tip_spot(gap) { return false }

@@ -23,6 +23,10 @@ pub type Network { pub readonly roots: List<Root?>, lifelines: List<Trail?> }
   claim every gap in 0..gap_count {
     if @roots[gap] is some(root) { @lifelines[root.base_spot(gap)] is not none }
   }
+  // A joined root passes the sap on to its tip.
+  claim every gap in 0..gap_count {
+    if @roots[gap] is some(root) and root.is_joined() { @lifelines[root.tip_spot(gap)] is not none }
+  }
 
 pub spec fn carries_sap(trail: Trail, roots: [Root?]) -> Bool {
   tree_spots.has(trail.start())

@@ -57,6 +57,8 @@ pub fn explore(starts: [Spot], open: [Bool]) -> List<Trail?> {
     }
   }
 
+  claim every gap in 0..gap_count { is_explored(result, open, gap) }
+
   var found = List.filled_by(spot_count, spot => first_step(starts, spot))
   loop {
     // Each round keeps the trails sound, and the last shows that no open gap leads anywhere new.
