@@ -4,7 +4,7 @@ import ./crossing { Crossing, Party }
 import ./network { Network }
 import ./weather { Monsoon, Seed }
 import ./work { Job, Refusal }
-import ./year { Year }
+import ./year { Year, is_later }
 
 const first_days = 6
 
@@ -48,9 +48,21 @@ pub fn Game.work(edit self, job: Job) {
 }
 
 // What will happen if the year passes with the bridge as it is.
-pub fn Game.year_ahead(self) -> Year { Year.of(@bridge, weather.weather_in(@seed, @year)) }
+pub fn Game.year_ahead(self) -> Year {
+  claim result.stages[0].before == @bridge and result.weather == weather.weather_in(@seed, @year)
+
+  // The almanac never foretells one monsoon and sends another.
+  claim result.weather.monsoon == @monsoon_after(0)
+
+  Year.of(@bridge, weather.weather_in(@seed, @year))
+}
 
 pub fn Game.pass_year(edit self) {
+  // The year that passes is the one that was foreseen, and nothing else happens to the bridge.
+  claim @bridge == (old self).year_ahead().stages[3].after
+  claim is_later(old @bridge, @bridge, 4)
+  claim @year == old @year + 1 and @seed == old @seed
+
   // A photo is never lost or changed, and a new one shows this bridge.
   claim @album[..(old @album).size] == old @album
   claim every photo in @album[(old @album).size..] { photo.crossing.bridge == @bridge }

@@ -4,13 +4,28 @@ import ./crossing { Crossing }
 import ./fusing
 import ./lattice { Gap, gap_count }
 import ./network { Network }
+import ./season { is_season }
 import ./weather { Season, Weather }
 
-pub data Stage { conditions: Conditions, before: Network, after: Network }
+// One season of a bridge. It can't be made from any two bridges but those that the rules allow.
+pub type Stage {
+  pub readonly conditions: Conditions,
+  pub readonly before: Network,
+  pub readonly after: Network,
+}
+  claim is_season(@before, @conditions, @after)
 
-pub data Year { weather: Weather, stages: List<Stage> } where stages.size == 4
+pub type Year { pub readonly weather: Weather, pub readonly stages: List<Stage> }
+  // A year is the four seasons in order, all in its own weather.
+  claim @stages.size == 4 and every i in 0..4 {
+    Int(@stages[i].conditions.season) == i and @stages[i].conditions.weather == @weather
+  }
+  // Nothing happens to the bridge between one season and the next.
+  claim every i in 1..4 { @stages[i].before == @stages[i - 1].after }
 
 pub fn Year.of(bridge: Network, weather: Weather) -> Year {
+  claim result.stages[0].before == bridge and result.weather == weather
+
   var stages = List<Stage>(), before = bridge
   for season in Season.all {
     conditions = Conditions { season, weather, trodden: trodden_gaps(before) }
@@ -27,7 +42,36 @@ pub fn trodden_gaps(bridge: Network) -> List<Gap> {
   Crossing.find(bridge, :child)?.trail.gaps else []
 }
 
-pub fn Year.bridge_at_end(self) -> Network { @stages[3].after }
+pub fn Year.bridge_at_end(self) -> Network {
+  claim result == @stages[3].after and is_later(@stages[0].before, result, 4)
+
+  proof adds_a_season(@stages[0].before, 0, @stages[0])
+  proof adds_a_season(@stages[0].before, 1, @stages[1])
+  proof adds_a_season(@stages[0].before, 2, @stages[2])
+  proof adds_a_season(@stages[0].before, 3, @stages[3])
+  @stages[3].after
+}
+
+// What a player can see of the time that has gone by. A twist's count has gone up by just this many
+// seasons, and it has fused only if that took it to six. No root has appeared, and no joint has
+// come undone.
+pub spec fn is_later(before: Network, after: Network, seasons: Int) -> Bool {
+  every gap in 0..gap_count {
+    if after.roots[gap] is some(later) {
+      before.roots[gap] is some(root) and match later.tip {
+        :twisted(held) => root.tip is :twisted(was) and held == was + seasons
+        :fused => root.tip is :fused or (root.tip is :twisted(was) and was + seasons >= 6)
+        :settled => root.tip is not :fused
+        :reaching(_) | :touching => not root.is_joined()
+      }
+    }
+  }
+}
+
+proof fn adds_a_season(start: Network, seasons: Int, stage: Stage) {
+  require seasons >= 0 and is_later(start, stage.before, seasons)
+  claim is_later(start, stage.after, seasons + 1)
+}
 
 // A root withers when it's cut off from the trees by the loss of another.
 pub type Event = snapped | rotted | withered | loosened | fused | began_to_rot

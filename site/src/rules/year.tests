@@ -15,3 +15,11 @@ test "footsteps thicken the path that's walked, and no other root" {
   expect year.bridge_at_end().roots[between(12, 13)]?.wood == 62
   expect year.bridge_at_end().roots[between(0, 1)]?.wood == 50
 }
+
+test "a year counts four seasons of a twist, in any monsoon and however many spores there are" {
+  spore_count = each(0, 6, gap_count)
+  spores = lattice.gaps_where(gap => gap < spore_count)
+  weather = Weather { monsoon: each(:gentle, :fierce), spores }
+  year = Year.of(network_of(deck(:twisted(0))), weather)
+  expect year.bridge_at_end().roots[between(12, 13)]?.tip == some(:twisted(4))
+}
