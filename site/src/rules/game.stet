@@ -1,7 +1,8 @@
 // A game goes a year at a time. The keepers spend the dry season's days on jobs, the seasons pass,
 // and then the next party tries the bridge.
-import ./crossing { Crossing, Party }
+import ./crossing { Crossing, Party, is_safe }
 import ./network { Network }
+import ./trails { Trail }
 import ./weather { Monsoon, Seed }
 import ./work { Job, Refusal }
 import ./year { Year, is_later }
@@ -21,6 +22,10 @@ pub type Game {
   claim @year >= 1 and 0 <= @days_left <= first_days + @album.size
   // The album has each party once at most, in order.
   claim every i in 0..@album.size { Int(@album[i].crossing.party) == i }
+  // Its years go up, and are all past.
+  claim every i in 0..@album.size {
+    1 <= @album[i].year < @year and (i == 0 or @album[i - 1].year < @album[i].year)
+  }
 
 pub fn Game.new(seed: Seed) -> Game {
   Game { seed, year: 1, days_left: first_days, bridge: Network(), album: [] }
@@ -30,7 +35,11 @@ pub fn Game.new(seed: Seed) -> Game {
 pub fn Game.days_a_year(self) -> Int { first_days + @album.size }
 
 // It's none once the whole village has crossed.
-pub fn Game.next_party(self) -> Party? { Party.all.first_where(party => Int(party) == @album.size) }
+pub fn Game.next_party(self) -> Party? {
+  claim every party: Party { (result == party) == (Int(party) == @album.size) }
+
+  Party.all.first_where(party => Int(party) == @album.size)
+}
 
 pub fn Game.monsoon_after(self, years: Size) -> Monsoon { weather.monsoon_in(@seed, @year + years) }
 
@@ -65,7 +74,22 @@ pub fn Game.pass_year(edit self) {
 
   // A photo is never lost or changed, and a new one shows this bridge.
   claim @album[..(old @album).size] == old @album
-  claim every photo in @album[(old @album).size..] { photo.crossing.bridge == @bridge }
+  claim every photo in @album[(old @album).size..] {
+    photo.crossing.bridge == @bridge and photo.year == old @year
+  }
+
+  // The party that's waiting gets its photo just when there's a safe way over, and nobody else
+  // does.
+  claim every party: Party {
+    if Int(party) == (old @album).size {
+      (@album.size > Int(party)) == any trail: Trail { is_safe(trail, @bridge, party.load) }
+    }
+  }
+
+  claim @album.size <= (old @album).size + 1
+
+  // The new year has six days, and one more for each photo.
+  claim @days_left == 6 + @album.size
 
   @bridge = @year_ahead().bridge_at_end()
   if @next_party() is some(party) and Crossing.find(@bridge, party) is some(crossing) {

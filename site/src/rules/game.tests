@@ -1,5 +1,5 @@
 import ./diary { Diary }
-import ./helpers { between }
+import ./helpers { between, deck, network_of }
 import ./lattice { Gap, gap_count }
 import ./player
 import ./work { Task }
@@ -27,6 +27,21 @@ test "a careful player gets the whole village across in about thirty years" {
 
 test "a single cable carries the harvest, but never a wedding" {
   expect player.play(1, 60, builds_braces: false).game().next_party() == some(:wedding)
+}
+
+test "a sound bridge that bears three parties takes them a year apart, however late it is" {
+  year = each(1, 40, 1_000_000)
+  var game = Game { ..Game(1), year, bridge: network_of(deck(:fused, wood: 320)) }
+  for _ in 0..4 {
+    for gap in lattice.gaps_where(gap => (game.bridge.roots[gap]?.rot else 0) > 0) {
+      game.work(Job { task: :clear, gap })
+    }
+
+    game.pass_year()
+  }
+
+  expect game.album.map(photo => (photo.year - year, photo.crossing.party))
+    == [(0, Party.child), (1, :basket), (2, :harvest)]
 }
 
 test "a diary's refused jobs change nothing" {
