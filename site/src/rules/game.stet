@@ -4,7 +4,7 @@ import ./crossing { Crossing, Party, is_safe }
 import ./network { Network }
 import ./trails { Trail }
 import ./weather { Monsoon, Seed }
-import ./work { Job, Refusal }
+import ./work { Job, Refusal, is_done, is_possible }
 import ./year { Year, is_later }
 
 const first_days = 6
@@ -44,12 +44,17 @@ pub fn Game.next_party(self) -> Party? {
 pub fn Game.monsoon_after(self, years: Size) -> Monsoon { weather.monsoon_in(@seed, @year + years) }
 
 pub fn Game.refusal_of(self, job: Job) -> Refusal? {
+  claim (result is none) == (is_possible(@bridge, job) and job.task.days <= @days_left)
+
   if work.refusal_of(@bridge, job) is some(refusal) { return refusal }
   if job.task.days > @days_left { :no_days } else { none }
 }
 
 pub fn Game.work(edit self, job: Job) {
+  claim succeeds == (is_possible(old @bridge, job) and job.task.days <= old @days_left)
   claim if fails { identical(self, old self) } else { @days_left == old @days_left - job.task.days }
+  claim if succeeds { is_done(old @bridge, job, @bridge) }
+  claim @seed == old @seed and @year == old @year and @album == old @album
 
   if @refusal_of(job) is some(refusal) { fail refusal }
   @bridge = work.after_job(@bridge, job)

@@ -31,13 +31,47 @@ pub table Refusal  | reason: Str {
 // Cutting out rot takes a twentieth of the wood for each year that it has had.
 const cut_percent = 5
 
+// Whether the bridge has a place for this job.
+pub spec fn is_possible(network: Network, job: Job) -> Bool {
+  ends = ends_of(job.gap)
+  match (job.task, network.roots[job.gap]) {
+    (:lead, none) => network.has_wood_at(ends.west) or network.has_wood_at(ends.east)
+    (:twist, some(root)) => root.tip == :touching
+    (:stone, some(root)) => root.tip is :settled | :fused
+    (:bamboo, some(root)) => root.bamboo < 12
+    (:clear, some(root)) => root.rot > 0
+    else => false
+  }
+}
+
+// A job does its one thing to its own root. It changes no other root, and kills none.
+pub spec fn is_done(before: Network, job: Job, after: Network) -> Bool {
+  worked_on = after.roots[job.gap] else return false
+  is_as_asked = match (job.task, before.roots[job.gap]) {
+    (:lead, none) => worked_on == Root {
+      heading: worked_on.heading,
+      tip: :reaching(0),
+      wood: 2,
+      rot: 0,
+      bamboo: 12,
+      has_stone: false,
+    }
+    (:twist, some(root)) => worked_on == Root { ..root, tip: :twisted(0) }
+    (:stone, some(root)) => worked_on == Root { ..root, has_stone: not root.has_stone }
+    (:bamboo, some(root)) => worked_on == Root { ..root, bamboo: 12 }
+    (:clear, some(root)) => worked_on == Root { ..root, rot: 0, wood: worked_on.wood }
+      and root.wood - worked_on.wood == root.wood * root.rot / 20
+    else => false
+  }
+
+  is_as_asked
+    and every gap in 0..gap_count { gap == job.gap or after.roots[gap] == before.roots[gap] }
+}
+
 // The bridge once the job is done. A stone is laid if there's none, and otherwise lifted.
 pub fn after_job(network: Network, job: Job) -> Network {
-  // A job changes only its own root, and kills none.
-  claim if succeeds {
-    result.roots[job.gap] is not none
-      and every gap in 0..gap_count { gap == job.gap or result.roots[gap] == network.roots[gap] }
-  }
+  claim succeeds == is_possible(network, job)
+  claim if succeeds { is_done(network, job, result) }
 
   // No job joins roots or hurries them. It can only start one growing, or start a twist's count.
   claim if succeeds and result.roots[job.gap] is some(after) {
@@ -56,6 +90,8 @@ pub fn after_job(network: Network, job: Job) -> Network {
 
 // Why the job can't be done, if it can't.
 pub fn refusal_of(network: Network, job: Job) -> Refusal? {
+  claim (result is none) == is_possible(network, job)
+
   _ = worked(network, job) catch refusal { return refusal }
   none
 }

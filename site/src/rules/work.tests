@@ -13,6 +13,20 @@ test "a root sprouts only from living wood, and heads away from it" {
   expect root_after(reaching, :lead, 9, 10) fails Refusal.taken
 }
 
+test "between two living spots, a root sprouts from the one that's closer to a tree" {
+  network = network_of(deck(:fused) + [grown(0, 1), grown(1, 2), grown(11, 3), grown(15, 7)])
+  expect root_after(network, :lead, 2, 3)?.heading == some(:east)
+  expect root_after(network, :lead, 1, 10)?.heading == some(:east)
+  expect root_after(network, :lead, 7, 8)?.heading == some(:west)
+}
+
+test "a twist leaves a root's rot, wood and bamboo as they were" {
+  (gap, root) = grown(12, 13, tip: :touching)
+  worn = Root { ..root, rot: 2, bamboo: 3 }
+  expect root_after(network_of(deck(:touching) + [(gap, worn)]), :twist, 12, 13)
+    == Root { ..worn, tip: :twisted(0) }
+}
+
 test "only a loose tip can be twisted, and only once" {
   expect root_after(network_of(deck(:touching)), :twist, 12, 13)?.tip == some(:twisted(0))
   expect root_after(network_of(deck(:twisted(4))), :twist, 12, 13) fails Refusal.nothing_to_twist
