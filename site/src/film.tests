@@ -1,3 +1,5 @@
+import ./rules/diary { after_years }
+import ./rules/player
 import ./visits { deck_years, job }
 
 test "a child who has crossed before stays off a bridge that's no longer strong enough" {
@@ -9,4 +11,10 @@ test "a child who has crossed before stays off a bridge that's no longer strong 
 test "the time-lapse of a very long game is no longer than any other" {
   shots = time_lapse(Diary { years: List.filled(160, []) })
   expect shots.size == 160 and shots.all(shot => shot.seconds == 0.125)
+}
+
+test "each shot of a time-lapse ends with the bridge that the saved game had after that year" {
+  diary = player.play(4, 12)
+  expect time_lapse(diary).map(shot => shot.after)
+    == List.filled_by(12, year => after_years(4, diary.years[..year + 1]).bridge)
 }

@@ -26,8 +26,36 @@ pub type Game {
   claim every i in 0..@album.size {
     1 <= @album[i].year < @year and (i == 0 or @album[i - 1].year < @album[i].year)
   }
+  // Whatever is done to a game, even by a method that's added later, no root is hurried: it's
+  // either one job that costs its days, or one year.
+  claim every method {
+    @seed == old @seed
+      and (identical(self, old self) or is_a_job(old self, self) or is_a_year(old self, self))
+  }
+  // A photo is never lost or changed.
+  claim every method {
+    @album.size >= (old @album).size and @album[..(old @album).size] == old @album
+  }
+
+spec fn is_a_job(before: Game, after: Game) -> Bool {
+  after.year == before.year and after.album == before.album and any job: Job {
+    is_possible(before.bridge, job)
+      and is_done(before.bridge, job, after.bridge)
+      and after.days_left == before.days_left - job.task.days
+  }
+}
+
+spec fn is_a_year(before: Game, after: Game) -> Bool {
+  after.year == before.year + 1 and is_later(before.bridge, after.bridge, 4)
+}
 
 pub fn Game.new(seed: Seed) -> Game {
+  claim result.seed == seed
+    and result.year == 1
+    and result.days_left == 6
+    and result.album.is_empty()
+  claim every root in result.bridge.roots { root is none }
+
   Game { seed, year: 1, days_left: first_days, bridge: Network(), album: [] }
 }
 
@@ -74,11 +102,9 @@ pub fn Game.year_ahead(self) -> Year {
 pub fn Game.pass_year(edit self) {
   // The year that passes is the one that was foreseen, and nothing else happens to the bridge.
   claim @bridge == (old self).year_ahead().stages[3].after
-  claim is_later(old @bridge, @bridge, 4)
-  claim @year == old @year + 1 and @seed == old @seed
+  claim @year == old @year + 1
 
-  // A photo is never lost or changed, and a new one shows this bridge.
-  claim @album[..(old @album).size] == old @album
+  // A new photo shows this bridge.
   claim every photo in @album[(old @album).size..] {
     photo.crossing.bridge == @bridge and photo.year == old @year
   }

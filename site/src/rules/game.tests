@@ -1,3 +1,4 @@
+import json
 import ./diary { Diary }
 import ./helpers { between, deck, network_of }
 import ./lattice { Gap, gap_count }
@@ -50,12 +51,30 @@ test "a diary's refused jobs change nothing" {
 }
 
 // A job's number picks one of the jobs that are allowed, since few random ones would be.
-fn do_some_job(edit game: Game, pick: u8) {
+fn do_some_job(edit game: Game, pick: u8) -> Job? {
   jobs = Task.all.flat_map(task => lattice.gaps_where(_ => true).map(gap => Job { task, gap }))
   allowed = jobs.filter(job => game.refusal_of(job) is none)
-  if not allowed.is_empty() {
-    game.work(allowed[Int(pick) % allowed.size]) catch _ { panic("refused") }
+  if allowed.is_empty() { return none }
+  job = allowed[Int(pick) % allowed.size]
+  game.work(job) catch _ { panic("refused") }
+  job
+}
+
+test "a diary replays to the very game that was played" (seed: Seed, picks: [[u8; 5]; 8]) {
+  set_time_limit(120s)
+  var game = Game(seed), diary = Diary { seed }
+  for year, year_picks in picks {
+    if year > 0 {
+      game.pass_year()
+      diary.end_year()
+    }
+
+    for pick in year_picks {
+      if do_some_job(edit game, pick) is some(job) { diary.jobs.push(job) }
+    }
   }
+
+  expect json.decode<Diary>(json.encode(diary)).game() == game
 }
 
 test "however a game is played, each fusion comes in the sixth season after its twist" (
@@ -65,7 +84,7 @@ test "however a game is played, each fusion comes in the sixth season after its 
   set_time_limit(120s)
   var game = Game(seed), held = Map<Gap, Int>()
   for year_picks in picks {
-    for pick in year_picks { do_some_job(edit game, pick) }
+    for pick in year_picks { _ = do_some_job(edit game, pick) }
     for stage in game.year_ahead().stages {
       for gap in 0..gap_count {
         is_twisted = stage.before.roots[gap] is some(root) and root.tip is :twisted(_)
