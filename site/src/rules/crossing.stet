@@ -47,6 +47,12 @@ pub fn Crossing.find(bridge: Network, party: Party) -> Crossing? {
 
 // What someone could carry over the root in this gap, or none if it can't be walked on at all.
 pub fn spare_at(bridge: Network, gap: Gap) -> Int? {
+  claim match bridge.roots[gap] {
+    some(root) if root.tip is :settled | :fused =>
+      result == bridge.strength(gap) - root.stone_load()
+    else => result is none
+  }
+
   root = try bridge.roots[gap]
   if root.is_joined() { bridge.strength(gap) - root.stone_load() } else { none }
 }
@@ -65,10 +71,71 @@ pub data Verdict { trail: Trail, load: Int }
 
 // Returns none if the banks aren't joined yet.
 pub fn judge(bridge: Network) -> Verdict? {
+  claim if result is none {
+    every trail: Trail { not joins_banks(trail, bridge) }
+  }
+
+  // Its own trail bears that load. It's 0 if some root can't bear even its own stone.
+  claim if result is some(verdict) {
+    joins_banks(verdict.trail, bridge)
+      and (verdict.load == 0 or (verdict.load > 0 and is_safe(verdict.trail, bridge, verdict.load)))
+  }
+
+  // No trail bears more.
+  claim if result is some(verdict) {
+    every trail: Trail { not is_safe(trail, bridge, verdict.load + 1) }
+  }
+
   spares = spares_of(bridge)
-  for load in reverse spares.filter_map(spare => spare).sorted() {
-    if way_across(spares, load) is some(trail) { return Verdict { trail, load: max(load, 0) } }
+  loads = spares.filter_map(spare => spare).sorted()
+  for at, load in reverse loads {
+    invariant every tried in loads[at..] {
+      every trail: Trail { not is_safe(trail, bridge, tried) }
+    }
+
+    if way_across(spares, load) is some(trail) {
+      prove every other: Trail { not is_safe(other, bridge, load + 1) } by {
+        has_weakest(other, bridge, loads, load + 1)
+      }
+
+      return Verdict { trail, load: max(load, 0) }
+    }
+  }
+
+  prove every trail: Trail { not joins_banks(trail, bridge) } by {
+    has_weakest(trail, bridge, loads, -10)
   }
 
   none
+}
+
+// The figure never promises a crossing that's refused, or hides one that would be made.
+pub proof fn foretells(bridge: Network, party: Party) {
+  claim if judge(bridge) returns verdict and Crossing.find(bridge, party) returns crossing {
+    (crossing is not none) == ((verdict?.load else 0) >= party.load)
+  }
+}
+
+spec fn joins_banks(trail: Trail, bridge: Network) -> Bool {
+  trail.start() == west_landing
+    and trail.end() == east_landing
+    and every gap in trail.gaps { bridge.roots[gap]?.tip is some(:settled | :fused) }
+}
+
+// A trail bears just what its weakest root does, so only the roots' own loads need to be tried.
+proof fn has_weakest(trail: Trail, bridge: Network, loads: [Int], load: Int) {
+  require every gap in 0..gap_count {
+    if spare_at(bridge, gap) is some(spare) { loads.has(spare) }
+  }
+
+  claim if is_safe(trail, bridge, load) {
+    any most in loads { most >= load and is_safe(trail, bridge, most) }
+  }
+
+  if is_safe(trail, bridge, load)
+      and trail.gaps.min_by(gap => spare_at(bridge, gap) else 0) is some(weakest) {
+    prove spare_at(bridge, weakest) is some(most)
+      and loads.has(most)
+      and is_safe(trail, bridge, most)
+  }
 }

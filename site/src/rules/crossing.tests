@@ -21,6 +21,11 @@ test "a stone and rot each take from what a root can carry" {
   expect judge(with_rot)?.load == 60
 }
 
+test "a bridge whose root can't bear its own stone is joined, but bears nothing" {
+  (gap, root) = grown(10, 11, wood: 4)
+  expect judge(network_of(deck(:fused) + [(gap, Root { ..root, has_stone: true })]))?.load == 0
+}
+
 test "a child takes the short way, and a basket goes round the thin root" {
   detour = [
     grown(12, 13, tip: :fused, wood: 30),
