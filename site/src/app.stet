@@ -10,6 +10,7 @@ import ./help { Help }
 import ./notes
 import ./orders { obey }
 import ./outlook
+import ./picture/lettering { BoldLettering, Lettering }
 import ./saved
 import ./showing
 import ./sounds
@@ -17,6 +18,8 @@ import ./stage { Stage }
 import ./story
 import ./tending
 import ./tools { Days, Tools }
+
+with Lettering = BoldLettering {}
 
 // A bridge is never thrown away without a yes.
 claim before saved.start_over() { dialog.confirm returned true }

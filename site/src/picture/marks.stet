@@ -9,6 +9,7 @@ import ../rules/work { Task }
 import ./brush { Pen, dot, ink, line, outline }
 import ./geometry { Point, at }
 import ./layout { gap_curve, gap_middle }
+import ./lettering { Lettering }
 
 const cream = "#fff8e0"
 const gold = "#ffd45e"
@@ -61,12 +62,9 @@ pub fn tag_point(gap: Gap) -> Point { gap_middle(gap) + at(0.0, 24.0) }
 
 pub fn paint_tag(pen: Pen, tag: Tag, zoom: F64) {
   (paper, print) = if tag.is_enough { ("#1f5c3a", cream) } else { ("#f5cd68", "#33240a") }
-  pen.save()
-  pen.translate(tag_point(tag.gap).x, tag_point(tag.gap).y)
-  pen.scale(zoom, zoom)
-  line(pen, [at(-15.0, 0.0), at(15.0, 0.0)], paper, 17.0)
-  write(pen, "{tag.load} kg", at(0.0, 0.0), 11, print)
-  pen.restore()
+  (center, arm) = (tag_point(tag.gap), at(15.0 * zoom, 0.0))
+  line(pen, [center - arm, center + arm], paper, 17.0 * zoom)
+  Lettering.write(pen, "{tag.load} kg", center, 11.0 * zoom, print)
 }
 
 pub fn warning_point(gap: Gap) -> Point { gap_curve(gap).point(0.27) + at(0.0, -6.0) }
@@ -80,7 +78,7 @@ pub fn paint_warning(pen: Pen, gap: Gap) {
   )
   pen.close_path()
   ink(pen, cream, 1.8)
-  write(pen, "!", center + at(0.0, 1.0), 13, "white")
+  Lettering.write(pen, "!", center + at(0.0, 1.0), 13.0, "white")
 }
 
 pub fn dial_point(gap: Gap, heading: lattice.Side) -> Point {
@@ -101,14 +99,6 @@ pub fn paint_dials(pen: Pen, bridge: Network) {
       gold,
       2.5,
     )
-    write(pen, "{seasons_to_fuse - held}", center, 11, cream)
+    Lettering.write(pen, "{seasons_to_fuse - held}", center, 11.0, cream)
   }
-}
-
-fn write(pen: Pen, text: Str, center: Point, size: Int, color: Str) {
-  pen.font = "700 {size}px system-ui, sans-serif"
-  pen.text_align = :center
-  pen.text_baseline = :middle
-  pen.fill_style = color
-  pen.fill_text(text, center.x, center.y + 0.5)
 }

@@ -1,0 +1,104 @@
+// The figures that are drawn on the canvas: the tags' loads, and the seasons left on the dials.
+import test_tabs { BrowserTab, css, wait }
+import ./picture/brush { Pen }
+import ./picture/geometry { Point, at }
+import ./picture/lettering { Lettering }
+import ./picture/marks { dial_point, tag_point }
+import ./rules/diary { Diary }
+import ./rules/helpers { between }
+import ./rules/player
+import ./visits { click_gap, color_at, deck_years, job, open_game }
+
+data UnseenLettering {}
+
+UnseenLettering is Lettering {
+  fn write(self, _pen: Pen, _text: Str, _center: Point, _size: F64, _color: Str) {}
+}
+
+// Each different thing that the next frames write, and where, apart from the warnings.
+fn figures() -> List<(Text, Point)> {
+  wait(300ms)
+  earlier = Lettering.write.calls.size
+  wait(500ms)
+  var written = List<(Text, Point)>()
+  for call in Lettering.write.calls[earlier..] {
+    figure: (Text, Point) = (call.args.text, call.args.center)
+    if call.args.text != "!" and not written.has(figure) { written.push(figure) }
+  }
+
+  written
+}
+
+fn deck_tags(loads: [Int; 7]) -> List<(Text, Point)> {
+  List.filled_by(7, i => ("{loads[i]} kg", tag_point(between(9 + i, 10 + i))))
+}
+
+// Each root sprouted with 2 kg of wood, and has put on 8 a year. The sixth had 40 when it began to
+// rot, and has lost a quarter of that.
+test "each tag says what its own root could carry, less its rot and its stone"
+    with test_tabs, Lettering = UnseenLettering {} {
+  set_time_limit(120s)
+  tab = open_game(deck_years(6))
+  expect figures() == deck_tags([50, 42, 34, 26, 34, 30, 50])
+  tab.click("Stone")
+  click_gap(tab, 10, 11)
+  expect figures() == deck_tags([50, 32, 34, 26, 34, 30, 50])
+  tab.click("Undo")
+  expect figures() == deck_tags([50, 42, 34, 26, 34, 30, 50])
+}
+
+test "on a braced bridge, the lowest tag is what the bridge bears"
+    with test_tabs, Lettering = UnseenLettering {} {
+  set_time_limit(120s)
+  tab = open_game(player.play(4, 60))
+  loads = figures().filter_map(((text, _)) => text.strip_suffix(" kg")?.to_int())
+  expect loads.size >= 7 and loads.all(load => load >= 600)
+  expect tab.texts(css(".bearing")) == ["The bridge bears {loads.min() else 0} kg"]
+}
+
+test "each dial counts down its own twist's seasons, and goes when it fuses"
+    with test_tabs, Lettering = UnseenLettering {} {
+  set_time_limit(120s)
+  (older, newer) = (dial_point(between(9, 1), :east), dial_point(between(16, 7), :west))
+  tab = open_game(Diary {
+    years: [
+      [job(:lead, 0, 1), job(:lead, 9, 1), job(:lead, 7, 8)],
+      [job(:twist, 9, 1), job(:lead, 16, 7)],
+    ],
+  })
+
+  expect figures() == [("2", older)]
+  tab.click("Twist")
+  click_gap(tab, 16, 7)
+  expect figures() == [("6", newer), ("2", older)]
+  for _ in 0..2 { tab.press("n") }
+  expect figures() == [("2", newer)]
+}
+
+// Which pixels of a small patch round the point have the cream that a dial's figure is in.
+fn ink_around(tab: BrowserTab, center: Point) -> List<Bool> {
+  wait(300ms)
+  List.filled_by(49, i => color_at(tab, center + at(F64(i % 7 - 3), F64(i / 7 - 3) * 1.4)).b > 140)
+}
+
+// The tests above stand in for the real lettering. This one doesn't know the digits' shapes, which
+// depend on the machine's fonts.
+test "a figure's ink reaches the canvas, and is different for another figure" with test_tabs {
+  set_time_limit(120s)
+  dial = dial_point(between(12, 13), :east)
+  six = ink_around(open_game(Diary { ..deck_years(4), jobs: [job(:twist, 12, 13)] }), dial)
+  two = ink_around(open_game(deck_years(5)), dial)
+  expect six != two
+  for patch in [six, two] { expect patch.has(true) and patch.has(false) }
+}
+
+test "a tag's figure stands out from its paper, whether that's amber or green" with test_tabs {
+  set_time_limit(120s)
+  for (diary, is_amber) in [(deck_years(6), true), (player.play(4, 9), false)] {
+    tab = open_game(diary)
+    center = tag_point(between(9, 10))
+    expect (color_at(tab, center + at(-21.0, 0.0)).r > 200) == is_amber
+    across = List.filled_by(25, i => color_at(tab, center + at(F64(i - 12), 0.0)))
+    expect across.any(it => it.r < 100) and across.any(it => it.r > 180)
+  }
+}
