@@ -100,6 +100,28 @@ pub spec fn is_older(before: Root, after: Root, season: Season) -> Bool {
     and before.rot <= after.rot <= before.rot + (if season == :autumn { 1 } else { 0 })
 }
 
+// A stone or footsteps add 3 kg and both add 4, up to 320. With neither, it's 2 kg, up to 50. Rot
+// stops all growth, and so does a stone on a root that bears less than 20 kg.
+pub spec fn wood_due(root: Root, strength: Int, is_trodden: Bool) -> Int {
+  if root.rot > 0 or (root.has_stone and strength < 20) { return root.wood }
+  if root.has_stone and is_trodden { return min(root.wood + 4, 320) }
+  if root.has_stone or is_trodden { return min(root.wood + 3, 320) }
+  max(root.wood, min(root.wood + 2, 50))
+}
+
+// Each autumn, rot gets worse, starts where there are spores, and spreads from its second year. It
+// spares a root that's still reaching.
+pub spec fn is_rotting(network: Network, gap: Gap, conditions: Conditions) -> Bool {
+  root = network.roots[gap] else return false
+  is_exposed = conditions.weather.spores.has(gap) or any other in 0..gap_count {
+    network.roots[other] is some(neighbor)
+      and neighbor.rot >= 2
+      and ends_of(other).meets(ends_of(gap))
+  }
+
+  conditions.season == :autumn and root.tip is not :reaching(_) and (root.rot > 0 or is_exposed)
+}
+
 // The root in this gap a season later, or none if it has snapped or rotted through.
 pub fn aged(network: Network, gap: Gap, conditions: Conditions) -> Root? {
   claim (result is not none) == withstands(network, gap, conditions)
@@ -107,6 +129,8 @@ pub fn aged(network: Network, gap: Gap, conditions: Conditions) -> Root? {
     network.roots[gap] is some(before)
       and after.tip == before.tip
       and is_older(before, after, conditions.season)
+      and after.wood == wood_due(before, network.strength(gap), conditions.trodden.has(gap))
+      and (after.rot > before.rot) == is_rotting(network, gap, conditions)
   }
 
   root = try network.roots[gap]

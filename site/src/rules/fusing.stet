@@ -25,6 +25,8 @@ pub fn after_season(network: Network, conditions: Conditions) -> Network {
 
   later = advance_tips(survivors, conditions.season)
   prove season.keeps_the_living(network, conditions, later)
+  prove season.thickens_under_load(network, conditions, later)
+  prove season.rots_only_from_rot(network, conditions, later)
   prove season.fuses_only_in_contact(network, later)
   prove season.fuses_on_time(network, conditions, later)
   prove season.settles_only_where_empty(network, conditions, later)

@@ -1,7 +1,7 @@
 // What any one season may do to a bridge, and what it has to do. These are the rules that
 // `after_season` is proved to keep, and none of this is built into the page. The numbers are
 // written out, so that a change to one of the game's constants doesn't change them too.
-import ./aging { Conditions, is_older, withstands }
+import ./aging { Conditions, is_older, is_rotting, withstands, wood_due }
 import ./lattice { Gap, Spot, gap_count, tree_spots }
 import ./network { Network }
 import ./root { Root, Tip }
@@ -9,6 +9,8 @@ import ./trails { Trail }
 
 pub spec fn is_season(before: Network, conditions: Conditions, after: Network) -> Bool {
   keeps_the_living(before, conditions, after)
+    and thickens_under_load(before, conditions, after)
+    and rots_only_from_rot(before, conditions, after)
     and fuses_only_in_contact(before, after)
     and fuses_on_time(before, conditions, after)
     and settles_only_where_empty(before, conditions, after)
@@ -49,6 +51,22 @@ pub spec fn is_next_tip(before: Tip, after: Tip) -> Bool {
     :twisted(was) if after is :fused => was + 1 >= 6
     :reaching(_) | :touching | :twisted(_) => after is :touching | :settled
     :settled | :fused => after == before
+  }
+}
+
+pub spec fn thickens_under_load(before: Network, conditions: Conditions, after: Network) -> Bool {
+  every gap in 0..gap_count {
+    if before.roots[gap] is some(root) and after.roots[gap] is some(later) {
+      later.wood == wood_due(root, before.strength(gap), conditions.trodden.has(gap))
+    }
+  }
+}
+
+pub spec fn rots_only_from_rot(before: Network, conditions: Conditions, after: Network) -> Bool {
+  every gap in 0..gap_count {
+    if before.roots[gap] is some(root) and after.roots[gap] is some(later) {
+      (later.rot > root.rot) == is_rotting(before, gap, conditions)
+    }
   }
 }
 

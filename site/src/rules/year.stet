@@ -1,10 +1,11 @@
 // Four seasons of a bridge, and what happened in them.
 import ./aging { Conditions }
-import ./crossing { Crossing }
+import ./crossing { Crossing, Party, is_safe }
 import ./fusing
 import ./lattice { Gap, gap_count }
 import ./network { Network }
 import ./season { is_season }
+import ./trails { Trail }
 import ./weather { Season, Weather }
 
 // One season of a bridge. It can't be made from any two bridges but those that the rules allow.
@@ -14,6 +15,7 @@ pub type Stage {
   pub readonly after: Network,
 }
   claim is_season(@before, @conditions, @after)
+  claim is_footpath(@conditions.trodden, @before)
 
 pub type Year { pub readonly weather: Weather, pub readonly stages: List<Stage> }
   // A year is the four seasons in order, all in its own weather.
@@ -39,7 +41,20 @@ pub fn Year.of(bridge: Network, weather: Weather) -> Year {
 
 // As soon as a child can cross, the path is in use every day.
 pub fn trodden_gaps(bridge: Network) -> List<Gap> {
+  claim is_footpath(result, bridge)
+
   Crossing.find(bridge, :child)?.trail.gaps else []
+}
+
+// These gaps are a child's safe way across, or else there's no such way and nobody walks at all.
+spec fn is_footpath(gaps: [Gap], bridge: Network) -> Bool {
+  if gaps.is_empty() {
+    return every trail: Trail { not is_safe(trail, bridge, Party.child.load) }
+  }
+
+  any trail: Trail {
+    trail.gaps == gaps and is_safe(trail, bridge, Party.child.load)
+  }
 }
 
 pub fn Year.bridge_at_end(self) -> Network {
