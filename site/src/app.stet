@@ -24,6 +24,15 @@ with Lettering = BoldLettering {}
 // A bridge is never thrown away without a yes.
 claim before saved.start_over() { dialog.confirm returned true }
 
+// Nothing else writes to the browser's storage, so nothing can go round that.
+claim never uses Storage.set except [
+  saved.add_job,
+  saved.undo_job,
+  saved.end_year,
+  saved.start_over,
+  sounds.toggle,
+]
+
 view Page() {
   var listener = shortcuts.Listener()
 

@@ -85,6 +85,9 @@ const longest_time_lapse = 20.0
 
 // Those who have crossed before, and still can, come by while the keepers work.
 pub fn regulars(game: Game) -> List<Crossing> {
+  // They cross today's bridge, and not the one in their photo.
+  claim every crossing in result { crossing.bridge == game.bridge }
+
   game.album
     .filter(photo => photo.crossing.party is :child | :basket | :harvest)
     .filter_map(photo => Crossing.find(game.bridge, photo.crossing.party))

@@ -88,6 +88,9 @@ pub fn Scene.of(year: Int, bridge: Network) -> Scene {
 }
 
 pub fn Scene.of_crossing(year: Int, crossing: Crossing, share: F64) -> Scene {
+  // The bridge that's drawn under a party is the one that was judged to bear it.
+  claim result.before == crossing.bridge and result.after == crossing.bridge
+
   Scene { ..Scene.of(year, crossing.bridge), procession: Procession { crossing, share } }
 }
 
