@@ -34,6 +34,8 @@ pub spec fn is_safe(trail: Trail, bridge: Network, load: Int) -> Bool {
 
 pub fn Crossing.find(bridge: Network, party: Party) -> Crossing? {
   claim if result is some(crossing) { crossing.party == party and crossing.bridge == bridge }
+  claim terminates
+  claim never panics
 
   // Nobody is turned back while there's a safe way over.
   claim if result is none {
@@ -71,6 +73,8 @@ pub data Verdict { trail: Trail, load: Int }
 
 // Returns none if the banks aren't joined yet.
 pub fn judge(bridge: Network) -> Verdict? {
+  claim terminates
+  claim never panics
   claim if result is none {
     every trail: Trail { not joins_banks(trail, bridge) }
   }

@@ -45,6 +45,7 @@ spec fn is_explored(found: [Trail?], open: [Bool], gap: Gap) -> Bool {
 // as short as it can be.
 pub fn explore(starts: [Spot], open: [Bool]) -> List<Trail?> {
   require open.size == gap_count
+  claim terminates
   claim result.size == spot_count
   claim every spot in 0..spot_count {
     if result[spot] is some(trail) { trail.end() == spot and is_allowed(trail, starts, open) }
@@ -63,6 +64,7 @@ pub fn explore(starts: [Spot], open: [Bool]) -> List<Trail?> {
   loop {
     // Each round keeps the trails sound, and the last shows that no open gap leads anywhere new.
     invariant is_sound(found, starts, open)
+    decreases found.count(trail => trail is none)
 
     found = one_step_further(found, starts, open) else break
   }
@@ -88,6 +90,10 @@ fn one_step_further(found: [Trail?], starts: [Spot], open: [Bool]) -> List<Trail
   claim if result is some(further) {
     is_sound(further, starts, open)
       and every spot in 0..spot_count { found[spot] is none or further[spot] is not none }
+  }
+
+  claim if result is some(further) {
+    further.count(trail => trail is none) < found.count(trail => trail is none)
   }
 
   claim if result is none {

@@ -72,6 +72,8 @@ pub spec fn is_done(before: Network, job: Job, after: Network) -> Bool {
 pub fn after_job(network: Network, job: Job) -> Network {
   claim succeeds == is_possible(network, job)
   claim if succeeds { is_done(network, job, result) }
+  claim terminates
+  claim never panics
 
   // No job joins roots or hurries them. It can only start one growing, or start a twist's count.
   claim if succeeds and result.roots[job.gap] is some(after) {

@@ -28,6 +28,10 @@ pub type Year { pub readonly weather: Weather, pub readonly stages: List<Stage> 
 pub fn Year.of(bridge: Network, weather: Weather) -> Year {
   claim result.stages[0].before == bridge and result.weather == weather
 
+  // Each load of the page replays the past years, so one that hung or panicked would lose the game.
+  claim terminates
+  claim never panics
+
   var stages = List<Stage>(), before = bridge
   for season in Season.all {
     conditions = Conditions { season, weather, trodden: trodden_gaps(before) }
