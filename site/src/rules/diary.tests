@@ -1,0 +1,18 @@
+import ./crossing
+
+// A whole game, as the first release saved it. The figures below are that release's too.
+const finished_game: [u8] = embed "golden/finished_game.json"
+
+// A save is a replay, so a change to the rules, the weather or the gaps' numbers would give players
+// another bridge than the one that they left.
+test "an old save still grows the same bridge" {
+  diary = json.decode<Diary>(finished_game.utf8_lossy())
+  expect diary.game().album.map(photo => figures_of(photo))
+    == [(6, 25, 487), (10, 77, 1150), (16, 173, 2164), (21, 460, 2975), (26, 630, 3759)]
+}
+
+// The photo's year, what its bridge bears, and all the wood in it.
+fn figures_of(photo: game.Photo) -> (Int, Int, Int) {
+  bridge = photo.crossing.bridge
+  (photo.year, crossing.judge(bridge)?.load else 0, bridge.roots.sum(root => root?.wood else 0))
+}

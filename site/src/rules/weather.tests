@@ -1,0 +1,25 @@
+import ./helpers { between }
+
+test "the wind pulls at every root, and the flood at the keel and the lower braces too" {
+  for (a, b) in [(3, 4), (12, 4), (12, 13)] {
+    expect Monsoon.all.map(monsoon => monsoon.force_on(between(a, b))) == [10, 22, 40, 56]
+  }
+
+  for (a, b) in [(12, 21), (21, 13), (20, 21)] {
+    expect Monsoon.all.map(monsoon => monsoon.force_on(between(a, b))) == [10, 27, 50, 80]
+  }
+}
+
+test "no gorge has spores in its first three years" (seed: Seed) {
+  for year in 1..=3 { expect weather_in(seed, year).spores.is_empty() }
+}
+
+test "a wetter monsoon leaves spores in more of the gaps" {
+  years = List.filled_by(1200, i => weather_in(4, 8 + i))
+  percents = Monsoon.all.map(monsoon => {
+    alike = years.filter(year => year.monsoon == monsoon)
+    (F64(alike.sum(year => year.spores.size)) * 100.0 / F64(alike.size * lattice.gap_count)).round()
+  })
+
+  expect percents == [2.0, 3.0, 5.0, 6.0]
+}
