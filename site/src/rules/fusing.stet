@@ -15,6 +15,8 @@ pub fn after_season(network: Network, conditions: Conditions) -> Network {
   standing = List.filled_by(gap_count, gap => aging.aged(network, gap, conditions))
   survivors = Network.of(standing)
   proof keeps_wood(survivors, network)
+
+  // The wood that survives is just what stays fed.
   prove every spot in 0..spot_count {
     if survivors.has_wood_at(spot) { stays_fed(network, conditions, spot) }
   }
@@ -24,6 +26,8 @@ pub fn after_season(network: Network, conditions: Conditions) -> Network {
   }
 
   later = advance_tips(survivors, conditions.season)
+
+  // The rules are proved one at a time, so that a report names the one that's broken.
   prove season.keeps_the_living(network, conditions, later)
   prove season.thickens_under_load(network, conditions, later)
   prove season.rots_only_from_rot(network, conditions, later)
@@ -46,14 +50,12 @@ fn advance_tips(network: Network, season: Season) -> Network {
   roots = List.filled_by(gap_count, gap => advanced(network, gap, season))
   proof loses_nothing(network, roots)
   later = Network.of(roots)
+
+  // The spot that a tip arrives at has wood already, or else the first tip there brings it.
   prove every gap in 0..gap_count {
     if arrival_at(network, gap) is some(spot) { later.has_wood_at(spot) }
   } by {
     spec first = first_to_arrive(network, gap, 0)
-    prove later.roots[first] == advanced(network, first, season)
-    prove network.roots[first] is some(root) and is_first_there(network, first, root)
-    prove arrival_at(network, gap) is some(spot)
-      and (network.has_wood_at(spot) or later.roots[first]?.tip == some(:settled))
     prove later.roots[first] is some(root) and root.tip_spot(first) == arrival_at(network, gap)
   }
 

@@ -64,10 +64,11 @@ spec fn is_footpath(gaps: [Gap], bridge: Network) -> Bool {
 pub fn Year.bridge_at_end(self) -> Network {
   claim result == @stages[3].after and is_later(@stages[0].before, result, 4)
 
+  // Each stage adds one season.
   proof adds_a_season(@stages[0].before, 0, @stages[0])
   proof adds_a_season(@stages[0].before, 1, @stages[1])
   proof adds_a_season(@stages[0].before, 2, @stages[2])
-  proof adds_a_season(@stages[0].before, 3, @stages[3])
+  proof adds_a_season(@stages[0].before, 3, @stages[3])  // That makes four.
   @stages[3].after
 }
 
