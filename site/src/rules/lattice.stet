@@ -52,7 +52,12 @@ pub fn Ends.has_row(self, row: Row) -> Bool { row_of(@west) == row or row_of(@ea
 
 pub fn Ends.is_along(self, row: Row) -> Bool { row_of(@west) == row and row_of(@east) == row }
 
-pub fn Ends.meets(self, other: Ends) -> Bool { @has(other.west) or @has(other.east) }
+pub fn Ends.meets(self, other: Ends) -> Bool {
+  claim result
+    == (@west == other.west or @west == other.east or @east == other.west or @east == other.east)
+
+  @has(other.west) or @has(other.east)
+}
 
 pub fn ends_of(gap: Gap) -> Ends { all_ends[gap] }
 
@@ -68,7 +73,11 @@ pub fn gaps_where(is_wanted: fn(Gap) -> Bool) -> List<Gap> {
 // A triangle beside a tree has only two sides to grow, since the tree is its third.
 pub data Triangle { corners: List<Spot>, sides: List<Gap> }
 
-pub fn Triangle.touches(self, gap: Gap) -> Bool { @corners.any(spot => ends_of(gap).has(spot)) }
+pub fn Triangle.touches(self, gap: Gap) -> Bool {
+  claim result == (@corners.has(ends_of(gap).west) or @corners.has(ends_of(gap).east))
+
+  @corners.any(spot => ends_of(gap).has(spot))
+}
 
 const all_ends: List<Ends> = find_ends()
 pub const triangles: List<Triangle> = find_triangles()
