@@ -57,3 +57,8 @@ test "bamboo is renewed unless it's new" {
   expect root_after(network_of([(gap, Root { ..root, bamboo: 0 })]), :bamboo, 9, 10) == root
   expect root_after(network_of([(gap, root)]), :bamboo, 9, 10) fails Refusal.fresh_bamboo
 }
+
+test "leading a root takes two days, and every other job takes one" {
+  expect Task.all.map(task => (task, task.days))
+    == [(Task.lead, 2), (:twist, 1), (:stone, 1), (:bamboo, 1), (:clear, 1)]
+}
