@@ -26,23 +26,38 @@ The left and right arrows choose a place, and Enter works there. N passes the ye
 
 ### Proved
 
-The rules are in site/src/rules, which has no vars or views. These hold for every input, for any call that returns.
+The rules are in site/src/rules, which has no vars or views. These hold for every input, for any call that returns. season.stet states what one season has to do. A year is proved to be four such seasons with nothing between them, and passing a year is proved to do just that to the bridge. (year.stet, game.stet)
 
-- **Roots fuse only after six seasons in contact.** A twist's count starts at zero, and in each season it either goes up by one or is lost. A season counts only if there's living wood against the tip at both its start and its end. A tip fuses only when its count reaches six. No job joins two roots or hurries a count, and a tip takes a spot without fusing only if that spot is empty. A twist that keeps its contact and its bamboo does fuse on time. (fusing.stet, work.stet)
-- **Villagers cross only along a connected path that's judged strong enough.** Every `Crossing` has an unbroken trail from bank to bank, over living, joined roots that each bear the party's whole load as well as their own stone. The search never misses such a path. How a root's strength is worked out is only tested. (crossing.stet, trails.stet)
-- **A root lives only while living wood joins it to a tree.** Every root in a `Network` has an unbroken trail of joined roots from a tree to its base. A root that has such a trail is never dropped as cut off, though it can still snap or rot. No job kills a root. (network.stet, work.stet)
-- The album has each party at most once, in order, and passing a year never loses or changes a photo. A job that's refused changes nothing. (game.stet)
-- The page starts a new gorge only after a yes. This one rests on Stet's experimental model of pages. (app.stet)
+- **Roots fuse only after six seasons in contact.** A twist's count starts at zero, and in each season it either goes up by one or is lost. A season counts only if there's living wood against the tip at both its start and its end, and a tip fuses only when its count reaches six. A twist that keeps its contact does fuse on time, unless a monsoon leaves it with no bamboo. A tip takes a spot without fusing only if that spot is empty, and only one tip does. (season.stet)
+- **Villagers cross only along a connected path that's judged strong enough.** Every `Crossing` has an unbroken trail from bank to bank, over living, joined roots that each bear the party's whole load as well as their own stone. The party that's waiting gets its photo if the bridge has such a path at the year's end, and not otherwise. (crossing.stet, game.stet)
+- **A root lives only while living wood joins it to a tree.** Every root in a `Network` has an unbroken trail of joined roots from a tree to its base. A root lives through a season just when it doesn't snap or rot through, and has such a trail on which no root does. (network.stet, season.stet)
+- **The load that the bridge is said to bear** is the most that any path across it can take, or 0 if none can take anything. It's enough for a party just when that party could cross the bridge as it stands. (crossing.stet)
+- **Strength.** A root bears its wood, less a quarter for each year of rot, plus a fifth for each closed triangle that touches it once it's joined. (network.stet)
+- **Thickening.** An idle root gains 2 kg a season, up to 50. A stone or daily footsteps make that 3, and both make it 4, up to 320. A stone that's more than half of what the root bears stops its growth, and so does rot. The footsteps follow a path that bears a child, whenever there is one. (aging.stet, year.stet)
+- **Monsoons and rot.** The monsoon that comes is the one that was foretold for this year. It snaps a root if its force is more than the root's strength, plus 5 kg for each season left in its bamboo. Rot starts in autumn where there are spores, spreads from its second year, and eats through in its fourth. (aging.stet, game.stet)
+- **Jobs.** A job is done just when the bridge has a place for it and there are days enough. It does its one thing to its own root, costs its days, and changes nothing else. One that's refused changes nothing. (work.stet, game.stet)
+- Each method that changes a game, including any that's added later, does one job or passes one year, and can't hurry a twist or lose or change a photo. The album has each party at most once, in order. (game.stet)
+- A year's seasons, a job's change to the bridge, and the searches for a crossing and for what the bridge bears always end, and never panic. That leaves out drawing lots for the weather, and the count of years.
+- A save is replayed for just as many years as it holds. (diary.stet)
+- The page starts a new gorge only after a yes, and writes to storage only to add or undo a job, end a year, start over or switch the sound. These rest on Stet's experimental model of pages. (app.stet)
 
 ### Only tested
 
-- Which spots are neighbors, which form triangles, and that a year is four seasons.
-- A root's strength: its wood, less a quarter for each year of rot, plus a fifth for each closed triangle that touches it.
-- Thickening. An idle root gains 2 kg a season, up to 50. A stone or daily footsteps make that 3, and both make it 4, up to 320. A stone that's more than half of what the root bears stops its growth, and so does rot.
-- Monsoons. One snaps a root if its force is more than the root's strength, plus 5 kg for each season left in its bamboo. Roots below the deck take the flood as well. It also undoes a twist that has no bamboo.
-- Rot, which starts in autumn, spreads from its second year, and eats through in its fourth.
+The proofs take these as they find them:
+
+- Which spots are neighbors, which are trees and landings, and which form triangles.
+- Each party's load, each job's days, and each monsoon's force, with the flood on the roots below the deck.
+- Which monsoon each year has, and where it leaves spores.
+
+And they don't reach these:
+
+- Which end a new root sprouts from, which of several safe paths is walked, and the reason that's given for a refusal.
+- That a replay does the saved jobs, and comes to the very game that was played. A finished game from the first release is kept in site/src/rules/golden, and has to grow the same bridge.
 - That the game can be won. A scripted player finishes each of six gorges in 24 to 36 years.
-- The page: its controls, figures, advice and warnings, and that people are drawn only on a crossing's trail. Tests read pixels back for roots, stones, rot, bamboo and markers, but not the digits that are drawn on the canvas.
+- The page: what its controls save, its figures, advice, warnings and reports, and that people are drawn only on a crossing's trail. Tests read pixels back for roots, stones, rot, bamboo and markers.
+- The figures on the kg tags and the twist dials. Tests read each one's text and place as it's handed to the lettering, and see by pixels that ink reaches the canvas. They don't recognize the digits' shapes.
+
+A save's jobs and gaps are checked at run time, as it's read. One that can't be read starts a new game, and a saved job that the rules refuse is passed over.
 
 The sounds are run by a test, but nobody has listened to them. They're off until you turn them on.
 
@@ -51,7 +66,7 @@ The sounds are run by a test, but nobody has listened to them. They're off until
 - A party keeps together, so each root on its path has to bear the whole load. One new party tries the bridge each winter, and each first crossing adds a day of work to the year.
 - A root that's cut off dies in that same season.
 - There's no way to lose. The trees always sprout again.
-- A save holds only the gorge's seed and the jobs that were done, and the bridge is grown again from those. So a save can't hold a bridge that breaks the rules, but a change to the rules or their numbers would change the bridges in old saves.
+- A save holds only the gorge's seed and the jobs that were done, and the bridge is grown again from those. So a save can't hold a bridge that breaks the rules, but a change to the rules or their numbers would change the bridges in old saves. The claims write out most of those numbers, so such a change has to be made there too.
 
 ## The code
 
