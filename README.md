@@ -39,7 +39,7 @@ The rules are in site/src/rules, which has no vars or views. These hold for ever
 - Each method that changes a game, including any that's added later, does one job or passes one year, and can't hurry a twist or lose or change a photo. The album has each party at most once, in order. (game.stet)
 - A year's seasons, a job's change to the bridge, and the searches for a crossing and for what the bridge bears always end, and never panic. That leaves out drawing lots for the weather, and the count of years.
 - A save is replayed for just as many years as it holds. (diary.stet)
-- The page starts a new gorge only after a yes, and writes to storage only to add or undo a job, end a year, start over or switch the sound. These rest on Stet's experimental model of pages. (app.stet)
+- The page starts a new gorge only after a yes, and calls `Storage.set` only to add or undo a job, end a year, start over or switch the sound. These rest on Stet's experimental model of pages, and what each of those saves is only tested. (app.stet)
 
 ### Only tested
 
