@@ -1,6 +1,6 @@
 import json
 import test_tabs { BrowserTab, css, wait }
-import ./visits { deck_years, open_game }
+import ./visits { click_gap, deck_years, job, open_game }
 
 with test_tabs
 
@@ -15,4 +15,38 @@ test "a tab that still shows year 3 doesn't let year 7's monsoon take the bridge
   tab.click("Let the year pass")
   wait(500ms)
   expect tab.texts(css(".date, .bearing")) == ["Year 7 Dry season", "The bridge bears 26 kg"]
+}
+
+// Every way that a player can change the saved game.
+type Deed = work | undo | pass_year | start_over
+
+fn carry_out(tab: BrowserTab, deed: Deed) {
+  match deed {
+    :work => click_gap(tab, 11, 12)
+    :undo => tab.click("Undo")
+    :pass_year => tab.click("Let the year pass")
+    :start_over => for button in ["Help", "Start in a new gorge", "Start again"] {
+      tab.click(button)
+    }
+  }
+}
+
+test "a tab changes only the game that it shows, and otherwise catches up" {
+  set_time_limit(120s)
+  shown = Diary { ..deck_years(2), jobs: [job(:lead, 0, 1)] }
+  (newer, date, days) = each(
+    (Diary { ..shown, jobs: shown.jobs + [job(:lead, 7, 8)] }, "Year 3", "2 days left"),
+    (Diary { ..deck_years(3), jobs: shown.jobs }, "Year 4", "4 days left"),
+    (Diary { ..shown, seed: 5 }, "Year 3", "4 days left"),
+  )
+
+  tab = open_game(shown)
+  for deed in Deed.all {
+    tab.store(:local, "diary", json.encode(shown))
+    save_unheard(tab, newer)
+    carry_out(tab, deed)
+    expect tab.stored(:local, "diary") == json.encode(newer)
+    expect tab.texts(css(".date, .days")) == ["{date} Dry season", days]
+    expect tab.has_text(css(".toast"), "This game has moved on in another tab")
+  }
 }
