@@ -33,6 +33,9 @@ claim never uses Storage.set except [
   sounds.toggle,
 ]
 
+// Those four all go through the check that this tab isn't behind the others.
+claim never uses Storage.set except [saved.write, sounds.toggle]
+
 view Page() {
   var listener = shortcuts.Listener()
 

@@ -1,5 +1,6 @@
 // The game in progress. Its diary is kept in the browser, and is the same in every tab.
 import storage
+import widgets/toasts
 import ./rules/diary { Diary }
 import ./rules/work { Job }
 
@@ -14,12 +15,36 @@ pub live game = diary.with_jobs(@new_year, @slot.value.jobs)
 pub live record = @slot.value
 pub live can_undo = not @slot.value.jobs.is_empty()
 
-pub fn add_job(job: Job) { @slot.change(it => it.jobs.push(job)) }
+pub fn add_job(job: Job) -> Bool { write(Diary { ..@record, jobs: @record.jobs + [job] }) }
 
 pub fn undo_job() {
-  @slot.change(it => { _ = it.jobs.pop() })
+  var next = copy @record
+  _ = next.jobs.pop()
+  _ = write(next)
 }
 
-pub fn end_year() { @slot.change(it => it.end_year()) }
+pub fn end_year() -> Bool {
+  var next = copy @record
+  next.end_year()
+  write(next)
+}
 
-pub fn start_over() { @slot.set(Diary { seed: u32(Random.below(1_000_000)) }) }
+pub fn start_over() { _ = write(Diary { seed: u32(Random.below(1_000_000)) }) }
+
+data MovedOn {}
+
+// A frozen tab misses what the others save. So this replaces only the diary that's on show. If
+// another is saved, it shows that one instead, and returns false.
+fn write(next: Diary) -> Bool {
+  shown = copy @record
+  @slot.change(it => {
+    if it != shown { fail MovedOn {} }
+    it = next
+  }) catch _ {
+    @slot.read_again()
+    toasts.show("This game has moved on in another tab, so that wasn't done. Here it is now.")
+    return false
+  }
+
+  true
+}

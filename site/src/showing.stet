@@ -33,7 +33,7 @@ pub action pass_year() {
 
   if @is_playing { return }
   before = saved.game
-  saved.end_year()
+  if not saved.end_year() { return }
   year = before.year_ahead()
   var shots = film.seasons_of(year, before.year)
   new_photo = copy saved.game.album.get(before.album.size)

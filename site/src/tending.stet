@@ -36,8 +36,7 @@ fn work_on(gap: Gap) {
   if showing.is_playing { return }
   job = Job { task: @tool, gap }
   @refusal = saved.game.refusal_of(job)
-  if @refusal is not none { return }
-  saved.add_job(job)
+  if @refusal is not none or not saved.add_job(job) { return }
 
   // The notes climb from the west bank to the east.
   sounds.pluck(lattice.column_of(lattice.ends_of(gap).west) / 2)
