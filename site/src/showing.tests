@@ -67,3 +67,13 @@ test "the time-lapse runs from the first year to this one, and changes nothing" 
   expect tab.texts(css(".date")) == ["Year 7 Dry season"] and shows_wood(tab, 12, 13)
   expect saved_jobs(tab) == [visits.job(:lead, 0, 1)]
 }
+
+test "a double click on Skip ahead doesn't pass the next year too" {
+  tab = open_game(Diary {})
+  tab.click("Let the year pass")
+  tab.click(css(".move-on"))
+  wait(260ms)
+  tab.click(css(".move-on"))
+  wait(1s)
+  expect tab.texts(css(".date")) == ["Year 2 Dry season"]
+}
