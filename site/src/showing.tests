@@ -77,3 +77,24 @@ test "a double click on Skip ahead doesn't pass the next year too" {
   wait(1s)
   expect tab.texts(css(".date")) == ["Year 2 Dry season"]
 }
+
+// The film may end at a first press, or by itself just as the player reaches for the button.
+test "a press that just misses any film passes no year, and one after a look at the bridge does" {
+  set_time_limit(120s)
+  (is_time_lapse, is_skipped) = (each(false, true), each(false, true))
+  tab = open_game(visits.deck_years(2))
+  for button in if is_time_lapse { ["Album", "Watch it grow"][..] } else { ["Let the year pass"] } {
+    tab.click(button)
+  }
+
+  if is_skipped { tab.press("n") }
+  expect test_tabs.becomes_true(6s, () => tab.is_visible("Let the year pass"))
+  year = if is_time_lapse { 3 } else { 4 }
+  tab.press("n")
+  expect tab.texts(css(".date")) == ["Year {year} Dry season"]
+  tab.click("Let the year pass")
+  expect tab.texts(css(".date")) == ["Year {year} Dry season"]
+  wait(500ms)
+  tab.click("Let the year pass")
+  expect tab.texts(css(".date")) == ["Year {year} Spring"]
+}
