@@ -18,14 +18,14 @@ test "a first crossing gets its photo once, even if its film is skipped, and bri
   tab = open_game(deck_years(5))
   tab.click("Let the year pass")
   tab.click("Skip ahead")
-  wait(500ms)
+  wait(1s)
   expect tab.texts(css("h3, figure small"))
     == ["The first child", "Year 6, when Iba kept the bridge"]
   tab.click("Keep growing")
   expect days_left(tab) == "7 days left"
   for _ in 0..2 { tab.press("n") }
   wait(500ms)
-  expect tab.count(role(:dialog)) == 0
+  expect tab.count(role(:dialog)) == 0 and tab.texts(css(".date")) == ["Year 8 Dry season"]
   tab.reload()
   tab.click("Album")
   expect tab.texts(css("figure h3")) == ["The first child"] and tab.count(css(".blank")) == 4

@@ -114,7 +114,7 @@ test "a new player gets the first child across in six years" {
 
     tab.click("Let the year pass")
     tab.click("Skip ahead")
-    test_tabs.wait(500ms)
+    test_tabs.wait(1s)
   }
 
   expect tab.is_visible("The first child")

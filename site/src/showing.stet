@@ -31,7 +31,7 @@ pub live regulars = film.regulars(saved.game)
 pub action pass_year() {
   skip if running
 
-  if @is_playing { return }
+  if @is_playing or pause.running { return }
   before = saved.game
   if not saved.end_year() { return }
   year = before.year_ahead()
@@ -74,6 +74,15 @@ fn play(shots: [Shot], before: Game) {
   }
 
   (@game_before_film, @shot) = (none, none)
+  pause()
+}
+
+// One button skips a film and passes a year, which can't be undone. So for a moment after a film,
+// a press is taken to have been meant for it.
+action pause() {
+  restart if running
+
+  await sleep(500ms)
 }
 
 // A hidden tab gets no frames, so a long wait between two counts as a short one.
