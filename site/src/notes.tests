@@ -2,6 +2,7 @@ import test_tabs { BrowserTab, css, wait }
 import ./picture/geometry { at }
 import ./picture/layout { gap_middle }
 import ./picture/marks { tag_point, warning_point }
+import ./rules/diary { Diary }
 import ./rules/helpers { between, deck, grown, network_of }
 import ./rules/lattice { Spot }
 import ./rules/weather { Weather }
@@ -89,4 +90,11 @@ test "the tags tell the roots that could carry the next party from those that co
   click_gap(tab, 9, 10)
   wait(300ms)
   expect color_at(tab, tag_point(between(9, 10)) + at(-20.0, 0.0)).r > 200
+}
+
+test "the keyboard can read a root's note once the year's days are spent" with test_tabs {
+  jobs = [visits.job(:lead, 9, 10), visits.job(:lead, 0, 1), visits.job(:lead, 17, 18)]
+  tab = open_game(Diary { jobs })
+  tab.press("shift+right")
+  expect tab.texts(css(".note strong")) == ["Handrail, bears 2 kg"]
 }
