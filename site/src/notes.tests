@@ -98,3 +98,22 @@ test "the keyboard can read a root's note once the year's days are spent" with t
   tab.press("shift+right")
   expect tab.texts(css(".note strong")) == ["Handrail, bears 2 kg"]
 }
+
+test "the keyboard finds every note that the pointer does, whatever there's left to do"
+    with test_tabs {
+  set_time_limit(120s)
+  (key, spent_days) = each(("shift+right", 0), ("shift+left", 7))
+  props = List.filled_by(spent_days, i => visits.job(:bamboo, 9 + i, 10 + i))
+  tab = open_game(Diary { ..deck_years(6), jobs: props })
+  var pointed_at = List<List<Text>>(), stepped_to = List<List<Text>>()
+  for _ in 0..lattice.gap_count {
+    tab.press(key)
+    stepped_to.push(tab.texts(css(".note > *")))
+  }
+
+  for gap in 0..lattice.gap_count {
+    pointed_at.push(note_at(tab, ends_of(gap).west, ends_of(gap).east))
+  }
+
+  expect stepped_to.sorted() == pointed_at.sorted() and not pointed_at.has([])
+}
