@@ -20,7 +20,7 @@ Each year has a few days of work. Pick a tool, and click a marked place or drag 
 | 4 | Bamboo | Renews the pole under a root, to hold it through a monsoon |
 | 5 | Clear rot | Cuts out rot, at the cost of a little wood |
 
-The left and right arrows choose a place, and Enter works there. N passes the year, Ctrl+Z undoes a job from this year, A opens the album and ? the help. The album can replay the bridge's life as a time-lapse. The game is saved in the browser as you go.
+The left and right arrows choose a place, and Enter works there. With Shift they stop at every place, so that you can read any root's note. N passes the year, Ctrl+Z undoes a job from this year, A opens the album and ? the help. The album can replay the bridge's life as a time-lapse. The game is saved in the browser as you go.
 
 ## The rules that it keeps
 

@@ -45,7 +45,7 @@ view Page() {
       order = @listener.press(event, orders.commands) else return
 
       // An arrow key may be held down, but holding N mustn't pass year after year.
-      if not event.repeat or order is :step_to(_) { obey(order) }
+      if not event.repeat or order is :step_to(_) | :look_to(_) { obey(order) }
     }
   >
     <Stage/>

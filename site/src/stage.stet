@@ -18,7 +18,7 @@ pub view Stage() {
   <canvas
     id="gorge"
     role="application"
-    aria-label="The gorge. The left and right arrows choose a place, and Enter works there."
+    aria-label="The gorge. The left and right arrows choose a place, and Enter works there. With Shift, they stop at every place."
     tabindex="0"
     class.has-target={tending.chosen is some(gap) and tending.targets.has(gap)}
     on.mount={await animate(element)}
