@@ -50,3 +50,13 @@ test "a tab changes only the game that it shows, and otherwise catches up" {
     expect tab.has_text(css(".toast"), "This game has moved on in another tab")
   }
 }
+
+const unreadable_words =
+  "Your saved bridge couldn't be read, so this is a new one. Any work here will take its place."
+
+test "a player whose save can't be read is told so" {
+  tab = open_game(deck_years(6))
+  tab.store(:local, "diary", `{"seed":4,"years":[[{"task":"lead","gap":51}]]}`)
+  tab.reload()
+  expect tab.texts(css(".refusal")) == [unreadable_words]
+}
