@@ -60,3 +60,25 @@ test "a player whose save can't be read is told so" {
   tab.reload()
   expect tab.texts(css(".refusal")) == [unreadable_words]
 }
+
+test "however a save is damaged, the page says so, and keeps its text even after new work" {
+  set_time_limit(120s)
+  sound = json.encode(deck_years(6))
+  tab = open_game(deck_years(6))
+  for damaged in [
+    sound.first_bytes(sound.size / 2),
+    sound.replace("twist", "graft"),
+    sound.replace("34", "51"),
+    sound.replace(`"seed":4`, `"seed":-4`),
+    "null",
+  ] {
+    expect tab.count(css(".refusal")) == 0
+    tab.store(:local, "diary", damaged)
+    tab.reload()
+    expect tab.texts(css(".refusal")) == [unreadable_words]
+    expect tab.stored(:local, "diary") == damaged
+    click_gap(tab, 9, 10)
+    expect visits.saved_jobs(tab) == [job(:lead, 9, 10)]
+    expect tab.stored(:local, "diary.unread") == damaged
+  }
+}
