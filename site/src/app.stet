@@ -103,6 +103,10 @@ view Inspector() {
 view Keeper() {
   if tending.refusal is some(refusal) {
     <p class="panel refusal" role="alert">{refusal.reason}</p>
+  } else if saved.is_unreadable {
+    <p class="panel refusal" role="alert">
+      "Your saved bridge couldn't be read, so this is a new one. Any work here will take its place."
+    </p>
   } else {
     <p class="panel advice" role="status">
       <b>{story.keeper_in(saved.game.year)}</b>" {outlook.counsel.words}"

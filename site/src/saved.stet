@@ -13,6 +13,7 @@ live new_year = diary.after_years(@seed, @years)
 
 pub live game = diary.with_jobs(@new_year, @slot.value.jobs)
 pub live record = @slot.value
+pub live is_unreadable = @slot.is_unreadable
 pub live can_undo = not @slot.value.jobs.is_empty()
 
 pub fn add_job(job: Job) -> Bool { write(Diary { ..@record, jobs: @record.jobs + [job] }) }

@@ -80,5 +80,8 @@ test "however a save is damaged, the page says so, and keeps its text even after
     click_gap(tab, 9, 10)
     expect visits.saved_jobs(tab) == [job(:lead, 9, 10)]
     expect tab.stored(:local, "diary.unread") == damaged
+
+    // Otherwise the next would be kept under "diary.unread.2".
+    tab.store(:local, "diary.unread", none)
   }
 }
