@@ -32,3 +32,14 @@ test "starting again in the middle of a year doesn't bring the old bridge's phot
   wait(12s)
   expect tab.count(role(:dialog)) == 0 and tab.texts(css(".date")) == ["Year 1 Dry season"]
 }
+
+test "starting again in another tab doesn't bring the old bridge's photo to this one" {
+  set_time_limit(120s)
+  tab = open_game(deck_years(5))
+  other = test_tabs.open_tab("/")
+  other.set_frame_rate(4)
+  tab.click("Let the year pass")
+  for button in ["Help", "Start in a new gorge", "Start again"] { other.click(button) }
+  wait(12s)
+  expect tab.count(role(:dialog)) == 0 and tab.texts(css(".date")) == ["Year 1 Dry season"]
+}
