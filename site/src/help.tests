@@ -1,5 +1,7 @@
+import json
 import test_tabs { css, role, wait }
-import ./visits { deck_years, open_game }
+import ./rules/diary { Diary }
+import ./visits { deck_years, job, open_game }
 
 with test_tabs
 
@@ -41,5 +43,24 @@ test "starting again in another tab doesn't bring the old bridge's photo to this
   tab.click("Let the year pass")
   for button in ["Help", "Start in a new gorge", "Start again"] { other.click(button) }
   wait(12s)
+  expect tab.count(role(:dialog)) == 0 and tab.texts(css(".date")) == ["Year 1 Dry season"]
+}
+
+type Sight = year_film | time_lapse | new_photo
+
+test "whatever's on show goes when another tab leaves the gorge, and stays if it only does a job" {
+  set_time_limit(120s)
+  sight = each(Sight.all)
+  tab = open_game(deck_years(if sight == :time_lapse { 6 } else { 5 }))
+  match sight {
+    :year_film => tab.click("Let the year pass")
+    :time_lapse => for button in ["Album", "Watch it grow"] { tab.click(button) }
+    :new_photo => for button in ["Let the year pass", "Skip ahead"] { tab.click(button) }
+  }
+
+  wait(500ms)
+  tab.store(:local, "diary", json.encode(Diary { ..deck_years(6), jobs: [job(:lead, 0, 1)] }))
+  expect tab.is_visible(if sight == :new_photo { "The first child" } else { "Skip ahead" })
+  tab.store(:local, "diary", json.encode(Diary { seed: 5 }))
   expect tab.count(role(:dialog)) == 0 and tab.texts(css(".date")) == ["Year 1 Dry season"]
 }
