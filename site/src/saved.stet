@@ -7,7 +7,7 @@ import ./rules/work { Job }
 live slot = storage.slot("diary", Diary {})
 
 // The past years are replayed apart from this one, so that a job doesn't replay them all.
-live seed = @slot.value.seed
+pub live seed = @slot.value.seed
 live years = @slot.value.years
 live new_year = diary.after_years(@seed, @years)
 

@@ -63,6 +63,13 @@ pub fn clear() {
   (@game_before_film, @shot, @overlay) = (none, none, none)
 }
 
+// Another tab may be the one that starts a new gorge.
+task leave_with_the_gorge {
+  restart on saved.seed
+
+  clear()
+}
+
 pub fn skip_ahead() { @is_skipping = true }
 
 fn play(shots: [Shot], before: Game) {
