@@ -29,6 +29,16 @@ test "the keeper doesn't suggest bamboo for a root that it couldn't save" {
   expect advice_after(before_fierce_monsoon, jobs: [job(:lead, 9, 18)]) == :beyond_saving
 }
 
+test "the keeper doesn't suggest bamboo for a twist that rot will undo" {
+  diary = visits.rotting_handrail()
+  expect advice_after(diary, jobs: diary.jobs) == :clear_rot
+}
+
+test "the keeper doesn't suggest leading a root, which takes two days, with one day left" {
+  jobs = [job(:lead, 10, 11), job(:lead, 0, 1), job(:bamboo, 9, 10)]
+  expect advice_after(deck_years(1), jobs: jobs) == :rest
+}
+
 test "the keeper's words follow the work, and the bridge is handed down" with test_tabs {
   tab = open_game(Diary { years: List.filled(11, []) })
   for (a, b) in [(9, 10), (15, 16), (0, 1)] { click_gap(tab, a, b) }

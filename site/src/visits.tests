@@ -72,3 +72,21 @@ pub fn deck_years(count: Size) -> Diary {
 
   Diary { years: List.filled_by(count, year => jobs.get(year) else []) }
 }
+
+// Year 7, with a day left. The first handrail will rot through in the autumn. Of the two tips that
+// lie against it, one will take its place, and the other will lose its twist and catch the rot.
+pub fn rotting_handrail() -> Diary {
+  gaps: List<(Spot, Spot)> = [(0, 1), (9, 1), (10, 1)]
+  Diary {
+    seed: 56,
+    years: [
+      [job(:lead, 9, 10)],
+      gaps.map(((a, b)) => job(:lead, a, b)),
+      [],
+      [],
+      [],
+      [job(:bamboo, 0, 1)],
+    ],
+    jobs: gaps.map(((a, b)) => job(:bamboo, a, b)) + [job(:clear, 9, 1), job(:twist, 9, 1)],
+  }
+}
