@@ -31,8 +31,10 @@ pub fn advice_for(game: Game, ahead: Year) -> Advice {
 
 fn urgent_advice(game: Game, ahead: Year) -> Advice? {
   snapping = facing(ahead, :snapped)
-  if snapping.any(gap => can_be_propped(game, gap)) { return :prop_up }
-  if not facing(ahead, :loosened).is_empty() { return :hold_twist }
+  if snapping.any(gap => bamboo_averts(game, gap, :snapped)) { return :prop_up }
+
+  // A twist also comes loose if the wood against it dies, and then its own bamboo is no help.
+  if facing(ahead, :loosened).any(gap => bamboo_averts(game, gap, :loosened)) { return :hold_twist }
   if not open_to(game, :clear).is_empty() { return :clear_rot }
   if not snapping.is_empty() { return :beyond_saving }
   if not gaps_where(gap => aging.load_on(game.bridge, gap, []) == :straining).is_empty() {
@@ -44,17 +46,18 @@ fn urgent_advice(game: Game, ahead: Year) -> Advice? {
 
 fn building_advice(game: Game) -> Advice {
   if game.next_party() is none { return :keep }
-  if crossing.judge(game.bridge) is none {
-    if not open_to(game, :lead).any(is_deck) { return :let_grow }
-    return if game.year == 1 { :begin } else { :lead_on }
+  is_joined = crossing.judge(game.bridge) is not none
+  is_in_use = is_joined and not game.album.is_empty()
+  if is_in_use and open_to(game, :stone).any(gap => is_deck(gap) and wants_stone(game, gap)) {
+    return :lay_stones
   }
 
-  if game.album.is_empty() { return :let_grow }
-  if open_to(game, :stone).any(gap => is_deck(gap) and wants_stone(game, gap)) {
-    :lay_stones
-  } else {
-    :brace
-  }
+  // All the rest is about leading roots, which takes more than one day.
+  sprouts = open_to(game, :lead)
+  if sprouts.is_empty() { return :rest }
+  if is_in_use { return :brace }
+  if is_joined or not sprouts.any(is_deck) { return :let_grow }
+  if game.year == 1 { :begin } else { :lead_on }
 }
 
 fn facing(ahead: Year, danger: Event) -> List<Gap> {
@@ -67,10 +70,10 @@ fn open_to(game: Game, task: Task) -> List<Gap> {
 
 fn is_deck(gap: Gap) -> Bool { ends_of(gap).is_along(:deck) }
 
-fn can_be_propped(game: Game, gap: Gap) -> Bool {
+fn bamboo_averts(game: Game, gap: Gap, danger: Event) -> Bool {
   var trial = copy game
   trial.work(Job { task: :bamboo, gap }) catch _ { return false }
-  danger_at(trial.year_ahead(), gap) != some(:snapped)
+  danger_at(trial.year_ahead(), gap) != some(danger)
 }
 
 fn wants_stone(game: Game, gap: Gap) -> Bool {
