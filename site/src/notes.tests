@@ -26,6 +26,11 @@ test "a quiet year has no report" {
   expect report_of(Year.of(network_of(deck(:fused)), Weather { monsoon: :gentle }), 9) is none
 }
 
+test "a report tells of new rot in a root whose twist came loose that same autumn" {
+  expect report_of(visits.rotting_handrail().game().year_ahead(), 7)
+    == "Year 7: 1 root rotted through, 1 twist worked loose, 1 root began to rot."
+}
+
 fn note_at(tab: BrowserTab, a: Spot, b: Spot) -> List<Text> {
   point_to(tab, gap_middle(between(a, b)))
   tab.texts(css(".note > *"))
