@@ -29,7 +29,9 @@ pub fn look_away() { @chosen = none }
 pub fn step_to(side: Side) { @chosen = picking.next_target(@chosen, @targets, side) }
 
 // This stops where the tool can't be used too, so that any root's note can be read.
-pub fn look_to(side: Side) { @chosen = picking.next_target(@chosen, gaps_where(_ => true), side) }
+pub fn look_to(side: Side) {
+  @chosen = picking.next_target(@chosen, gaps_where(_ => true), side)
+}
 
 pub fn work_on_chosen() {
   if @chosen is some(gap) { work_on(gap) }
