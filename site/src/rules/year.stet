@@ -1,5 +1,5 @@
 // Four seasons of a bridge, and what happened in them.
-import ./aging { Conditions }
+import ./aging { Conditions, withstands }
 import ./crossing { Crossing, Party, is_safe }
 import ./fusing
 import ./lattice { Gap, gap_count }
@@ -112,7 +112,27 @@ pub fn Stage.event_at(self, gap: Gap) -> Event? {
   }
 }
 
+// Whether this happened to the root in this gap, whatever else did.
+spec fn befalls(stage: Stage, gap: Gap, event: Event) -> Bool {
+  before = stage.before.roots[gap] else return false
+  after = stage.after.roots[gap]
+  is_broken = not withstands(stage.before, gap, stage.conditions)
+  match event {
+    :snapped => is_broken and stage.conditions.season == :monsoon
+    :rotted => is_broken and stage.conditions.season == :autumn
+    :withered => after is none and not is_broken
+    :loosened => before.tip is :twisted(_) and after?.tip == some(:touching)
+    :fused => before.tip != :fused and after?.tip == some(:fused)
+    :began_to_rot => before.rot == 0 and (after?.rot else 0) > 0
+  }
+}
+
 pub fn Year.events_at(self, gap: Gap) -> List<Event> {
+  // The warnings and the report are told all that happens to a root, and nothing that doesn't.
+  claim every event: Event {
+    result.has(event) == any stage in @stages { befalls(stage, gap, event) }
+  }
+
   @stages.filter_map(stage => stage.event_at(gap))
 }
 
