@@ -91,7 +91,7 @@ test "however a game is played, each fusion comes in the sixth season after its 
         held[gap] = if is_twisted { (held.get(gap) else 0) + 1 } else { 0 }
         is_fused = stage.after.roots[gap]?.tip == some(:fused)
         if is_fused and stage.before.roots[gap]?.tip != some(:fused) { expect held.get(gap) == 6 }
-        if stage.event_at(gap) == some(:loosened) { held[gap] = 0 }
+        if stage.events_at(gap).has(:loosened) { held[gap] = 0 }
       }
     }
 

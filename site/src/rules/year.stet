@@ -98,18 +98,23 @@ pub type Event = snapped | rotted | withered | loosened | fused | began_to_rot
 
 pub fn Event.is_loss(self) -> Bool { self is :snapped | :rotted | :withered }
 
-pub fn Stage.event_at(self, gap: Gap) -> Event? {
-  before = try @before.roots[gap]
+pub fn Stage.events_at(self, gap: Gap) -> List<Event> {
+  claim every event: Event { result.has(event) == befalls(self, gap, event) }
+
+  before = @before.roots[gap] else return []
   after = @after.roots[gap] else {
-    if aging.snaps(@before, gap, @conditions) { return :snapped }
-    return if aging.aged(@before, gap, @conditions) is none { :rotted } else { :withered }
+    if aging.snaps(@before, gap, @conditions) { return [:snapped] }
+    return if aging.aged(@before, gap, @conditions) is none { [:rotted] } else { [:withered] }
   }
 
-  match (before.tip, after.tip) {
-    (:twisted(_), :fused) => :fused
-    (:twisted(_), :touching) => :loosened
-    else => if before.rot == 0 and after.rot > 0 { :began_to_rot } else { none }
+  var events: List<Event> = match (before.tip, after.tip) {
+    (:twisted(_), :fused) => [:fused]
+    (:twisted(_), :touching) => [:loosened]
+    else => []
   }
+
+  if before.rot == 0 and after.rot > 0 { events.push(:began_to_rot) }
+  events
 }
 
 // Whether this happened to the root in this gap, whatever else did.
@@ -133,7 +138,7 @@ pub fn Year.events_at(self, gap: Gap) -> List<Event> {
     result.has(event) == any stage in @stages { befalls(stage, gap, event) }
   }
 
-  @stages.filter_map(stage => stage.event_at(gap))
+  @stages.flat_map(stage => stage.events_at(gap))
 }
 
 pub fn Year.count(self, event: Event) -> Int {
