@@ -45,8 +45,31 @@ spec fn is_a_job(before: Game, after: Game) -> Bool {
   }
 }
 
+// The year that passes is the one that was foreseen, and nothing else happens to the bridge. The
+// new year has six days, and one more for each photo.
 spec fn is_a_year(before: Game, after: Game) -> Bool {
-  after.year == before.year + 1 and is_later(before.bridge, after.bridge, 4)
+  after.year == before.year + 1
+    and after.bridge == before.year_ahead().stages[3].after
+    and is_later(before.bridge, after.bridge, 4)
+    and takes_the_due_photo(before, after)
+    and after.days_left == 6 + after.album.size
+}
+
+// The party that's waiting gets its photo just when there's a safe way over, and nobody else does.
+// That photo shows this bridge.
+spec fn takes_the_due_photo(before: Game, after: Game) -> Bool {
+  is_just = every party: Party {
+    if Int(party) == before.album.size {
+      (after.album.size > Int(party))
+        == any trail: Trail { is_safe(trail, after.bridge, party.load) }
+    }
+  }
+
+  is_just
+    and before.album.size <= after.album.size <= before.album.size + 1
+    and every photo in after.album[before.album.size..] {
+      photo.crossing.bridge == after.bridge and photo.year == before.year
+    }
 }
 
 pub fn Game.new(seed: Seed) -> Game {
@@ -100,27 +123,7 @@ pub fn Game.year_ahead(self) -> Year {
 }
 
 pub fn Game.pass_year(edit self) {
-  // The year that passes is the one that was foreseen, and nothing else happens to the bridge.
-  claim @bridge == (old self).year_ahead().stages[3].after
-  claim @year == old @year + 1
-
-  // A new photo shows this bridge.
-  claim every photo in @album[(old @album).size..] {
-    photo.crossing.bridge == @bridge and photo.year == old @year
-  }
-
-  // The party that's waiting gets its photo just when there's a safe way over, and nobody else
-  // does.
-  claim every party: Party {
-    if Int(party) == (old @album).size {
-      (@album.size > Int(party)) == any trail: Trail { is_safe(trail, @bridge, party.load) }
-    }
-  }
-
-  claim @album.size <= (old @album).size + 1
-
-  // The new year has six days, and one more for each photo.
-  claim @days_left == 6 + @album.size
+  claim is_a_year(old self, self)
 
   @bridge = @year_ahead().bridge_at_end()
   if @next_party() is some(party) and Crossing.find(@bridge, party) is some(crossing) {
