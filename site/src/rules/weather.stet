@@ -36,6 +36,8 @@ const monsoon_cycle: List<Monsoon> = [:gentle, :steady, :steady, :heavy, :heavy,
 
 pub fn monsoon_in(seed: Seed, year: Int) -> Monsoon {
   require year >= 1
+  claim terminates
+  claim never panics
 
   if year <= first_monsoons.size { return first_monsoons[year - 1] }
   since = year - first_monsoons.size - 1
@@ -45,6 +47,11 @@ pub fn monsoon_in(seed: Seed, year: Int) -> Monsoon {
 }
 
 pub fn weather_in(seed: Seed, year: Int) -> Weather {
+  // The last is far more years than a save could list.
+  require 1 <= year <= Size.largest()
+  claim terminates
+  claim never panics
+
   monsoon = monsoon_in(seed, year)
   if year <= years_without_rot { return Weather { monsoon } }
   var rng = random.stream(seed, year * 2 + 1)
