@@ -105,7 +105,7 @@ view Keeper() {
     <p class="panel refusal" role="alert">{refusal.reason}</p>
   } else if saved.is_unreadable {
     <p class="panel refusal" role="alert">
-      "Your saved bridge couldn't be read, so this is a new one. Any work here will take its place."
+      "Your saved bridge couldn't be read. Any work here will take its place."
     </p>
   } else {
     <p class="panel advice" role="status">

@@ -51,8 +51,7 @@ test "a tab changes only the game that it shows, and otherwise catches up" {
   }
 }
 
-const unreadable_words =
-  "Your saved bridge couldn't be read, so this is a new one. Any work here will take its place."
+const unreadable_words = "Your saved bridge couldn't be read. Any work here will take its place."
 
 test "a player whose save can't be read is told so" {
   tab = open_game(deck_years(6))
@@ -84,4 +83,24 @@ test "however a save is damaged, the page says so, and keeps its text even after
     // Otherwise the next would be kept under "diary.unread.2".
     tab.store(:local, "diary.unread", none)
   }
+}
+
+test "a save that's damaged while the game is open is mended by the next job" {
+  is_heard = each(true, false)
+  tab = open_game(deck_years(6))
+  tab.store(:local, "diary", "null", is_heard: is_heard)
+  click_gap(tab, 0, 1)
+  expect tab.stored(:local, "diary")
+    == json.encode(Diary { ..deck_years(6), jobs: [job(:lead, 0, 1)] })
+  expect tab.count(css(".refusal")) == 0
+}
+
+test "work that couldn't be saved is kept, and is saved once there's room" {
+  tab = open_game(deck_years(6))
+  tab.set_storage_full(true)
+  click_gap(tab, 0, 1)
+  click_gap(tab, 7, 8)
+  tab.set_storage_full(false)
+  click_gap(tab, 9, 1)
+  expect visits.saved_jobs(tab) == [job(:lead, 0, 1), job(:lead, 7, 8), job(:lead, 9, 1)]
 }
