@@ -8,6 +8,12 @@ It's a web page, written in Stet and drawn on a 2D canvas. Stet's pages are expe
     stet prove          # proves the claims
     stet test           # runs the tests, some of them in Chromium
 
+## Questions for the owner
+
+- **Should a save outlast a change to the rules?** A save is a replay with no version, and a saved job that the rules refuse is passed over in silence. So retuning a number would quietly regrow every player's bridge, and could take photos out of their albums. Today only a pinned save's test stands in the way. The alternative is to save a version, and keep the old rules for old games.
+- **Should a save outlast a killed browser?** It's in ordinary local storage, where a crash can undo the last minute of play. Stet's `:unsent` area doesn't have that risk, but existing saves would have to be moved there.
+- **Should a finished handrail count as joining the banks?** A path has to start and end at the deck's landings. A handrail or a keel that runs from tree to tree carries nobody until a brace ties it to each, and till then the page says that the banks aren't joined. The alternative is to let people climb the trees.
+
 ## How to play
 
 Each year has a few days of work. Pick a tool, and click a marked place or drag along several. Then **let the year pass**. The keeper suggests what to do next, and pointing at a root tells you how it's doing.
@@ -21,6 +27,8 @@ Each year has a few days of work. Pick a tool, and click a marked place or drag 
 | 5 | Clear rot | Cuts out rot, at the cost of a little wood |
 
 The left and right arrows choose a place, and Enter works there. With Shift they stop at every place, so that you can read any root's note. N passes the year, Ctrl+Z undoes a job from this year, A opens the album and ? the help. The album can replay the bridge's life as a time-lapse. The game is saved in the browser as you go.
+
+A year can't be undone, so for half a second after a film ends, a press that was meant to skip it passes no year. All tabs share one game. If a tab has fallen behind the others, the next thing that you do there isn't done, and it shows the saved game instead.
 
 ## The rules that it keeps
 
@@ -36,10 +44,11 @@ The rules are in site/src/rules, which has no vars or views. These hold for ever
 - **Thickening.** An idle root gains 2 kg a season, up to 50. A stone or daily footsteps make that 3, and both make it 4, up to 320. A stone that's more than half of what the root bears stops its growth, and so does rot. The footsteps follow a path that bears a child, whenever there is one. (aging.stet, year.stet)
 - **Monsoons and rot.** The monsoon that comes is the one that was foretold for this year. It snaps a root if its force is more than the root's strength, plus 5 kg for each season left in its bamboo. Rot starts in autumn where there are spores, spreads from its second year, and eats through in its fourth. (aging.stet, game.stet)
 - **Jobs.** A job is done just when the bridge has a place for it and there are days enough. It does its one thing to its own root, costs its days, and changes nothing else. One that's refused changes nothing. (work.stet, game.stet)
-- Each method that changes a game, including any that's added later, does one job or passes one year, and can't hurry a twist or lose or change a photo. The album has each party at most once, in order. (game.stet)
-- A year's seasons, a job's change to the bridge, and the searches for a crossing and for what the bridge bears always end, and never panic. That leaves out drawing lots for the weather, and the count of years.
+- Each method that changes a game, including any that's added later, does one job or passes one year by all of these rules, and can't lose or change a photo. That covers Game's methods, and not a plain function in its file. The album has each party at most once, in order. (game.stet)
+- A root's events, from which the warnings and the year's report are made, are just what happens to it that year. What the page makes of them is only tested. (year.stet)
+- A year's weather and its seasons, a job's change to the bridge, and the searches for a crossing and for what the bridge bears always end, and never panic. That leaves out a count of years beyond 2^56.
 - A save is replayed for just as many years as it holds. (diary.stet)
-- The page starts a new gorge only after a yes, and calls `Storage.set` only to add or undo a job, end a year, start over or switch the sound. These rest on Stet's experimental model of pages, and what each of those saves is only tested. (app.stet)
+- The page starts a new gorge only after a yes, and calls `Storage.set` only to add or undo a job, end a year, start over or switch the sound. The first four all go through one function. These rest on Stet's experimental model of pages. What each of them saves is only tested, and so is that function's refusal to save over a game that the tab isn't showing. (app.stet)
 
 ### Only tested
 
@@ -54,10 +63,11 @@ And they don't reach these:
 - Which end a new root sprouts from, which of several safe paths is walked, and the reason that's given for a refusal.
 - That a replay does the saved jobs, and comes to the very game that was played. A finished game from the first release is kept in site/src/rules/golden, and has to grow the same bridge.
 - That the game can be won. A scripted player finishes each of six gorges in 24 to 36 years.
+- That a job which the keeper asks for can be done, and that bamboo lifts the danger that she names.
 - The page: what its controls save, its figures, advice, warnings and reports, and that people are drawn only on a crossing's trail. Tests read pixels back for roots, stones, rot, bamboo and markers.
 - The figures on the kg tags and the twist dials. Tests read each one's text and place as it's handed to the lettering, and see by pixels that ink reaches the canvas. They don't recognize the digits' shapes.
 
-A save's jobs and gaps are checked at run time, as it's read. One that can't be read starts a new game, and a saved job that the rules refuse is passed over.
+A save's jobs and gaps are checked at run time, as it's read. If it can't be read, the page says so and opens a new game. The first work there takes its place, and the old text is kept in the browser under "diary.unread". A saved job that the rules refuse is passed over.
 
 The sounds are run by a test, but nobody has listened to them. They're off until you turn them on.
 
