@@ -17,6 +17,13 @@ test "a tab that still shows year 3 doesn't let year 7's monsoon take the bridge
   expect tab.texts(css(".date, .bearing")) == ["Year 7 Dry season", "The bridge bears 26 kg"]
 }
 
+test "a double click in a tab that's behind doesn't pass the year that it has just caught up with" {
+  tab = open_game(deck_years(2))
+  save_unheard(tab, deck_years(6))
+  tab.double_click(css(".move-on"))
+  expect tab.stored(:local, "diary") == json.encode(deck_years(6))
+}
+
 // Every way that a player can change the saved game.
 type Deed = work | undo | pass_year | start_over
 
