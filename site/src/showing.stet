@@ -33,7 +33,7 @@ pub action pass_year() {
 
   if @is_playing or pause.running { return }
   before = saved.game
-  if not saved.end_year() { return }
+  if not saved.end_year() { return pause() }
   year = before.year_ahead()
   var shots = film.seasons_of(year, before.year)
   new_photo = copy saved.game.album.get(before.album.size)
@@ -84,8 +84,8 @@ fn play(shots: [Shot], before: Game) {
   pause()
 }
 
-// One button skips a film and passes a year, which can't be undone. So for a moment after a film,
-// a press is taken to have been meant for it.
+// A year can't be undone, so a press passes none for a moment after a film ends or this tab catches
+// up with another. It was meant for what was on show before.
 action pause() {
   restart if running
 
