@@ -8,11 +8,11 @@ It's a web page, written in Stet and drawn on a 2D canvas. Stet's pages are expe
     stet prove          # proves the claims
     stet test           # runs the tests, some of them in Chromium
 
-## Questions for the owner
+## The owner's answers
 
-- **Should a save outlast a change to the rules?** A save is a replay with no version, and a saved job that the rules refuse is passed over in silence. So retuning a number would quietly regrow every player's bridge, and could take photos out of their albums. Today only a pinned save's test stands in the way. The alternative is to save a version, and keep the old rules for old games.
-- **Should a save outlast a killed browser?** It's in ordinary local storage, where a crash can undo the last minute of play. Stet's `:unsent` area doesn't have that risk, but existing saves would have to be moved there.
-- **Should a finished handrail count as joining the banks?** A path has to start and end at the deck's landings. A handrail or a keel that runs from tree to tree carries nobody until a brace ties it to each, and till then the page says that the banks aren't joined. The alternative is to let people climb the trees.
+- The growing rules and their numbers stay, so saves need no version.
+- A crash may lose the last minute.
+- A handrail alone doesn't join the banks.
 
 ## How to play
 
@@ -29,6 +29,22 @@ Each year has a few days of work. Pick a tool, and click a marked place or drag 
 The left and right arrows choose a place, and Enter works there. With Shift they stop at every place, so that you can read any root's note. N passes the year, Ctrl+Z undoes a job from this year, A opens the album and ? the help. The album can replay the bridge's life as a time-lapse. The game is saved in the browser as you go.
 
 A year can't be undone, so for half a second after a film ends, a press that was meant to skip it passes no year. All tabs share one game. If a tab has fallen behind the others, the next thing that you do there isn't done, and it shows the saved game instead.
+
+## Seeing a storm coming
+
+- **Marks.** A red triangle is on a root that will snap, rot through or lose its twist this year. An amber diamond is on any other that would be red next year, were the year to pass now and no new spores to land. Nothing that's shown gives away where spores will land.
+- **A root's note** names its danger, and gives each of the two monsoons' pull on it, flood included, with what it will hold by then. The second is left out if it won't live that long.
+- **The almanac** counts the red roots under this monsoon, and the amber under the next. **The goal** warns if the banks are joined now and won't be at the year's end.
+- **Prop up,** or P, does one Bamboo job and leaves your tool in hand. It takes the most pressing root that fresh bamboo would clear of its mark, and red turning amber counts. Red comes before amber, then the deck before the rest, then the root whose middle is nearest a bank, the western and the higher. It's disabled with no such root, no day left or a film playing.
+- **The keeper** asks for the first of these that applies. When that's bamboo, she says for which year, and the root is picked out in the picture.
+  1. Bamboo, if Prop up's root is red.
+  2. Clearing rot, lifting a heavy stone, and twisting.
+  3. Bamboo, if Prop up's root is amber, and more roots are amber than this year began with days.
+  4. Building.
+  5. Bamboo, if Prop up's root is amber.
+
+  She says "Not even new bamboo will hold" only when days are left and none of those applies.
+- **Room.** Marks and tool markers are at least 12 px wide. No mark hides a dial, and no kg tag a marker.
 
 ## The rules that it keeps
 
