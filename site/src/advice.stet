@@ -1,7 +1,7 @@
 // What the bridge's keeper thinks should be done next.
-import ./notes { danger_at }
 import ./rules/aging { strength_for_stone }
 import ./rules/crossing
+import ./rules/forecast { danger_at }
 import ./rules/game { Game }
 import ./rules/lattice { Gap, ends_of, gaps_where }
 import ./rules/root { thickest_wood }

@@ -1,5 +1,6 @@
 // What the page says about one root, and about a year that has passed.
 import ./rules/aging { slender_wood }
+import ./rules/forecast { danger_at }
 import ./rules/lattice { Gap, ends_of }
 import ./rules/network { Network, brace_percent }
 import ./rules/root { Root, rotted_through, seasons_to_fuse, thickest_wood }
@@ -76,11 +77,6 @@ fn growth_fact(bridge: Network, gap: Gap, root: Root) -> Text {
 fn bamboo_fact(root: Root) -> Text {
   if root.bamboo == 0 { return "It has no bamboo." }
   "Its bamboo lasts {root.bamboo.with_noun("more season", "more seasons")}."
-}
-
-// The worst that will happen to this root if the year passes now. New rot can't be foreseen.
-pub fn danger_at(ahead: Year, gap: Gap) -> Event? {
-  ahead.events_at(gap).last_where(event => event.is_loss() or event == :loosened)
 }
 
 table warning_of(event: Event) -> Text {

@@ -1,17 +1,15 @@
 // What's known about the bridge and the year ahead, for the markers and the notes.
 import ./advice
-import ./notes
 import ./picture/marks { Tag }
 import ./rules/crossing
-import ./rules/lattice { gaps_where }
+import ./rules/forecast { Forecast }
+import ./rules/lattice
 import ./saved
 
 pub live year_ahead = saved.game.year_ahead()
 pub live counsel = advice.advice_for(saved.game, @year_ahead)
-
-// A root that would wither isn't marked, since the work that would save it is on another.
-pub live in_danger =
-  gaps_where(gap => notes.danger_at(@year_ahead, gap) is some(danger) and danger != :withered)
+pub live ahead = Forecast.of(saved.game)
+pub live red = @ahead.marked(:red)
 
 // Each root on the strongest way across is tagged with what it could carry.
 pub live tags = (crossing.judge(saved.game.bridge)?.trail.gaps else []).map(gap => tag_for(gap))

@@ -81,6 +81,6 @@ fn paint(pen: Pen, edit backdrop: Backdrop, seconds: F64) {
   zoom = if backdrop.camera.is_upright() { 1.6 } else { 1.0 }
   for tag in outlook.tags { marks.paint_tag(pen, tag, zoom) }
   marks.paint_dials(pen, saved.game.bridge)
-  for gap in outlook.in_danger { marks.paint_warning(pen, gap) }
+  for gap in outlook.red { marks.paint_warning(pen, gap) }
   marks.paint_targets(pen, tending.tool, tending.targets, tending.chosen, seconds)
 }
