@@ -144,6 +144,8 @@ dialog.paper h2 {
   font-weight: 600;
 }
 
+.danger-ahead.amber { color: #8a5200 }
+
 .toasts { --toasts-inset: 14px calc(50% - 180px) auto calc(50% - 180px) }
 
 @media (max-width: 840px) {
@@ -197,5 +199,12 @@ dialog.paper h2 {
     font-size: 0.8rem;
   }
 
-  .note p:not(.danger-ahead) { display: none }
+  .note {
+    display: flex;
+    flex-wrap: wrap;
+    gap: 0 8px;
+    justify-content: center;
+  }
+
+  .note p:not(.figures, .danger-ahead) { display: none }
 }

@@ -90,11 +90,14 @@ view Menu() {
 view Inspector() {
   <div role="status" aria-label="The chosen root">
     if not showing.is_playing and tending.chosen is some(gap) {
-      note = notes.note_on(saved.game.bridge, gap, outlook.year_ahead)
+      note = notes.note_on(saved.game.bridge, gap, outlook.ahead)
       <div class="panel note">
         <strong>{note.title}</strong>
         <p>{note.facts.join(" ")}</p>
-        if note.warning is some(warning) { <p class="danger-ahead">{warning}</p> }
+        if not note.figures.is_empty() { <p class="figures">{note.figures.join(" ")}</p> }
+        if note.warning is some(warning) {
+          <p class="danger-ahead" class.amber={outlook.amber.has(gap)}>{warning}</p>
+        }
       </div>
     }
   </div>

@@ -1,12 +1,12 @@
 // What the page says about one root, and about a year that has passed.
 import ./rules/aging { slender_wood }
-import ./rules/forecast { danger_at }
+import ./rules/forecast { Forecast, danger_at, strain_at }
 import ./rules/lattice { Gap, ends_of }
 import ./rules/network { Network, brace_percent }
 import ./rules/root { Root, rotted_through, seasons_to_fuse, thickest_wood }
 import ./rules/year { Event, Year }
 
-pub data Note { title: Text, facts: List<Text>, warning: Text? = none }
+pub data Note { title: Text, facts: List<Text>, figures: List<Text> = [], warning: Text? = none }
 
 fn name_of(gap: Gap) -> Str {
   ends = ends_of(gap)
@@ -15,14 +15,15 @@ fn name_of(gap: Gap) -> Str {
   if ends.has_row(:rail) { "Upper brace" } else { "Lower brace" }
 }
 
-pub fn note_on(bridge: Network, gap: Gap, ahead: Year) -> Note {
+pub fn note_on(bridge: Network, gap: Gap, ahead: Forecast) -> Note {
   root = bridge.roots[gap] else return note_on_empty(gap)
   facts = [strength_fact(bridge, gap, root), growth_fact(bridge, gap, root), bamboo_fact(root)]
   stone = if root.has_stone { ", less {root.stone_load()} for its stone" } else { "" }
   Note {
     title: "{name_of(gap)}, bears {bridge.strength(gap)} kg{stone}",
     facts: tip_facts(root) + facts,
-    warning: danger_at(ahead, gap).map(event => warning_of(event)),
+    figures: figures_on(gap, ahead),
+    warning: warning_on(gap, ahead),
   }
 }
 
@@ -79,7 +80,30 @@ fn bamboo_fact(root: Root) -> Text {
   "Its bamboo lasts {root.bamboo.with_noun("more season", "more seasons")}."
 }
 
-table warning_of(event: Event) -> Text {
+fn figures_on(gap: Gap, ahead: Forecast) -> List<Text> {
+  figure_for("This monsoon", ahead.this_year, gap) + figure_for("The next", ahead.next_year, gap)
+}
+
+fn figure_for(monsoon: Str, year: Year, gap: Gap) -> List<Text> {
+  strain = strain_at(year, gap) else return []
+  ["{monsoon} pulls {strain.pull} kg, and it will hold {strain.hold}."]
+}
+
+fn warning_on(gap: Gap, ahead: Forecast) -> Text? {
+  if ahead.mark_at(gap) == some(:amber) {
+    next_years_warning(try danger_at(ahead.next_year, gap))
+  } else {
+    this_years_warning(try danger_at(ahead.this_year, gap))
+  }
+}
+
+table next_years_warning(event: Event) -> Text {
+  :snapped => "Next year's monsoon will snap it."
+  :rotted  => "It will rot through next year."
+  else     => "Its twist will work loose next year."
+}
+
+table this_years_warning(event: Event) -> Text {
   :snapped  => "This monsoon will snap it."
   :rotted   => "It will rot through this year."
   :withered => "It will be cut off from the trees this year, and die."

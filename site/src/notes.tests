@@ -5,6 +5,7 @@ import ./picture/marks { tag_point, warning_point }
 import ./rules/diary { Diary }
 import ./rules/helpers { between, deck, grown, network_of }
 import ./rules/lattice { Spot }
+import ./rules/storms { d }
 import ./rules/weather { Weather }
 import ./visits { click_gap, color_at, deck_years, open_game, point_to }
 
@@ -12,14 +13,58 @@ test "a root's note accounts for its rot and its triangles" {
   (gap, root) = grown(9, 10, wood: 100)
   bridge =
     network_of([(gap, Root { ..root, rot: 1, bamboo: 0 }), grown(0, 1), grown(9, 1, tip: :fused)])
-  expect note_on(bridge, gap, Year.of(bridge, Weather { monsoon: :gentle })) == Note {
+  expect note_on(bridge, gap, Forecast(bridge, :gentle, :fierce)) == Note {
     title: "Deck root, bears 90 kg",
     facts: [
       "It has 100 kg of wood, less 25% for rot, plus 20% from 1 triangle.",
       "Rot has stopped its growth.",
       "It has no bamboo.",
     ],
+    figures: [
+      "This monsoon pulls 10 kg, and it will hold 90.",
+      "The next pulls 56 kg, and it will hold 60.",
+    ],
   }
+}
+
+fn note_in(diary: Diary, gap: Gap) -> Note {
+  note_on(diary.game().bridge, gap, Forecast.of(diary.game()))
+}
+
+test "a note's pulls include the flood, and its holds the growth and decay that come first" {
+  expect note_in(storms.late_start(10, [d(1)]), d(1)).figures == [
+    "This monsoon pulls 22 kg, and it will hold 59.",
+    "The next pulls 56 kg, and it will hold 47.",
+  ]
+  keel = between(17, 18)
+  expect note_in(storms.late_start(10, [keel]), keel).figures == [
+    "This monsoon pulls 27 kg, and it will hold 59.",
+    "The next pulls 80 kg, and it will hold 47.",
+  ]
+  expect note_in(storms.late_start(11, [keel]), keel).figures
+    == ["This monsoon pulls 80 kg, and it will hold 59."]
+}
+
+test "a note names next year's danger, and counts the rot that will spread by then" {
+  brace = between(9, 1)
+  expect note_in(storms.loose_brace(jobs: storms.jobs_of(:twist, [brace])), brace).warning
+    == "Its twist will work loose next year."
+  (gap, root) = grown(9, 10, wood: 100)
+  bridge = network_of([(gap, Root { ..root, rot: 2 }), grown(10, 11, wood: 100)])
+  ahead = Forecast(bridge, :gentle, :gentle)
+  expect note_on(bridge, d(1), ahead).warning == "It will rot through next year."
+
+  // This one will only be cut off, so it isn't amber. It has 75 kg of sound wood and 35 of bamboo.
+  expect note_on(bridge, d(2), ahead).warning is none
+  expect note_on(bridge, d(2), ahead).figures[1] == "The next pulls 10 kg, and it will hold 110."
+}
+
+test "a root that holds, but will be cut off, has no figures for the next monsoon" {
+  (gap, root) = grown(9, 10)
+  bridge = network_of([(gap, Root { ..root, rot: 3 }), grown(10, 11)])
+  note = note_on(bridge, d(2), Forecast(bridge, :gentle, :gentle))
+  expect note.figures == ["This monsoon pulls 10 kg, and it will hold 105."]
+  expect note.warning == "It will be cut off from the trees this year, and die."
 }
 
 test "a quiet year has no report" {
@@ -47,9 +92,27 @@ test "pointing at a root says how it's doing" with test_tabs {
   expect note_at(tab, 12, 13) == [
     "Deck root, bears 18 kg",
     "It fuses in 2 seasons. It has 18 kg of wood. It's thickening slowly. Its bamboo lasts 4 more seasons.",
+    "This monsoon pulls 22 kg, and it will hold 35. The next pulls 40 kg, and it will hold 29.",
+    "Next year's monsoon will snap it.",
   ]
   expect note_at(tab, 12, 21)
     == ["Lower brace, not yet grown", "It could close a triangle, but floods reach it."]
+}
+
+test "a note gives both monsoons' figures, with no hint of the spores that will land on D6"
+    with test_tabs {
+  tab = open_game(storms.year_six())
+  expect note_at(tab, 11, 12)[2..] == [
+    "This monsoon pulls 22 kg, and it will hold 28. The next pulls 40 kg, and it will hold 37.",
+    "Next year's monsoon will snap it.",
+  ]
+  expect note_at(tab, 14, 15)[2..]
+    == ["This monsoon pulls 22 kg, and it will hold 36. The next pulls 40 kg, and it will hold 45."]
+  for _ in 0..2 { tab.press("n") }
+  wait(500ms)
+  tab.press("escape")
+  expect note_at(tab, 14, 15)[2..]
+    == ["This monsoon pulls 40 kg, and it will hold 30.", "This monsoon will snap it."]
 }
 
 // The seventh monsoon pulls with 40 kg. The middle root has 26 kg of wood and the two beside it

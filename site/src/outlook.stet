@@ -10,6 +10,7 @@ pub live year_ahead = saved.game.year_ahead()
 pub live counsel = advice.advice_for(saved.game, @year_ahead)
 pub live ahead = Forecast.of(saved.game)
 pub live red = @ahead.marked(:red)
+pub live amber = @ahead.marked(:amber)
 
 // Each root on the strongest way across is tagged with what it could carry.
 pub live tags = (crossing.judge(saved.game.bridge)?.trail.gaps else []).map(gap => tag_for(gap))
