@@ -44,6 +44,24 @@ dd {
 
 .fierce dd { color: var(--ember) }
 
+/* These have the colors of the marks that they count. */
+dd.at-risk {
+  width: fit-content;
+  margin-top: 3px;
+  padding: 0 7px;
+  border-radius: 9px;
+  background: #d8321e;
+  color: white;
+  font-size: 0.75rem;
+  font-weight: 600;
+  white-space: nowrap;
+}
+
+.forecast + .forecast .at-risk {
+  background: #ffa51f;
+  color: #33240a;
+}
+
 @media (max-width: 840px), (max-height: 520px) {
   .almanac { width: auto }
 

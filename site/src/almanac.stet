@@ -1,5 +1,6 @@
 // The year, the season, and the monsoons that are coming.
 import icons { Icon }
+import ./outlook
 import ./rules/weather { Monsoon }
 import ./showing
 
@@ -18,13 +19,21 @@ pub view Almanac() {
       </span>
     </p>
     <dl>
-      <Forecast label="This monsoon" monsoon={showing.game.monsoon_after(0)}/>
-      <Forecast label="The next" monsoon={showing.game.monsoon_after(1)}/>
+      <Forecast
+        label="This monsoon"
+        monsoon={showing.game.monsoon_after(0)}
+        at_risk={outlook.red.size}
+      />
+      <Forecast
+        label="The next"
+        monsoon={showing.game.monsoon_after(1)}
+        at_risk={outlook.amber.size}
+      />
     </dl>
   </section>
 }
 
-view Forecast(label: Str, monsoon: Monsoon) {
+view Forecast(label: Str, monsoon: Monsoon, at_risk: Int) {
   <div class="forecast {monsoon.name}">
     <dt>{label}</dt>
     <dd>
@@ -36,5 +45,6 @@ view Forecast(label: Str, monsoon: Monsoon) {
       }
       {monsoon.name}
     </dd>
+    if at_risk > 0 { <dd class="at-risk">"{at_risk} at risk"</dd> }
   </div>
 }

@@ -30,6 +30,12 @@ progress {
 
 .bearing { font-size: 0.9rem }
 
+.breaking {
+  color: var(--ember);
+  font-size: 0.85rem;
+  line-height: 1.25;
+}
+
 @media (max-width: 840px), (max-height: 520px) {
   .goal { width: 184px }
 
@@ -41,7 +47,8 @@ progress {
 
   .party strong { font-size: 0.85rem }
 
-  .bearing { font-size: 0.78rem }
+  .bearing,
+  .breaking { font-size: 0.78rem }
 }
 
 @media (max-height: 520px) {

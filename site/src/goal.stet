@@ -1,9 +1,13 @@
 // Who is waiting to cross, and how near the bridge is to bearing them.
+import ./outlook
 import ./rules/crossing
 import ./showing
 import ./story
 
 live verdict = crossing.judge(showing.bridge)
+
+// A time-lapse shows other years' bridges, which the warning isn't about.
+live will_break = outlook.ahead.breaks_the_way() and not showing.look_back.running
 
 pub view Goal() {
   <section class="panel goal" aria-label="Next to cross">
@@ -28,5 +32,8 @@ pub view Goal() {
         "The banks aren't joined"
       }
     </p>
+    if @will_break and @verdict is not none {
+      <p class="breaking">"This year will break the way across."</p>
+    }
   </section>
 }

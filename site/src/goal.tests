@@ -1,8 +1,12 @@
 import test_tabs { BrowserTab, css, wait }
 import ./picture/geometry { at }
+import ./rules/forecast { Forecast }
+import ./rules/storms { d }
 import ./visits { click_gap, color_at, deck_years, open_game }
 
 with test_tabs
+
+const break_warning = "This year will break the way across."
 
 fn goal(tab: BrowserTab) -> List<Text> { tab.texts(css(".goal small, .goal p")) }
 
@@ -25,7 +29,8 @@ test "the child waits until the middle has fused, and then crosses" {
   wait(4s)
 
   // The middle root sprouted with 2 kg of wood, and has put on 8 kg in each of three years.
-  expect goal(tab) == ["Waiting to cross", "A full basket 70 kg", "The bridge bears 26 kg"]
+  expect goal(tab)
+    == ["Waiting to cross", "A full basket 70 kg", "The bridge bears 26 kg", break_warning]
   expect tab.attribute(css("progress"), "max") == "70"
   expect tab.attribute(css("progress"), "value") == "26"
 }
@@ -36,4 +41,25 @@ test "a stone's weight comes off what the bridge bears" {
   click_gap(tab, 12, 13)
   expect tab.texts(css(".bearing")) == ["The bridge bears 16 kg"]
   expect tab.texts(css(".note strong")) == ["Deck root, bears 26 kg, less 10 for its stone"]
+}
+
+test "the goal warns of a break only while the banks are joined, and won't stay so" {
+  tab = open_game(storms.year_six())
+  tab.press("n")
+  expect not tab.is_visible(break_warning)
+  tab.reload()
+  expect tab.is_visible(break_warning)
+  for _ in 0..2 { tab.press("n") }
+  wait(500ms)
+  expect goal(tab) == ["Waiting to cross", "A full basket 70 kg", "The banks aren't joined"]
+}
+
+test "a time-lapse doesn't warn of a break in a year that had none" {
+  var diary = storms.year_seven(propped: [d(6), d(3), d(5), d(4)])
+  while not Forecast.of(diary.game()).breaks_the_way() { diary.end_year() }
+  tab = open_game(diary)
+  expect tab.is_visible(break_warning)
+  for button in ["Album", "Watch it grow"] { tab.click(button) }
+  expect test_tabs.becomes_true(6s, () => tab.has_text(css(".bearing"), "The bridge bears"))
+  expect tab.is_visible("Looking back") and not tab.is_visible(break_warning)
 }

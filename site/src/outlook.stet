@@ -5,10 +5,13 @@ import ./rules/crossing
 import ./rules/forecast { Forecast }
 import ./rules/lattice
 import ./saved
+import ./showing
 
 pub live year_ahead = saved.game.year_ahead()
 pub live counsel = advice.advice_for(saved.game, @year_ahead)
-pub live ahead = Forecast.of(saved.game)
+
+// While a film plays, this stays as it was before, like the rest of the panels.
+pub live ahead = Forecast.of(showing.game)
 pub live red = @ahead.marked(:red)
 pub live amber = @ahead.marked(:amber)
 

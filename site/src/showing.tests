@@ -51,7 +51,7 @@ test "a reload in the middle of a year comes back to its end" {
 
 test "the almanac foretells two monsoons" {
   tab = open_game(player.play(4, 5))
-  expect tab.texts(css(".forecast")) == ["This monsoon steady", "The next heavy"]
+  expect tab.texts(css(".forecast")) == ["This monsoon steady", "The next heavy 5 at risk"]
 }
 
 test "the time-lapse runs from the first year to this one, and changes nothing" {

@@ -1,5 +1,6 @@
 // What the keepers can foresee: this year and the next, if no work is done and no new spores land.
 import ./aging
+import ./crossing
 import ./game { Game }
 import ./lattice { Gap, gaps_where }
 import ./network { Network }
@@ -44,6 +45,11 @@ pub fn Forecast.mark_at(self, gap: Gap) -> Mark? {
 }
 
 pub fn Forecast.marked(self, mark: Mark) -> List<Gap> { gaps_where(gap => @mark_at(gap) == mark) }
+
+pub fn Forecast.breaks_the_way(self) -> Bool {
+  crossing.judge(@this_year.stages[0].before) is not none
+    and crossing.judge(@this_year.bridge_at_end()) is none
+}
 
 // How hard a monsoon pulls at a root, and what the root will hold by then.
 pub data Strain { pull: Int, hold: Int }

@@ -1,5 +1,6 @@
 import ./diary { Diary }
-import ./helpers { between }
+import ./helpers { between, deck, grown, network_of }
+import ./root { Root }
 import ./storms {
   YearsPlayed, d, h, jobs_of, late_start, loose_brace, wanderings, year_seven, year_six,
 }
@@ -59,4 +60,14 @@ test "this year's dangers come true wherever spores land, and amber turns red if
       }
     }
   }
+}
+
+test "a deck root that snaps breaks the way only if there's no way round it" {
+  (gap, root) = grown(12, 13, tip: :fused, wood: 5)
+  frail = deck(:fused) + [(gap, Root { ..root, bamboo: 0 })]
+  expect Forecast(network_of(frail), :heavy, :gentle).breaks_the_way()
+  expect not Forecast(network_of(deck(:fused, wood: 5)), :gentle, :fierce).breaks_the_way()
+  with_detour =
+    Forecast(network_of(frail + [grown(12, 4), grown(13, 4, tip: :fused)]), :heavy, :gentle)
+  expect with_detour.marked(:red) == [gap] and not with_detour.breaks_the_way()
 }
