@@ -1,7 +1,7 @@
 import test_tabs { BrowserTab, css, wait }
 import ./picture/geometry { at }
 import ./picture/layout { gap_middle }
-import ./picture/marks { tag_point, warning_point }
+import ./picture/marks { tag_point }
 import ./rules/diary { Diary }
 import ./rules/helpers { between, deck, grown, network_of }
 import ./rules/lattice { Spot }
@@ -83,7 +83,7 @@ fn note_at(tab: BrowserTab, a: Spot, b: Spot) -> List<Text> {
 
 fn shows_warning(tab: BrowserTab, a: Spot, b: Spot) -> Bool {
   wait(300ms)
-  color = color_at(tab, warning_point(between(a, b)) + at(5.0, 4.0))
+  color = color_at(tab, gap_middle(between(a, b)) + at(5.0, 4.0))
   color.r > 200 and color.g < 80
 }
 

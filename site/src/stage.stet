@@ -8,9 +8,13 @@ import ./picture/camera { Camera }
 import ./picture/geometry { Point, at }
 import ./picture/marks
 import ./picture/scene { Backdrop }
+import ./picture/sizes { Sizes }
 import ./saved
 import ./showing
 import ./tending
+
+// These are set again for the canvas, whenever its size changes.
+var marker_sizes = Sizes.of(Camera.fitting(1280.0, 800.0))
 
 pub view Stage() {
   var pointers = gestures.Pointers.new()
@@ -50,14 +54,19 @@ fn point_of(event: PointerEvent, x: F64, y: F64) -> Point {
 // More pixels than this would cost more than they'd show.
 const sharpest_ratio = 2.0
 
-fn camera_for(canvas: HTMLCanvasElement) -> Camera {
+// This one counts the page's pixels, however fine the screen's are.
+fn framing_of(canvas: HTMLCanvasElement) -> Camera {
   Camera.fitting(F64(max(canvas.client_width, 1)), F64(max(canvas.client_height, 1)))
-    .sharpened(min(window.device_pixel_ratio, sharpest_ratio))
+}
+
+fn camera_for(canvas: HTMLCanvasElement) -> Camera {
+  framing_of(canvas).sharpened(min(window.device_pixel_ratio, sharpest_ratio))
 }
 
 fn animate(canvas: HTMLCanvasElement) {
   loop {
     camera = camera_for(canvas)
+    @marker_sizes = Sizes.of(framing_of(canvas))
     pen = scene.fitted_pen(canvas, camera)
     var backdrop = Backdrop(camera), seconds = 0.0
     while camera_for(canvas) == camera {
@@ -77,10 +86,9 @@ fn paint(pen: Pen, edit backdrop: Backdrop, seconds: F64) {
 
   film.everyday_scene(saved.game, showing.regulars, seconds).paint(pen, edit backdrop, seconds)
 
-  // A phone shows the span so small that the tags couldn't be read at their usual size.
-  zoom = if backdrop.camera.is_upright() { 1.6 } else { 1.0 }
-  for tag in outlook.tags { marks.paint_tag(pen, tag, zoom) }
-  marks.paint_dials(pen, saved.game.bridge)
-  for gap in outlook.red { marks.paint_warning(pen, gap) }
-  marks.paint_targets(pen, tending.tool, tending.targets, tending.chosen, seconds)
+  for tag in outlook.tags { marks.paint_tag(pen, tag, @marker_sizes) }
+  marks.paint_dials(pen, saved.game.bridge, @marker_sizes)
+  marks.paint_targets(pen, tending.tool, tending.targets, tending.chosen, @marker_sizes, seconds)
+  for gap in outlook.amber { marks.paint_mark(pen, gap, :amber, @marker_sizes) }
+  for gap in outlook.red { marks.paint_mark(pen, gap, :red, @marker_sizes) }
 }

@@ -2,11 +2,12 @@
 import json
 import test_tabs { BrowserTab, TestColor, css, open_blank_tab }
 import ./picture/camera { Camera }
-import ./picture/geometry { Point }
+import ./picture/geometry { Point, at }
 import ./picture/layout
 import ./rules/diary { Diary }
+import ./rules/forecast { Mark }
 import ./rules/helpers { between }
-import ./rules/lattice { Spot }
+import ./rules/lattice { Gap, Spot }
 import ./rules/work { Job, Task }
 
 // Few frames are drawn, since each takes a while without a graphics card.
@@ -37,6 +38,16 @@ pub fn shows_wood(tab: BrowserTab, a: Spot, b: Spot, along: F64 = 0.3) -> Bool {
   [-2.0, 0.0, 2.0]
     .map(offset => color_at(tab, curve.beside(along, offset)))
     .any(it => it.r > it.g + 8)
+}
+
+pub fn is_red(color: TestColor) -> Bool { color.r > 200 and color.g < 80 }
+
+pub fn is_amber(color: TestColor) -> Bool { color.r > 240 and 150 < color.g < 180 and color.b < 50 }
+
+// This looks just beside the mark's "!".
+pub fn mark_shown(tab: BrowserTab, gap: Gap) -> Mark? {
+  color = color_at(tab, layout.gap_middle(gap) + at(4.5, 3.0))
+  if is_red(color) { :red } else if is_amber(color) { :amber } else { none }
 }
 
 pub fn point_to(tab: BrowserTab, point: Point) {

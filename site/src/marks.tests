@@ -1,0 +1,46 @@
+// The marks and markers on the canvas, read back by their pixels.
+import test_tabs { BrowserTab, TestColor, wait }
+import ./picture/geometry { Point, at }
+import ./picture/layout { gap_middle }
+import ./rules/lattice { Gap, gaps_where }
+import ./rules/storms { d, h }
+import ./rules/work { Job }
+import ./visits { color_at, gorge, mark_shown, open_game, pixel_of }
+
+with test_tabs
+
+test "amber diamonds turn to red triangles when the year passes" {
+  set_time_limit(120s)
+  tab = open_game(storms.year_six())
+  (foot, corner) = (gap_middle(d(3)) + at(0.0, 8.5), gap_middle(d(3)) + at(8.0, 6.0))
+  expect [d(2), d(3), d(6), h(8)].map(gap => mark_shown(tab, gap)) == [none, :amber, none, :amber]
+  expect visits.is_amber(color_at(tab, foot)) and not visits.is_amber(color_at(tab, corner))
+  tab.press("n")
+  tab.reload()
+  wait(300ms)
+  expect [d(2), d(3), d(6), h(8)].map(gap => mark_shown(tab, gap)) == [none, :red, :red, :red]
+  expect visits.is_red(color_at(tab, corner)) and not visits.is_red(color_at(tab, foot))
+}
+
+// Whether 12 pixels of the color could lie side by side here, judging by the two at their ends.
+fn is_12_px_wide(tab: BrowserTab, middle: Point, is_it: fn(TestColor) -> Bool) -> Bool {
+  [-6.0, 5.0].all(across => is_it(tab.color_at(gorge(), middle.x.round() + across, middle.y)))
+}
+
+test "each red mark and each of Lead's markers is at least 12 px wide" {
+  set_time_limit(120s)
+  (width, base_of_mark) = each((390, 3.5), (1280, 5.0))
+  tab = open_game(storms.year_seven())
+  tab.resize(width, 800)
+  wait(600ms)
+  for gap in [d(3), d(4), d(5), d(6), h(3), h(4), h(5), h(7), h(8)] {
+    expect is_12_px_wide(tab, pixel_of(tab, gap_middle(gap)) + at(0.0, base_of_mark), visits.is_red)
+  }
+
+  game = storms.year_seven().game()
+  sprouts = gaps_where(gap => game.refusal_of(Job { task: :lead, gap }) is none)
+  expect sprouts.size == 31
+  for gap in sprouts {
+    expect is_12_px_wide(tab, pixel_of(tab, gap_middle(gap)), it => it.r > 195 and it.b > 170)
+  }
+}
