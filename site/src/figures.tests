@@ -3,11 +3,9 @@ import test_tabs { BrowserTab, css, wait }
 import ./picture/brush { Pen }
 import ./picture/geometry { Point, at }
 import ./picture/lettering { Lettering }
-import ./picture/marks { dial_point, tag_point }
 import ./rules/diary { Diary }
-import ./rules/helpers { between }
 import ./rules/player
-import ./visits { click_gap, color_at, deck_years, job, open_game }
+import ./visits { click_gap, color_at, deck_years, job, label_point, open_game }
 
 data UnseenLettering {}
 
@@ -29,8 +27,8 @@ fn figures() -> List<(Text, Point)> {
   written
 }
 
-fn deck_tags(loads: [Int; 7]) -> List<(Text, Point)> {
-  List.filled_by(7, i => ("{loads[i]} kg", tag_point(between(9 + i, 10 + i))))
+fn deck_tags(tab: BrowserTab, loads: [Int; 7]) -> List<(Text, Point)> {
+  List.filled_by(7, i => ("{loads[i]} kg", label_point(tab, 9 + i, 10 + i)))
 }
 
 // Each root sprouted with 2 kg of wood, and has put on 8 a year. The sixth had 40 when it began to
@@ -39,12 +37,12 @@ test "each tag says what its own root could carry, less its rot and its stone"
     with test_tabs, Lettering = UnseenLettering {} {
   set_time_limit(120s)
   tab = open_game(deck_years(6))
-  expect figures() == deck_tags([50, 42, 34, 26, 34, 30, 50])
+  expect figures() == deck_tags(tab, [50, 42, 34, 26, 34, 30, 50])
   tab.click("Stone")
   click_gap(tab, 10, 11)
-  expect figures() == deck_tags([50, 32, 34, 26, 34, 30, 50])
+  expect figures() == deck_tags(tab, [50, 32, 34, 26, 34, 30, 50])
   tab.click("Undo")
-  expect figures() == deck_tags([50, 42, 34, 26, 34, 30, 50])
+  expect figures() == deck_tags(tab, [50, 42, 34, 26, 34, 30, 50])
 }
 
 test "on a braced bridge, the lowest tag is what the bridge bears"
@@ -59,7 +57,6 @@ test "on a braced bridge, the lowest tag is what the bridge bears"
 test "each dial counts down its own twist's seasons, and goes when it fuses"
     with test_tabs, Lettering = UnseenLettering {} {
   set_time_limit(120s)
-  (older, newer) = (dial_point(between(9, 1), :east), dial_point(between(16, 7), :west))
   tab = open_game(Diary {
     years: [
       [job(:lead, 0, 1), job(:lead, 9, 1), job(:lead, 7, 8)],
@@ -67,17 +64,20 @@ test "each dial counts down its own twist's seasons, and goes when it fuses"
     ],
   })
 
+  older = label_point(tab, 9, 1)
   expect figures() == [("2", older)]
   tab.click("Twist")
   click_gap(tab, 16, 7)
+  newer = label_point(tab, 16, 7)
   expect figures() == [("6", newer), ("2", older)]
   for _ in 0..2 { tab.press("n") }
   expect figures() == [("2", newer)]
 }
 
-// Which pixels of a small patch round the point have the cream that a dial's figure is in.
-fn ink_around(tab: BrowserTab, center: Point) -> List<Bool> {
+// Which pixels of a small patch on the deck's dial have the cream that its figure is in.
+fn dial_ink(tab: BrowserTab) -> List<Bool> {
   wait(300ms)
+  center = label_point(tab, 12, 13)
   List.filled_by(49, i => color_at(tab, center + at(F64(i % 7 - 3), F64(i / 7 - 3) * 1.4)).b > 140)
 }
 
@@ -85,9 +85,8 @@ fn ink_around(tab: BrowserTab, center: Point) -> List<Bool> {
 // depend on the machine's fonts.
 test "a figure's ink reaches the canvas, and is different for another figure" with test_tabs {
   set_time_limit(120s)
-  dial = dial_point(between(12, 13), :east)
-  six = ink_around(open_game(Diary { ..deck_years(4), jobs: [job(:twist, 12, 13)] }), dial)
-  two = ink_around(open_game(deck_years(5)), dial)
+  six = dial_ink(open_game(Diary { ..deck_years(4), jobs: [job(:twist, 12, 13)] }))
+  two = dial_ink(open_game(deck_years(5)))
   expect six != two
   for patch in [six, two] { expect patch.has(true) and patch.has(false) }
 }
@@ -96,7 +95,7 @@ test "a tag's figure stands out from its paper, whether that's amber or green" w
   set_time_limit(120s)
   for (diary, is_amber) in [(deck_years(6), true), (player.play(4, 9), false)] {
     tab = open_game(diary)
-    center = tag_point(between(9, 10))
+    center = label_point(tab, 9, 10)
     expect (color_at(tab, center + at(-21.0, 0.0)).r > 200) == is_amber
     across = List.filled_by(25, i => color_at(tab, center + at(F64(i - 12), 0.0)))
     expect across.any(it => it.r < 100) and across.any(it => it.r > 180)

@@ -1,7 +1,10 @@
 // The marks and markers on the canvas, read back by their pixels.
+import math
 import test_tabs { BrowserTab, TestColor, wait }
 import ./picture/geometry { Point, at }
 import ./picture/layout { gap_middle }
+import ./rules/diary { Diary }
+import ./rules/helpers { between }
 import ./rules/lattice { Gap, gaps_where }
 import ./rules/storms { d, h }
 import ./rules/work { Job }
@@ -27,7 +30,7 @@ fn is_12_px_wide(tab: BrowserTab, middle: Point, is_it: fn(TestColor) -> Bool) -
   [-6.0, 5.0].all(across => is_it(tab.color_at(gorge(), middle.x.round() + across, middle.y)))
 }
 
-test "each red mark and each of Lead's markers is at least 12 px wide" {
+test "each red mark and each of Lead's markers shows 12 px wide, clear of the tags" {
   set_time_limit(120s)
   (width, base_of_mark) = each((390, 3.5), (1280, 5.0))
   tab = open_game(storms.year_seven())
@@ -42,5 +45,25 @@ test "each red mark and each of Lead's markers is at least 12 px wide" {
   expect sprouts.size == 31
   for gap in sprouts {
     expect is_12_px_wide(tab, pixel_of(tab, gap_middle(gap)), it => it.r > 195 and it.b > 170)
+  }
+}
+
+test "a twist's dial shows whole beside its mark and its ring" {
+  set_time_limit(120s)
+  (width, rim) = each((390, 4.5), (1280, 8.5))
+  brace = between(16, 7)
+  tab = open_game(Diary {
+    years: [storms.jobs_of(:lead, [h(8)]), storms.jobs_of(:lead, [brace]), [], []],
+    jobs: storms.jobs_of(:twist, [brace]),
+  })
+
+  expect mark_shown(tab, brace) == some(:red)
+  tab.click("Bamboo")
+  tab.resize(width, 800)
+  wait(600ms)
+  center = pixel_of(tab, visits.label_point(tab, 16, 7))
+  for pixel in geometry.sample(8, turn => center + geometry.polar(turn * math.tau, rim)) {
+    color = tab.color_at(gorge(), pixel.x, pixel.y)
+    expect (color.r, color.g, color.b) == (27, 51, 40)
   }
 }

@@ -1,13 +1,12 @@
 import test_tabs { BrowserTab, css, wait }
 import ./picture/geometry { at }
 import ./picture/layout { gap_middle }
-import ./picture/marks { tag_point }
 import ./rules/diary { Diary }
 import ./rules/helpers { between, deck, grown, network_of }
 import ./rules/lattice { Spot }
 import ./rules/storms { d }
 import ./rules/weather { Weather }
-import ./visits { click_gap, color_at, deck_years, open_game, point_to }
+import ./visits { click_gap, color_at, deck_years, label_point, open_game, point_to }
 
 test "a root's note accounts for its rot and its triangles" {
   (gap, root) = grown(9, 10, wood: 100)
@@ -145,10 +144,8 @@ test "the tags tell the roots that could carry the next party from those that co
   )
   diary.years.push([])
   tab = open_game(diary)
-  is_amber = List.filled_by(
-    7,
-    i => color_at(tab, tag_point(between(9 + i, 10 + i)) + at(-20.0, 0.0)).r > 200,
-  )
+  is_amber =
+    List.filled_by(7, i => color_at(tab, label_point(tab, 9 + i, 10 + i) + at(-20.0, 0.0)).r > 200)
 
   // Two years of footsteps have brought the end roots to 74 kg, and no other past 66.
   expect is_amber == [false, true, true, true, true, true, false]
@@ -157,7 +154,7 @@ test "the tags tell the roots that could carry the next party from those that co
   tab.click("Stone")
   click_gap(tab, 9, 10)
   wait(300ms)
-  expect color_at(tab, tag_point(between(9, 10)) + at(-20.0, 0.0)).r > 200
+  expect color_at(tab, label_point(tab, 9, 10) + at(-20.0, 0.0)).r > 200
 }
 
 test "the keyboard can read a root's note once the year's days are spent" with test_tabs {

@@ -1,8 +1,9 @@
 // What's known about the bridge and the year ahead, for the markers and the notes.
 import ./advice
-import ./picture/marks { Tag }
+import ./picture/labels { Tag }
 import ./rules/crossing
 import ./rules/forecast { Forecast }
+import ./rules/game { Game }
 import ./rules/lattice
 import ./saved
 import ./showing
@@ -15,10 +16,14 @@ pub live ahead = Forecast.of(showing.game)
 pub live red = @ahead.marked(:red)
 pub live amber = @ahead.marked(:amber)
 
-// Each root on the strongest way across is tagged with what it could carry.
-pub live tags = (crossing.judge(saved.game.bridge)?.trail.gaps else []).map(gap => tag_for(gap))
+pub live tags = tags_for(saved.game)
 
-fn tag_for(gap: lattice.Gap) -> Tag {
-  load = max(crossing.spare_at(saved.game.bridge, gap) else 0, 0)
-  Tag { gap, load, is_enough: load >= (saved.game.next_party()?.load else 0) }
+// Each root on the strongest way across is tagged with what it could carry.
+pub fn tags_for(game: Game) -> List<Tag> {
+  (crossing.judge(game.bridge)?.trail.gaps else []).map(gap => tag_for(game, gap))
+}
+
+fn tag_for(game: Game, gap: lattice.Gap) -> Tag {
+  load = max(crossing.spare_at(game.bridge, gap) else 0, 0)
+  Tag { gap, load, is_enough: load >= (game.next_party()?.load else 0) }
 }

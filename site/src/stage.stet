@@ -6,6 +6,7 @@ import ./outlook
 import ./picture/brush { Pen }
 import ./picture/camera { Camera }
 import ./picture/geometry { Point, at }
+import ./picture/labels
 import ./picture/marks
 import ./picture/scene { Backdrop }
 import ./picture/sizes { Sizes }
@@ -15,6 +16,8 @@ import ./tending
 
 // These are set again for the canvas, whenever its size changes.
 var marker_sizes = Sizes.of(Camera.fitting(1280.0, 800.0))
+
+live placed_labels = labels.place(saved.game.bridge, outlook.tags, @marker_sizes)
 
 pub view Stage() {
   var pointers = gestures.Pointers.new()
@@ -86,8 +89,8 @@ fn paint(pen: Pen, edit backdrop: Backdrop, seconds: F64) {
 
   film.everyday_scene(saved.game, showing.regulars, seconds).paint(pen, edit backdrop, seconds)
 
-  for tag in outlook.tags { marks.paint_tag(pen, tag, @marker_sizes) }
-  marks.paint_dials(pen, saved.game.bridge, @marker_sizes)
+  marks.paint_guides(pen, tending.tool, tending.targets, tending.chosen)
+  labels.paint(pen, @placed_labels)
   marks.paint_targets(pen, tending.tool, tending.targets, tending.chosen, @marker_sizes, seconds)
   for gap in outlook.amber { marks.paint_mark(pen, gap, :amber, @marker_sizes) }
   for gap in outlook.red { marks.paint_mark(pen, gap, :red, @marker_sizes) }

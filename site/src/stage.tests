@@ -2,7 +2,6 @@ import math
 import test_tabs { BrowserTab, css, wait }
 import ./picture/geometry { at, polar }
 import ./picture/layout
-import ./picture/marks
 import ./rules/diary { Diary }
 import ./rules/helpers { between }
 import ./rules/lattice
@@ -93,7 +92,7 @@ test "a stone, rot and new bamboo are each drawn on their own root" {
 
 test "a twist's dial is two thirds full after four seasons" {
   tab = open_game(deck_years(5))
-  center = marks.dial_point(between(12, 13), :east)
+  center = visits.label_point(tab, 12, 13)
   is_filled = [0.1, 0.55, 0.85].map(
     turn => color_at(tab, center + polar((turn - 0.25) * math.tau, 9.0)).r > 180
   )

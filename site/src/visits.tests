@@ -1,9 +1,12 @@
 // Ways for page tests to open a game and to point at its gaps.
 import json
 import test_tabs { BrowserTab, TestColor, css, open_blank_tab }
+import ./outlook
 import ./picture/camera { Camera }
 import ./picture/geometry { Point, at }
+import ./picture/labels
 import ./picture/layout
+import ./picture/sizes { Sizes }
 import ./rules/diary { Diary }
 import ./rules/forecast { Mark }
 import ./rules/helpers { between }
@@ -50,6 +53,17 @@ pub fn mark_shown(tab: BrowserTab, gap: Gap) -> Mark? {
   if is_red(color) { :red } else if is_amber(color) { :amber } else { none }
 }
 
+// Where the tag or the dial is that's tied to this root.
+pub fn label_point(tab: BrowserTab, a: Spot, b: Spot) -> Point {
+  (game, box) = (saved_diary(tab).game(), tab.bounding_box(gorge()))
+  sizes = Sizes.of(Camera.fitting(box.width, box.height))
+  along = layout.gap_curve(between(a, b)).points()
+  labels.place(game.bridge, outlook.tags_for(game), sizes)
+      .first_where(label => along.any(point => (point - label.knot).length() < 0.1))
+      .map(label => label.patch.center)
+    else panic("that root has no label")
+}
+
 pub fn point_to(tab: BrowserTab, point: Point) {
   pixel = pixel_of(tab, point)
   tab.point_at(gorge(), pixel.x, pixel.y)
@@ -63,10 +77,12 @@ pub fn click_gap(tab: BrowserTab, a: Spot, b: Spot) {
 
 pub fn days_left(tab: BrowserTab) -> Text { tab.texts(css(".days")).join("") }
 
-// This year's jobs, as they've been saved.
-pub fn saved_jobs(tab: BrowserTab) -> List<Job> {
-  json.try_decode<Diary>(tab.stored(:local, "diary") else "")?.jobs else panic("no diary is saved")
+fn saved_diary(tab: BrowserTab) -> Diary {
+  json.try_decode<Diary>(tab.stored(:local, "diary") else "") else panic("no diary is saved")
 }
+
+// This year's jobs, as they've been saved.
+pub fn saved_jobs(tab: BrowserTab) -> List<Job> { saved_diary(tab).jobs }
 
 pub fn job(task: Task, a: Spot, b: Spot) -> Job { Job { task, gap: between(a, b) } }
 

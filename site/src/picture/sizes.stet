@@ -11,7 +11,7 @@ pub fn Sizes.of(camera: Camera) -> Sizes {
     mark: max(11.0, 7.0 * pixel),
     ring: max(13.0, 8.0 * pixel),
     sprout: max(6.5, 7.0 * pixel),
-    deck_sprout: max(11.5, 7.5 * pixel),
+    deck_sprout: max(11.5, 8.0 * pixel),
     dial: max(10.0, 6.0 * pixel),
     tag_zoom: if camera.is_upright() { 1.6 } else { 1.0 },
   }

@@ -1,0 +1,56 @@
+import ../outlook
+import ../rules/helpers { deck, grown, network_of }
+import ../rules/storms { YearsPlayed }
+import ../rules/weather { Seed }
+import ./camera { Camera }
+
+// This goes by points along the two patches, so as not to share a mistake with `overlaps`.
+fn are_apart(a: Patch, b: Patch) -> Bool {
+  spine_of(a).all(from => spine_of(b).all(to => (to - from).length() >= a.radius + b.radius))
+}
+
+fn spine_of(patch: Patch) -> List<Point> {
+  geometry.sample(4, t => patch.center + at(patch.arm * (t * 2.0 - 1.0), 0.0))
+}
+
+fn expect_room(bridge: Network, tags: [Tag]) {
+  for width in [390.0, 1280.0] {
+    camera = Camera.fitting(width, 800.0)
+    sizes = Sizes.of(camera)
+    patches = place(bridge, tags, sizes).map(label => label.patch)
+    expect patches.size == tags.size + bridge.roots.count(root => root?.tip is some(:twisted(_)))
+    markers = gaps_where(_ => true)
+      .map(gap => Patch { center: gap_middle(gap), radius: marks.reach(sizes) })
+    for i, patch in patches {
+      expect (markers + patches[..i]).all(other => are_apart(patch, other))
+
+      // It's in the window, and between the panels.
+      expect patch.center.x.abs() + patch.arm + patch.radius <= camera.bottom_right().x
+      expect -200.0 < patch.center.y < 180.0
+    }
+  }
+}
+
+test "in any game, each label is in view and clear of every mark, marker and other label" (
+  seed: Seed,
+  years: YearsPlayed,
+  picks: [u8; 6],
+) {
+  set_time_limit(120s)
+  game = storms.wanderings(seed, years, picks)[5]
+  expect_room(game.bridge, outlook.tags_for(game))
+}
+
+test "there's room even when every brace is twisted, and the way across zigzags" {
+  var roots = deck(:fused)
+  for gap in gaps_where(gap => not lattice.ends_of(gap).is_along(:deck)) {
+    ends = lattice.ends_of(gap)
+    roots.push(
+      grown(ends.west, ends.east, tip: if ends.has_row(:deck) { :twisted(0) } else { :fused })
+    )
+  }
+
+  zigzag =
+    gaps_where(gap => lattice.ends_of(gap).has_row(:deck) and lattice.ends_of(gap).has_row(:rail))
+  expect_room(network_of(roots), zigzag.map(gap => Tag { gap, load: 50, is_enough: true }))
+}
