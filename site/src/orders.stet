@@ -8,7 +8,14 @@ import ./showing { Overlay }
 import ./tending
 import ./tools
 
-pub type Order = take_up(Task) | step_to(Side) | look_to(Side) | undo | move_on | open(Overlay)
+pub type Order =
+  | take_up(Task)
+  | step_to(Side)
+  | look_to(Side)
+  | prop_up
+  | undo
+  | move_on
+  | open(Overlay)
 
 fn command_for(task: Task) -> Command<Order> {
   Command { id: :take_up(task), label: tools.label_of(task), keys: tools.key_of(task) }
@@ -19,6 +26,7 @@ pub live commands = Task.all.map(command_for) + [
   Command { id: Order.step_to(:east), label: "Choose the next place to the east", keys: "right" },
   Command { id: Order.look_to(:west), label: "Look at each place, westward", keys: "shift+left" },
   Command { id: Order.look_to(:east), label: "Look at each place, eastward", keys: "shift+right" },
+  Command { id: Order.prop_up, label: "Prop up the most pressing root", keys: "p" },
   Command { id: Order.undo, label: "Undo", keys: "mod+z" },
   Command { id: Order.move_on, label: "Let the year pass, or skip ahead", keys: "n" },
   Command { id: Order.open(:album), label: "Open the album", keys: "a" },
@@ -36,6 +44,7 @@ pub fn obey(order: Order) {
       Window.focus("gorge")
       tending.look_to(side)
     }
+    :prop_up => tending.prop_up()
     :undo => tending.undo()
     :move_on if showing.is_playing => showing.skip_ahead()
     :move_on => {

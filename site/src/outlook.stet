@@ -5,10 +5,12 @@ import ./rules/crossing
 import ./rules/forecast { Forecast }
 import ./rules/game { Game }
 import ./rules/lattice
+import ./rules/propping
 import ./saved
 import ./showing
 
 pub live year_ahead = saved.game.year_ahead()
+pub live prop = propping.next_prop(saved.game)
 pub live counsel = advice.advice_for(saved.game, @year_ahead)
 
 // While a film plays, this stays as it was before, like the rest of the panels.

@@ -6,6 +6,7 @@ import ./rules/diary { Diary }
 import ./rules/helpers { between }
 import ./rules/lattice
 import ./rules/player
+import ./rules/storms
 import ./visits { click_gap, color_at, deck_years, open_game, pixel_of, shows_wood }
 
 with test_tabs
@@ -29,8 +30,10 @@ test "a root is drawn in each gap that has one, and in no other" {
 
 test "on a phone, held either way, nothing spills over or covers the span" {
   set_time_limit(120s)
-  tab = open_game(player.play(4, 21))
-  for (width, height) in [(375, 667), (844, 390)] {
+
+  // The first has many days to show, and the second has every warning.
+  tab = open_game(each(player.play(4, 21), storms.year_seven()))
+  for (width, height) in [(375, 667), (390, 800), (667, 375), (844, 390)] {
     tab.resize(width, height)
     corner = pixel_of(tab, at(-400.0, -95.0))
     size = pixel_of(tab, at(400.0, 105.0)) - corner

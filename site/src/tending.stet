@@ -1,4 +1,5 @@
 // The tool in hand, and what happens when it's used.
+import ./outlook
 import ./picture/geometry { Point }
 import ./picture/picking
 import ./rules/lattice { Gap, Side, gaps_where }
@@ -34,17 +35,22 @@ pub fn look_to(side: Side) {
 }
 
 pub fn work_on_chosen() {
-  if @chosen is some(gap) { work_on(gap) }
+  if @chosen is some(gap) { try_job(Job { task: @tool, gap }) }
 }
 
-fn work_on(gap: Gap) {
+pub live can_prop_up = outlook.prop is not none and not showing.is_playing
+
+pub fn prop_up() {
+  if outlook.prop is some(prop) { try_job(Job { task: :bamboo, gap: prop.gap }) }
+}
+
+fn try_job(job: Job) {
   if showing.is_playing { return }
-  job = Job { task: @tool, gap }
   @refusal = saved.game.refusal_of(job)
   if @refusal is not none or not saved.add_job(job) { return }
 
   // The notes climb from the west bank to the east.
-  sounds.pluck(lattice.column_of(lattice.ends_of(gap).west) / 2)
+  sounds.pluck(lattice.column_of(lattice.ends_of(job.gap).west) / 2)
 }
 
 // A drag passes over what doesn't need the tool, and never lifts a stone.
@@ -52,7 +58,7 @@ pub fn drag(from: Point, to: Point) {
   for gap in picking.gaps_passed(from, to) {
     would_lift = @tool == :stone and saved.game.bridge.roots[gap]?.has_stone == true
     is_needed = work.refusal_of(saved.game.bridge, Job { task: @tool, gap }) is none
-    if is_needed and not would_lift { work_on(gap) }
+    if is_needed and not would_lift { try_job(Job { task: @tool, gap }) }
   }
 
   point_at(to)

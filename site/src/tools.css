@@ -34,6 +34,18 @@
   color: var(--forest);
 }
 
+/* It acts at once, so it's set apart from the tools that are taken in hand. */
+.prop-up {
+  box-shadow: inset 0 0 0 1px currentColor;
+  color: #7fdcff;
+}
+
+.prop-up:disabled {
+  background: none;
+  color: var(--faded);
+  opacity: 0.45;
+}
+
 .waiting {
   position: absolute;
   top: 3px;
@@ -70,11 +82,11 @@
 
 .suns i.spent { background: rgb(255 255 255 / 0.16) }
 
-@media (max-width: 840px) {
+@media (max-width: 920px) {
   .tool {
     flex: 1;
     width: auto;
-    min-width: 56px;
+    min-width: min(56px, 11vw);
     font-size: 0.8rem;
   }
 }
@@ -85,4 +97,12 @@
   .tool small { display: none }
 
   .tool :global(svg) { margin: 0 }
+}
+
+@media (max-height: 520px) and (max-width: 760px) {
+  .days { min-width: 0 }
+
+  .suns { display: none }
+
+  .tools { gap: 0 }
 }

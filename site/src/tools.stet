@@ -26,7 +26,24 @@ pub fn key_of(task: Task) -> Text { "{Int(task) + 1}" }
 pub view Tools() {
   <div class="tools" role="group" aria-label="Tools">
     for task in Task.all { <Tool task={task}/> }
+    <PropUp/>
   </div>
+}
+
+view PropUp() {
+  <button
+    class="plain tool prop-up"
+    aria-label="Prop up"
+    data-tip="Put fresh bamboo under the most pressing root that it would save."
+    data-tip-keys="p"
+    disabled={not tending.can_prop_up}
+    on.click={tending.prop_up()}
+    on.keydown.enter={if event.repeat { event.prevent_default() }}
+  >
+    <Icon name={icons.arrow_up_to_line}/>
+    <span>"Prop up"</span>
+    <small>{Task.bamboo.days.with_noun("day", "days")}</small>
+  </button>
 }
 
 view Tool(task: Task) {

@@ -1,0 +1,38 @@
+// Which root most needs fresh bamboo.
+import ./forecast { Forecast, Mark }
+import ./game { Game }
+import ./lattice { Gap, column_of, ends_of, gap_count, last_column, row_of }
+import ./work { Job }
+
+pub data Prop { gap: Gap, mark: Mark }
+
+// The most pressing root that fresh bamboo would clear of its mark. It's none if no day is left.
+pub fn next_prop(game: Game) -> Prop? {
+  ahead = Forecast.of(game)
+  var best: Prop? = none
+  for gap in 0..gap_count {
+    prop = Prop { gap, mark: ahead.mark_at(gap) else continue }
+    if best is some(other) and not (prop.rank() < other.rank()) { continue }
+    if would_clear(game, prop) { best = prop }
+  }
+
+  best
+}
+
+// The lowest is the most pressing: red, then the deck, then nearest a bank, western and higher.
+fn Prop.rank(self) -> (Bool, Bool, Int, Int, Int) {
+  ends = ends_of(@gap)
+
+  // These are twice the middle's column and row, so that they're whole.
+  column = column_of(ends.west) + column_of(ends.east)
+  row = Int(row_of(ends.west)) + Int(row_of(ends.east))
+  (@mark != :red, not ends.is_along(:deck), min(column, last_column * 2 - column), column, row)
+}
+
+// Red turning amber counts.
+fn would_clear(game: Game, prop: Prop) -> Bool {
+  var trial = copy game
+  trial.work(Job { task: :bamboo, gap: prop.gap }) catch _ { return false }
+  after = Forecast.of(trial).mark_at(prop.gap) else return true
+  prop.mark == :red and after == :amber
+}

@@ -1,0 +1,54 @@
+import ./diary { Diary }
+import ./helpers { between }
+import ./lattice { Spot }
+import ./storms { d, h, jobs_of }
+
+// The roots that Prop up takes, until it has none.
+fn props_in(diary: Diary) -> List<Gap> {
+  var game = diary.game(), taken = List<Gap>()
+  while next_prop(game) is some(prop) {
+    game.work(Job { task: :bamboo, gap: prop.gap })
+    taken.push(prop.gap)
+  }
+
+  taken
+}
+
+test "the deck comes first, from the banks inward, until the days run out" {
+  expect props_in(storms.year_six()) == [d(3), d(5), d(4), h(8), h(7), h(3)]
+  expect props_in(storms.year_seven()) == [d(6), d(3), d(5), d(4), h(8), h(7), h(3)]
+}
+
+test "off the deck, ties go to the western root, and then to the higher" {
+  in_order = lattice.gaps_where(_ => true).sorted_by(gap => Prop { gap, mark: :amber }.rank())
+  expect in_order[..7] == [d(1), d(7), d(2), d(6), d(3), d(5), d(4)]
+  next: List<(Spot, Spot)> = [
+    (0, 1), (17, 18), (7, 8), (24, 25), (9, 1), (9, 18), (16, 7), (16, 24), (1, 10),
+  ]
+  expect in_order[7..16] == next.map(((a, b)) => between(a, b))
+}
+
+test "a red brace comes before an amber deck root" {
+  diary = Diary {
+    years: [jobs_of(:lead, [h(1), between(9, 1)]), [], jobs_of(:lead, [d(1)]), [], []],
+    jobs: jobs_of(:twist, [between(9, 1)]),
+  }
+
+  expect Forecast.of(diary.game()).marked(:amber) == [d(1)]
+  expect props_in(diary) == [between(9, 1), d(1)]
+}
+
+test "red turning amber counts, and a root that would rot through anyway is passed over" {
+  rotting = Diary { seed: 56, years: [[], jobs_of(:lead, [h(1)]), jobs_of(:lead, [h(8)]), [], []] }
+  expect next_prop(rotting.game()) == Prop { gap: h(1), mark: :red }
+  var propped = Diary { ..rotting, jobs: jobs_of(:bamboo, [h(1)]) }
+  expect Forecast.of(propped.game()).mark_at(h(1)) == some(:amber)
+  propped.end_year()
+  expect Forecast.of(propped.game()).marked(:red) == [h(1), h(8)]
+  expect props_in(propped) == [h(8)]
+}
+
+test "a root whose bamboo is new isn't propped" {
+  expect props_in(storms.late_start(10, [d(1)])).is_empty()
+  expect props_in(storms.late_start(11, [between(17, 18)])).is_empty()
+}
