@@ -1,16 +1,17 @@
 // What the bridge's keeper thinks should be done next.
 import ./rules/aging { strength_for_stone }
 import ./rules/crossing
-import ./rules/forecast { danger_at }
+import ./rules/forecast { Forecast, danger_at }
 import ./rules/game { Game }
 import ./rules/lattice { Gap, ends_of, gaps_where }
+import ./rules/propping { Prop }
 import ./rules/root { thickest_wood }
 import ./rules/work { Job, Task }
-import ./rules/year { Event, Year }
 
 pub table Advice | words: Str {
-  prop_up        | "This monsoon will snap the roots marked in red. Put fresh Bamboo under them."
-  hold_twist     | "The rains will work a twist loose. Put fresh Bamboo under it."
+  prop_up        | "This monsoon will snap the roots marked in red. The one lit in blue needs Bamboo this year."
+  hold_twist     | "The rains will work a twist loose this year. Put fresh Bamboo under the root lit in blue."
+  prop_ahead     | "The amber roots will be in danger next year. Put fresh Bamboo under the one lit in blue."
   beyond_saving  | "Not even new bamboo will hold what's marked in red. Lead such roots in a gentler year."
   rest           | "That's all that we can do this year. Now it's the trees' turn."
   clear_rot      | "There's rot in the wood. Clear it before it spreads."
@@ -24,19 +25,28 @@ pub table Advice | words: Str {
   keep           | "It's done, and it's never done. Keep the rot out, and it will outlive us all."
 }
 
-pub fn advice_for(game: Game, ahead: Year) -> Advice {
+pub fn Advice.is_for_bamboo(self) -> Bool { self is :prop_up | :hold_twist | :prop_ahead }
+
+// `prop` is the root that Prop up would take.
+pub fn advice_for(game: Game, ahead: Forecast, prop: Prop?) -> Advice {
   if game.days_left == 0 { return :rest }
-  urgent_advice(game, ahead) else building_advice(game)
+  if prop is some(pressing) and pressing.mark == :red {
+    is_twist = danger_at(ahead.this_year, pressing.gap) == some(:loosened)
+    return if is_twist { :hold_twist } else { :prop_up }
+  }
+
+  if mending_advice(game) is some(advice) { return advice }
+
+  // Next year's days wouldn't be enough for them all, so some have to be propped now.
+  if prop is not none and ahead.marked(:amber).size > game.days_a_year() { return :prop_ahead }
+  if building_advice(game) is some(advice) { return advice }
+  if prop is not none { return :prop_ahead }
+  if ahead.this_year.count(:snapped) > 0 { return :beyond_saving }
+  if game.next_party() is none { :keep } else { :rest }
 }
 
-fn urgent_advice(game: Game, ahead: Year) -> Advice? {
-  snapping = facing(ahead, :snapped)
-  if snapping.any(gap => bamboo_averts(game, gap, :snapped)) { return :prop_up }
-
-  // A twist also comes loose if the wood against it dies, and then its own bamboo is no help.
-  if facing(ahead, :loosened).any(gap => bamboo_averts(game, gap, :loosened)) { return :hold_twist }
+fn mending_advice(game: Game) -> Advice? {
   if not open_to(game, :clear).is_empty() { return :clear_rot }
-  if not snapping.is_empty() { return :beyond_saving }
   if not gaps_where(gap => aging.load_on(game.bridge, gap, []) == :straining).is_empty() {
     return :lift_stone
   }
@@ -44,8 +54,8 @@ fn urgent_advice(game: Game, ahead: Year) -> Advice? {
   if open_to(game, :twist).is_empty() { none } else { :twist }
 }
 
-fn building_advice(game: Game) -> Advice {
-  if game.next_party() is none { return :keep }
+fn building_advice(game: Game) -> Advice? {
+  if game.next_party() is none { return none }
   is_joined = crossing.judge(game.bridge) is not none
   is_in_use = is_joined and not game.album.is_empty()
   if is_in_use and open_to(game, :stone).any(gap => is_deck(gap) and wants_stone(game, gap)) {
@@ -54,14 +64,10 @@ fn building_advice(game: Game) -> Advice {
 
   // All the rest is about leading roots, which takes more than one day.
   sprouts = open_to(game, :lead)
-  if sprouts.is_empty() { return :rest }
+  if sprouts.is_empty() { return none }
   if is_in_use { return :brace }
   if is_joined or not sprouts.any(is_deck) { return :let_grow }
   if game.year == 1 { :begin } else { :lead_on }
-}
-
-fn facing(ahead: Year, danger: Event) -> List<Gap> {
-  gaps_where(gap => danger_at(ahead, gap) == danger)
 }
 
 fn open_to(game: Game, task: Task) -> List<Gap> {
@@ -69,12 +75,6 @@ fn open_to(game: Game, task: Task) -> List<Gap> {
 }
 
 fn is_deck(gap: Gap) -> Bool { ends_of(gap).is_along(:deck) }
-
-fn bamboo_averts(game: Game, gap: Gap, danger: Event) -> Bool {
-  var trial = copy game
-  trial.work(Job { task: :bamboo, gap }) catch _ { return false }
-  danger_at(trial.year_ahead(), gap) != some(danger)
-}
 
 fn wants_stone(game: Game, gap: Gap) -> Bool {
   root = game.bridge.roots[gap] else return false

@@ -1,12 +1,20 @@
-import test_tabs { css, wait }
+import test_tabs { BrowserTab, css, wait }
+import ./picture/geometry { at }
+import ./picture/layout { gap_middle }
 import ./rules/diary { Diary }
+import ./rules/helpers { between }
 import ./rules/player
+import ./rules/storms { YearsPlayed, d, h, jobs_of }
+import ./rules/year { Event }
 import ./visits { click_gap, deck_years, job, open_game }
 import ./rules/weather
 
+fn advice_in(game: Game) -> Advice {
+  advice_for(game, Forecast.of(game), propping.next_prop(game))
+}
+
 fn advice_after(diary: Diary, jobs: [Job] = []) -> Advice {
-  game = Diary { ..diary, jobs }.game()
-  advice_for(game, game.year_ahead())
+  advice_in(Diary { ..diary, jobs }.game())
 }
 
 test "the keeper talks a new player through the first bridge" {
@@ -28,7 +36,75 @@ test "the keeper notices a stone that's too heavy, and a twist that will work lo
 
 test "the keeper doesn't suggest bamboo for a root that it couldn't save" {
   before_fierce_monsoon = Diary { years: List.filled(20, []) }
-  expect advice_after(before_fierce_monsoon, jobs: [job(:lead, 9, 18)]) == :beyond_saving
+  expect advice_after(before_fierce_monsoon, jobs: [job(:lead, 9, 18)]) == :lead_on
+}
+
+test "she says that a root is beyond saving only with a day left, and no job to ask for" {
+  var diary = storms.late_start(10, [d(1)])
+  diary.end_year()
+  jobs = jobs_of(:bamboo, [d(1)]) + jobs_of(:lead, [between(17, 18), d(2)])
+  expect advice_after(diary, jobs: jobs[..2]) == :lead_on
+  expect advice_after(diary, jobs: jobs) == :beyond_saving
+  expect advice_after(diary, jobs: jobs + jobs_of(:stone, [d(1)])) == :rest
+}
+
+test "many amber roots come before building, but after a heavy stone or a twist" {
+  expect advice_after(storms.year_six()) == :prop_ahead
+  expect advice_after(storms.year_six(), jobs: jobs_of(:stone, [h(5)])) == :lift_stone
+  var untwisted = storms.year_six()
+  untwisted.years[4].retain(it => it.task != :twist)
+  expect advice_after(untwisted) == :twist
+  expect advice_after(untwisted, jobs: jobs_of(:twist, [d(4)])) == :prop_ahead
+}
+
+test "a few amber roots wait until she has no other job, as on a finished bridge" {
+  jobs = jobs_of(:lead, [h(1), h(8)]) + jobs_of(:bamboo, [d(1)])
+  expect advice_after(deck_years(5), jobs: jobs[..2]) == :let_grow
+  expect advice_after(deck_years(5), jobs: jobs) == :prop_ahead
+  var game = player.play(4, 60).game()
+  for task in [Task.clear, :twist] {
+    game = diary.with_jobs(game, jobs_of(task, open_to(game, task)))
+  }
+
+  expect advice_in(game) == :prop_ahead
+  expect advice_in(diary.with_jobs(game, jobs_of(:bamboo, Forecast.of(game).marked(:amber))))
+    == :keep
+}
+
+// The deck's places that are lit in blue.
+fn picked_out(tab: BrowserTab) -> List<Int> {
+  wait(300ms)
+  [1, 2, 3, 4, 5, 6, 7].filter(place => {
+    color = visits.color_at(tab, gap_middle(d(place)) + at(10.0, -10.0))
+    color.r < 40 and color.b > 240
+  })
+}
+
+test "she names the year, and her root is picked out just while she asks for bamboo"
+    with test_tabs {
+  set_time_limit(120s)
+  tab = open_game(storms.year_six())
+  expect tab.has_text(css(".advice"), "next year. Put fresh Bamboo") and picked_out(tab) == [3]
+  for _ in 0..2 { tab.press("p") }
+  expect tab.has_text(css(".advice"), "The deck needs time now") and picked_out(tab).is_empty()
+  tab.click("Undo")
+  expect tab.has_text(css(".advice"), "next year. Put fresh Bamboo") and picked_out(tab) == [5]
+  tab.click("Undo")
+  tab.press("n")
+  tab.reload()
+  expect tab.has_text(css(".advice"), "Bamboo this year") and picked_out(tab) == [6]
+}
+
+test "a marked root on new bamboo doesn't hide her other advice" with test_tabs {
+  (year, gap, this_year, next_year) = each(
+    (10, d(1), "This monsoon steady", "The next fierce 1 at risk"),
+    (11, between(17, 18), "This monsoon fierce 1 at risk", "The next heavy"),
+  )
+
+  tab = open_game(storms.late_start(year, [gap]))
+  expect tab.texts(css(".forecast")) == [this_year, next_year]
+  expect tab.is_disabled("Prop up") and visits.days_left(tab) == "4 days left"
+  expect tab.has_text(css(".advice"), "Lead the deck on from both banks")
 }
 
 test "the keeper doesn't suggest bamboo for a twist that rot will undo" {
@@ -59,6 +135,8 @@ fn follows(advice: Advice, game: Game, job: Job) -> Bool {
   match (advice, job.task) {
     (:prop_up, :bamboo) => escapes(game, after, job.gap, :snapped)
     (:hold_twist, :bamboo) => escapes(game, after, job.gap, :loosened)
+    (:prop_ahead, :bamboo) => Forecast.of(game).mark_at(job.gap) == some(:amber)
+      and Forecast.of(after).mark_at(job.gap) is none
     (:lift_stone, :stone) => had_stone
     (:lay_stones, :stone) => not had_stone and ends_of(job.gap).is_along(:deck)
     (:begin | :lead_on, :lead) => ends_of(job.gap).is_along(:deck)
@@ -72,8 +150,6 @@ fn escapes(before: Game, after: Game, gap: Gap, danger: Event) -> Bool {
     and not after.year_ahead().events_at(gap).has(danger)
 }
 
-type YearsPlayed = Int where 0 <= it <= 26
-
 test "whenever the keeper asks for a job, it can be done, and bamboo does what she says" (
   seed: weather.Seed,
   years: YearsPlayed,
@@ -84,7 +160,7 @@ test "whenever the keeper asks for a job, it can be done, and bamboo does what s
   for start in [player.play(seed, years), visits.rotting_handrail()] {
     var game = start.game()
     for pick in picks {
-      advice = advice_for(game, game.year_ahead())
+      advice = advice_in(game)
       asked = every_job.filter(it => follows(advice, game, it))
       expect advice is :rest | :beyond_saving | :keep or not asked.is_empty()
 

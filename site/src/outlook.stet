@@ -1,4 +1,4 @@
-// What's known about the bridge and the year ahead, for the markers and the notes.
+// What's known about the bridge and the years ahead, for the markers and the notes.
 import ./advice
 import ./picture/labels { Tag }
 import ./rules/crossing
@@ -9,14 +9,14 @@ import ./rules/propping
 import ./saved
 import ./showing
 
-pub live year_ahead = saved.game.year_ahead()
-pub live prop = propping.next_prop(saved.game)
-pub live counsel = advice.advice_for(saved.game, @year_ahead)
-
 // While a film plays, this stays as it was before, like the rest of the panels.
 pub live ahead = Forecast.of(showing.game)
 pub live red = @ahead.marked(:red)
 pub live amber = @ahead.marked(:amber)
+
+pub live prop = propping.next_prop(showing.game)
+pub live counsel = advice.advice_for(showing.game, @ahead, @prop)
+pub live picked_out = if @counsel.is_for_bamboo() { @prop?.gap } else { none }
 
 pub live tags = tags_for(saved.game)
 

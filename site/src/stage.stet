@@ -90,6 +90,7 @@ fn paint(pen: Pen, edit backdrop: Backdrop, seconds: F64) {
   film.everyday_scene(saved.game, showing.regulars, seconds).paint(pen, edit backdrop, seconds)
 
   marks.paint_guides(pen, tending.tool, tending.targets, tending.chosen)
+  if outlook.picked_out is some(gap) { marks.paint_picked_out(pen, gap, @marker_sizes) }
   labels.paint(pen, @placed_labels)
   marks.paint_targets(pen, tending.tool, tending.targets, tending.chosen, @marker_sizes, seconds)
   for gap in outlook.amber { marks.paint_mark(pen, gap, :amber, @marker_sizes) }

@@ -89,7 +89,7 @@ test "a stone, rot and new bamboo are each drawn on their own root" {
     == [true, false, false]
   expect roots.map(west => deck_shows(tab, west, -6.5, it => (it.r, it.g, it.b) == (176, 208, 84)))
     == [false, true, false]
-  expect roots.map(west => deck_shows(tab, west, 0.0, it => it.r < 80 and it.b > it.g))
+  expect roots.map(west => deck_shows(tab, west, 0.0, it => it.r < 80 and it.g < it.b < 100))
     == [false, false, true]
 }
 

@@ -12,10 +12,22 @@ import ./sizes { Sizes }
 
 pub const cream = "#fff8e0"
 pub const gold = "#ffd45e"
+const blue = "#14a0ff"
 const shadow = "rgb(20 44 34 / 0.6)"
 
 // How far a mark or any tool's marker may reach from a gap's middle, with its pulse and outline.
 pub fn reach(sizes: Sizes) -> F64 { max(sizes.ring + 3.75, sizes.mark * 1.3) }
+
+// The root that the keeper wants propped is lit in blue, behind its mark and along each side, so
+// that its rot and its bamboo still show.
+pub fn paint_picked_out(pen: Pen, gap: Gap, sizes: Sizes) {
+  (curve, radius) = (gap_curve(gap), reach(sizes))
+  dot(pen, gap_middle(gap), radius, blue)
+  for side in [-0.85, 0.85] {
+    edge = geometry.sample(16, t => curve.beside(t, side * radius * (4.0 * t * (1.0 - t)).sqrt()))
+    line(pen, edge, blue, radius * 0.25)
+  }
+}
 
 // These lines run the length of a gap, so they go under the labels.
 pub fn paint_guides(pen: Pen, task: Task, targets: [Gap], chosen: Gap?) {
