@@ -24,6 +24,27 @@ pub view Help(on.close, on.start_over) {
         </li>
       }
     </ul>
+    <h3>"Seeing a storm coming"</h3>
+    <p>
+      "A "
+      <b>"red triangle"</b>
+      " marks a root that will snap, rot through or lose its twist this year. "
+      "An "
+      <b>"amber diamond"</b>
+      " marks one that will be red next year if you let this one pass now. "
+      "Nobody can tell where new rot will start, so that may turn others red too."
+    </p>
+    <p>
+      "The almanac counts the red roots under this monsoon, and the amber under the next. "
+      "Point at a root to see how hard each monsoon pulls, and what it will hold by then. "
+      "The goal warns you if this year will break the way across."
+    </p>
+    <p>
+      <b>"Prop up"</b>
+      ", or P, puts Bamboo under the most pressing root that it would clear of its mark, "
+      "whichever tool you hold. Red comes before amber, the deck before the rest, and then whatever's "
+      "nearest a bank. When the keeper asks for bamboo, that root is lit in blue."
+    </p>
     <h3>"What the keepers know"</h3>
     <p>
       "People cross only by an unbroken path on which every root bears their whole load. "
@@ -47,7 +68,7 @@ fn lesson_for(task: Task) -> Text {
     :lead => "a young root along new bamboo, from a tree or from living wood. It gets across within the year."
     :twist => "a tip that has met other wood. They fuse after {seasons_to_fuse} seasons in contact, but a monsoon undoes a twist that has no bamboo."
     :stone => "weighs {stone_weight} kg, and thickens a root that bears at least {strength_for_stone}. Footsteps do the same. With no load, a root stops at {slender_wood} kg."
-    :bamboo => "holds a thin root through the monsoon, and decays in {bamboo_seasons} seasons. A red mark warns of a root that's in danger."
+    :bamboo => "holds a thin root through the monsoon, and decays in {bamboo_seasons} seasons."
     :clear =>
       "soon. It stops a root's growth, takes a quarter of its strength each year, and spreads."
   }

@@ -14,6 +14,19 @@ test "the game's keys do nothing while the help is open" {
   expect tab.count(role(:dialog)) == 0 and tab.texts(css(".date")) == ["Year 3 Dry season"]
 }
 
+test "the help explains the marks and Prop up, and P does nothing behind it" {
+  tab = open_game(deck_years(6))
+  tab.press("?")
+  for words in [
+    "red triangle", "amber diamond", "The almanac counts", "Prop up, or P", "lit in blue",
+  ] {
+    expect tab.has_text(role(:dialog), words)
+  }
+
+  tab.press("p")
+  expect visits.saved_jobs(tab).is_empty()
+}
+
 test "starting again asks first, and empties the album" {
   tab = open_game(deck_years(6))
   tab.click("Help")
