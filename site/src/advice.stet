@@ -29,6 +29,18 @@ pub fn Advice.is_for_bamboo(self) -> Bool { self is :prop_up | :hold_twist | :pr
 
 // `prop` is the root that Prop up would take.
 pub fn advice_for(game: Game, ahead: Forecast, prop: Prop?) -> Advice {
+  spec has_no_mending = mending_advice(game) is none
+  spec has_no_other_job = has_no_mending and building_advice(game) is none
+  claim result.is_for_bamboo()
+    == (game.days_left > 0
+      and prop is some(root)
+      and (root.mark == :red
+        or (has_no_mending and ahead.marked(:amber).size > 6 + game.album.size)
+        or has_no_other_job))
+
+  // Giving up on a root never hides a job that could be done.
+  claim if result == :beyond_saving { game.days_left > 0 and prop is none and has_no_other_job }
+
   if game.days_left == 0 { return :rest }
   if prop is some(pressing) and pressing.mark == :red {
     is_twist = danger_at(ahead.this_year, pressing.gap) == some(:loosened)

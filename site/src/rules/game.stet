@@ -47,7 +47,7 @@ spec fn is_a_job(before: Game, after: Game) -> Bool {
 
 // The year that passes is the one that was foreseen, and nothing else happens to the bridge. The
 // new year has six days, and one more for each photo.
-spec fn is_a_year(before: Game, after: Game) -> Bool {
+pub spec fn is_a_year(before: Game, after: Game) -> Bool {
   after.year == before.year + 1
     and after.bridge == before.year_ahead().stages[3].after
     and is_later(before.bridge, after.bridge, 4)

@@ -8,15 +8,35 @@ pub data Prop { gap: Gap, mark: Mark }
 
 // The most pressing root that fresh bamboo would clear of its mark. It's none if no day is left.
 pub fn next_prop(game: Game) -> Prop? {
+  claim if result is some(prop) { is_worthwhile(game, prop) }
+  claim every other: Prop {
+    if is_worthwhile(game, other) { result is some(prop) and not (other.rank() < prop.rank()) }
+  }
+
+  // It never offers a job that would be refused.
+  claim if result is some(prop) {
+    game.refusal_of(Job { task: :bamboo, gap: prop.gap }) is none
+  }
+
   ahead = Forecast.of(game)
   var best: Prop? = none
   for gap in 0..gap_count {
+    invariant every other: Prop {
+      if other.gap < gap and is_worthwhile(game, other) {
+        best is some(found) and not (other.rank() < found.rank())
+      }
+    }
+
     prop = Prop { gap, mark: ahead.mark_at(gap) else continue }
     if best is some(other) and not (prop.rank() < other.rank()) { continue }
     if would_clear(game, prop) { best = prop }
   }
 
   best
+}
+
+spec fn is_worthwhile(game: Game, prop: Prop) -> Bool {
+  Forecast.of(game).mark_at(prop.gap) == prop.mark and would_clear(game, prop)
 }
 
 // The lowest is the most pressing: red, then the deck, then nearest a bank, western and higher.

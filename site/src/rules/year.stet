@@ -96,8 +96,6 @@ proof fn adds_a_season(start: Network, seasons: Int, stage: Stage) {
 // A root withers when it's cut off from the trees by the loss of another.
 pub type Event = snapped | rotted | withered | loosened | fused | began_to_rot
 
-pub fn Event.is_loss(self) -> Bool { self is :snapped | :rotted | :withered }
-
 pub fn Stage.events_at(self, gap: Gap) -> List<Event> {
   claim every event: Event { result.has(event) == befalls(self, gap, event) }
 
