@@ -53,6 +53,8 @@ test "this year's dangers come true wherever spores land, and amber turns red if
     later.pass_year()
     (before, real, after) = (Forecast.of(game), game.year_ahead(), Forecast.of(later))
     has_new_spores = real.weather.spores.any(gap => real.events_at(gap).has(:began_to_rot))
+    expect before.breaks_the_way()
+      == (crossing.judge(game.bridge) is not none and crossing.judge(later.bridge) is none)
     for gap in 0..lattice.gap_count {
       expect danger_at(before.this_year, gap) == danger_at(real, gap)
       if not has_new_spores and before.mark_at(gap) != some(:red) {

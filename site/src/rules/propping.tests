@@ -1,6 +1,7 @@
 import ./diary { Diary }
 import ./helpers { between }
 import ./lattice { Spot }
+import ./player
 import ./storms { d, h, jobs_of }
 
 // The roots that Prop up takes, until it has none.
@@ -51,4 +52,12 @@ test "red turning amber counts, and a root that would rot through anyway is pass
 test "a root whose bamboo is new isn't propped" {
   expect props_in(storms.late_start(10, [d(1)])).is_empty()
   expect props_in(storms.late_start(11, [between(17, 18)])).is_empty()
+}
+
+test "a root is propped even if it will then be cut off, since that clears its mark" {
+  var diary = player.play(4, 19)
+  for _ in 0..5 { diary.end_year() }
+  gap = props_in(diary)[0]
+  diary.jobs = jobs_of(:bamboo, [gap])
+  expect diary.game().year_ahead().events_at(gap).has(:withered)
 }
