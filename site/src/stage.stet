@@ -68,11 +68,13 @@ fn camera_for(canvas: HTMLCanvasElement) -> Camera {
 
 fn animate(canvas: HTMLCanvasElement) {
   loop {
-    camera = camera_for(canvas)
-    @marker_sizes = Sizes.of(framing_of(canvas))
+    (framing, camera) = (framing_of(canvas), camera_for(canvas))
+    @marker_sizes = Sizes.of(framing)
     pen = scene.fitted_pen(canvas, camera)
     var backdrop = Backdrop(camera), seconds = 0.0
-    while camera_for(canvas) == camera {
+
+    // Zooming the browser can change the framing, and leave the screen's pixels as they were.
+    while framing_of(canvas) == framing and camera_for(canvas) == camera {
       paint(pen, edit backdrop, seconds)
       now = await Window.next_frame()
 
