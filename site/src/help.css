@@ -1,4 +1,4 @@
-.help { width: min(680px, 94vw) }
+.help { width: min(860px, 94vw) }
 
 h3 {
   margin: 16px 0 0;
