@@ -8,6 +8,10 @@ It's a web page, written in Stet and drawn on a 2D canvas. Stet's pages are expe
     stet prove          # proves the claims
     stet test           # runs the tests, some of them in Chromium
 
+## An open question
+
+- **Should Prop up pass over a root that will be cut off anyway?** A root that will only wither has never been marked. So bamboo clears the red from one that would snap, even if the root that feeds it can't be saved, and Prop up takes it. That's what the ticket says, but the day is wasted.
+
 ## The owner's answers
 
 - The growing rules and their numbers stay, so saves need no version.
@@ -26,25 +30,27 @@ Each year has a few days of work. Pick a tool, and click a marked place or drag 
 | 4 | Bamboo | Renews the pole under a root, to hold it through a monsoon |
 | 5 | Clear rot | Cuts out rot, at the cost of a little wood |
 
-The left and right arrows choose a place, and Enter works there. With Shift they stop at every place, so that you can read any root's note. N passes the year, Ctrl+Z undoes a job from this year, A opens the album and ? the help. The album can replay the bridge's life as a time-lapse. The game is saved in the browser as you go.
+The left and right arrows choose a place, and Enter works there. With Shift they stop at every place, so that you can read any root's note. P props up a root, N passes the year, Ctrl+Z undoes a job from this year, A opens the album and ? the help. The album can replay the bridge's life as a time-lapse. The game is saved in the browser as you go.
 
 A year can't be undone, so for half a second after a film ends, a press that was meant to skip it passes no year. All tabs share one game. If a tab has fallen behind the others, the next thing that you do there isn't done, and it shows the saved game instead.
 
 ## Seeing a storm coming
 
-- **Marks.** A red triangle is on a root that will snap, rot through or lose its twist this year. An amber diamond is on any other that would be red next year, were the year to pass now and no new spores to land. Nothing that's shown gives away where spores will land.
+- **Marks.** A red triangle is on a root that will snap, rot through or lose its twist this year, but not on one that will die by being cut off. An amber diamond is on any other that would be red next year, were the year to pass now and no new spores to land. Nothing that's shown gives away where spores will land.
 - **A root's note** names its danger, and gives each of the two monsoons' pull on it, flood included, with what it will hold by then. The second is left out if it won't live that long.
 - **The almanac** counts the red roots under this monsoon, and the amber under the next. **The goal** warns if the banks are joined now and won't be at the year's end.
 - **Prop up,** or P, does one Bamboo job and leaves your tool in hand. It takes the most pressing root that fresh bamboo would clear of its mark, and red turning amber counts. Red comes before amber, then the deck before the rest, then the root whose middle is nearest a bank, the western and the higher. It's disabled with no such root, no day left or a film playing.
-- **The keeper** asks for the first of these that applies. When that's bamboo, she says for which year, and the root is picked out in the picture.
+- **The keeper** asks for the first of these that applies. When that's bamboo, she says for which year, and the root is lit in blue.
   1. Bamboo, if Prop up's root is red.
   2. Clearing rot, lifting a heavy stone, and twisting.
   3. Bamboo, if Prop up's root is amber, and more roots are amber than this year began with days.
-  4. Building.
+  4. Building, which includes the handrail that she suggests while the deck needs time.
   5. Bamboo, if Prop up's root is amber.
 
   She says "Not even new bamboo will hold" only when days are left and none of those applies.
-- **Room.** Marks and tool markers are at least 12 px wide. No mark hides a dial, and no kg tag a marker.
+- **Room.** Marks and tool markers are at least 12 px wide. No mark hides a dial, and no kg tag a marker. A mark is on its root's middle, and each dial and tag hangs from its root by a string, in the nearest clear place.
+
+While a film plays, the almanac's counts stay as they were. So does the goal's warning, until the way does break, and a time-lapse leaves it out.
 
 ## The rules that it keeps
 
@@ -62,6 +68,11 @@ The rules are in site/src/rules, which has no vars or views. These hold for ever
 - **Jobs.** A job is done just when the bridge has a place for it and there are days enough. It does its one thing to its own root, costs its days, and changes nothing else. One that's refused changes nothing. (work.stet, game.stet)
 - Each method that changes a game, including any that's added later, does one job or passes one year by all of these rules, and can't lose or change a photo. That covers Game's methods, and not a plain function in its file. The album has each party at most once, in order. (game.stet)
 - A root's events, from which the warnings and the year's report are made, are just what happens to it that year. What the page makes of them is only tested. (year.stet)
+- **Amber turns red.** When a year passes in which no spores fall, every root that was amber is then red, and every root that's then red was amber or red. (forecast.stet)
+- **The forecast doesn't know the spores.** Two games with the same bridge and the same two monsoons have the same forecast. That the marks, notes, panels and keeper go by nothing else about the weather is only tested. (forecast.stet)
+- In the year that's forecast, every root that snaps or rots through is red, and a red root does one of those or loses its twist. A monsoon's pull is more than a root's hold just when it snaps that root. (forecast.stet)
+- Prop up's job is never one that the rules refuse. It has a root whenever bamboo would clear some mark, and no other such root ranks before it. The ranking itself, and what counts as clearing, are only tested. (propping.stet)
+- Given Prop up's root, the keeper asks for bamboo in just the three cases above, and calls a root beyond saving only with days left and no job to ask for. Finding her other jobs is only tested. (advice.stet)
 - A year's weather and its seasons, a job's change to the bridge, and the searches for a crossing and for what the bridge bears always end, and never panic. That leaves out a count of years beyond 2^56.
 - A save is replayed for just as many years as it holds. (diary.stet)
 - The page starts a new gorge only after a yes, and calls `Storage.set` only to add or undo a job, end a year, start over or switch the sound. The first four all go through one function. These rest on Stet's experimental model of pages. What each of them saves is only tested, and so is that function's refusal to save over a game that the tab isn't showing. (app.stet)
@@ -80,6 +91,8 @@ And they don't reach these:
 - That a replay does the saved jobs, and comes to the very game that was played. A finished game from the first release is kept in site/src/rules/golden, and has to grow the same bridge.
 - That the game can be won. A scripted player finishes each of six gorges in 24 to 36 years.
 - That a job which the keeper asks for can be done, and that bamboo lifts the danger that she names.
+- That this year's dangers, and a break in the way across, come true wherever the spores land. Also that amber turns red in a year whose spores start no rot.
+- The widths of marks and of Lead's markers, by their pixels, and that labels keep clear of marks and markers. Both are tried at 1280 by 800 and at 390 by 800.
 - The page: what its controls save, its figures, advice, warnings and reports, and that people are drawn only on a crossing's trail. Tests read pixels back for roots, stones, rot, bamboo and markers.
 - The figures on the kg tags and the twist dials. Tests read each one's text and place as it's handed to the lettering, and see by pixels that ink reaches the canvas. They don't recognize the digits' shapes.
 
