@@ -10,13 +10,14 @@ It's a web page, written in Stet and drawn on a 2D canvas. Stet's pages are expe
 
 ## An open question
 
-- **Should Prop up pass over a root that will be cut off anyway?** A root that will only wither has never been marked. So bamboo clears the red from one that would snap, even if the root that feeds it can't be saved, and Prop up takes it. That's what the ticket says, but the day is wasted.
+- **What should Cut do to a root that others live by?** The ticket says that a cut takes the chosen root alone, and the brief that a root lives only while living wood joins it to a tree. Both can't hold if the chosen root is another's only way to a tree, as D1 is for D2 before the deck's halves fuse. So that cut is refused, and says why. A branch is cut back from its tip, at a day a root. The other way would be to let all that it feeds die with it.
 
 ## The owner's answers
 
 - The growing rules and their numbers stay, so saves need no version.
 - A crash may lose the last minute.
 - A handrail alone doesn't join the banks.
+- Prop up passes over a root that would die anyway.
 
 ## How to play
 
@@ -29,17 +30,26 @@ Each year has a few days of work. Pick a tool, and click a marked place or drag 
 | 3 | Stone | Lays a stone to thicken a root, or lifts one off |
 | 4 | Bamboo | Renews the pole under a root, to hold it through a monsoon |
 | 5 | Clear rot | Cuts out rot, at the cost of a little wood |
+| 6 | Cut | Takes away one root, with its stone, bamboo and rot |
 
 The left and right arrows choose a place, and Enter works there. With Shift they stop at every place, so that you can read any root's note. P props up a root, N passes the year, Ctrl+Z undoes a job from this year, A opens the album and ? the help. The album can replay the bridge's life as a time-lapse. The game is saved in the browser as you go.
 
 A year can't be undone, so for half a second after a film ends, a press that was meant to skip it passes no year. All tabs share one game. If a tab has fallen behind the others, the next thing that you do there isn't done, and it shows the saved game instead.
+
+## Cutting a root away
+
+- A cut takes a day, and takes the chosen root alone, young or old. Its place can be led again that same year.
+- A click, a tap or Enter cuts, and a drag cuts nothing.
+- It's refused if another root would be left with no living wood to a tree. A root with a second way round doesn't count.
+- A tip that lay against the cut root stays as it is, but has nothing to fuse with. It can't be twisted and has no dial, and its note says why. In the spring it takes the empty spot, as it would if the other root had died.
+- The keeper never asks for a cut, and the year's report doesn't count one. No cut changes a photo. The time-lapse shows the root in each year before the year of its cut.
 
 ## Seeing a storm coming
 
 - **Marks.** A red triangle is on a root that will snap, rot through or lose its twist this year, but not on one that will die by being cut off. An amber diamond is on any other that would be red next year, were the year to pass now and no new spores to land. Nothing that's shown gives away where spores will land.
 - **A root's note** names its danger, and gives each of the two monsoons' pull on it, flood included, with what it will hold by then. The second is left out if it won't live that long.
 - **The almanac** counts the red roots under this monsoon, and the amber under the next. **The goal** warns if the banks are joined now and won't be at the year's end.
-- **Prop up,** or P, does one Bamboo job and leaves your tool in hand. It takes the most pressing root that fresh bamboo would clear of its mark, and red turning amber counts. Red comes before amber, then the deck before the rest, then the root whose middle is nearest a bank, the western and the higher. It's disabled with no such root, no day left or a film playing.
+- **Prop up,** or P, does one Bamboo job and leaves your tool in hand. It takes the most pressing root that fresh bamboo would clear of its mark, and red turning amber counts. It passes over a red root that would still die this year, and an amber one that would still die by the end of the next. Red comes before amber, then the deck before the rest, then the root whose middle is nearest a bank, the western and the higher. It's disabled with no such root, no day left or a film playing.
 - **The keeper** asks for the first of these that applies. When that's bamboo, she says for which year, and the root is lit in blue.
   1. Bamboo, if Prop up's root is red.
   2. Clearing rot, lifting a heavy stone, and twisting.
