@@ -43,7 +43,8 @@ pub view Help(on.close, on.start_over) {
       <b>"Prop up"</b>
       ", or P, puts Bamboo under the most pressing root that it would clear of its mark, "
       "whichever tool you hold. Red comes before amber, the deck before the rest, and then whatever's "
-      "nearest a bank. When the keeper asks for bamboo, that root is lit in blue."
+      "nearest a bank. It passes over a root that would die anyway. "
+      "When the keeper asks for bamboo, the root that she means is lit in blue."
     </p>
     <h3>"What the keepers know"</h3>
     <p>

@@ -19,6 +19,7 @@ test "the help explains the marks and Prop up, and P does nothing behind it" {
   tab.press("?")
   for words in [
     "red triangle", "amber diamond", "The almanac counts", "Prop up, or P", "lit in blue",
+    "would die anyway",
   ] {
     expect tab.has_text(role(:dialog), words)
   }

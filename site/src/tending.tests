@@ -84,3 +84,17 @@ test "two tabs that take turns prop different roots" {
   for turn in 0..3 { tabs[turn % 2].press("p") }
   expect saved_jobs(tabs[1]) == jobs_of(:bamboo, [d(3), d(5), d(4)])
 }
+
+test "P passes over a root that would be cut off, until the one that feeds it can be saved" {
+  set_time_limit(120s)
+  tab = open_game(storms.neglected_handrail(each(10, 11)))
+  expect at_risk(tab) == ["3 at risk"]
+  for _ in 0..2 { tab.press("p") }
+  expect saved_jobs(tab) == jobs_of(:bamboo, [h(1)]) and tab.is_disabled("Prop up")
+  expect at_risk(tab) == ["2 at risk"] and tab.has_text(css(".advice"), "There's rot in the wood")
+  tab.click("Clear rot")
+  click_gap(tab, 1, 2)
+  for _ in 0..2 { tab.press("p") }
+  expect saved_jobs(tab)[2..] == jobs_of(:bamboo, [h(2), h(3)])
+  expect at_risk(tab).is_empty() and days_left(tab) == "2 days left"
+}

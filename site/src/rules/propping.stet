@@ -6,7 +6,7 @@ import ./work { Job }
 
 pub data Prop { gap: Gap, mark: Mark }
 
-// The most pressing root that fresh bamboo would clear of its mark. It's none if no day is left.
+// The most pressing root that fresh bamboo would save. It's none if no day is left.
 pub fn next_prop(game: Game) -> Prop? {
   claim if result is some(prop) { is_worthwhile(game, prop) }
   claim every other: Prop {
@@ -29,14 +29,14 @@ pub fn next_prop(game: Game) -> Prop? {
 
     prop = Prop { gap, mark: ahead.mark_at(gap) else continue }
     if best is some(other) and not (prop.rank() < other.rank()) { continue }
-    if would_clear(game, prop) { best = prop }
+    if would_save(game, prop) { best = prop }
   }
 
   best
 }
 
 spec fn is_worthwhile(game: Game, prop: Prop) -> Bool {
-  Forecast.of(game).mark_at(prop.gap) == prop.mark and would_clear(game, prop)
+  Forecast.of(game).mark_at(prop.gap) == prop.mark and would_save(game, prop)
 }
 
 // The lowest is the most pressing: red, then the deck, then nearest a bank, western and higher.
@@ -49,10 +49,14 @@ fn Prop.rank(self) -> (Bool, Bool, Int, Int, Int) {
   (@mark != :red, not ends.is_along(:deck), min(column, last_column * 2 - column), column, row)
 }
 
-// Red turning amber counts.
-fn would_clear(game: Game, prop: Prop) -> Bool {
+// Bamboo has to clear the root's mark, and red turning amber counts. A root that will wither has no
+// mark either, so it also has to live through the year that it was marked for.
+fn would_save(game: Game, prop: Prop) -> Bool {
   var trial = copy game
   trial.work(Job { task: :bamboo, gap: prop.gap }) catch _ { return false }
-  after = Forecast.of(trial).mark_at(prop.gap) else return true
+  ahead = Forecast.of(trial)
+  marked_year = if prop.mark == :red { ahead.this_year } else { ahead.next_year }
+  if marked_year.bridge_at_end().roots[prop.gap] is none { return false }
+  after = ahead.mark_at(prop.gap) else return true
   prop.mark == :red and after == :amber
 }

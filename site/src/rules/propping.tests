@@ -54,10 +54,21 @@ test "a root whose bamboo is new isn't propped" {
   expect props_in(storms.late_start(11, [between(17, 18)])).is_empty()
 }
 
-test "a root is propped even if it will then be cut off, since that clears its mark" {
+test "a root that bamboo would hold is passed over while it would be cut off anyway" {
+  (year, mark) = each((10, Mark.amber), (11, Mark.red))
+  diary = storms.neglected_handrail(year)
+  expect Forecast.of(diary.game()).marked(mark) == [h(1), h(2), h(3)]
+  expect props_in(diary) == [h(1)]
+  cleared = Diary { ..diary, jobs: jobs_of(:clear, [h(2)]) }
+  expect props_in(cleared) == [h(1), h(2), h(3)]
+}
+
+test "on a grown bridge that's been left, each root that's propped lives through the real year" {
   var diary = player.play(4, 19)
   for _ in 0..5 { diary.end_year() }
-  gap = props_in(diary)[0]
-  diary.jobs = jobs_of(:bamboo, [gap])
-  expect diary.game().year_ahead().events_at(gap).has(:withered)
+  props = props_in(diary)
+  expect props == [h(1), between(9, 1)]
+  diary.jobs = jobs_of(:bamboo, props)
+  diary.end_year()
+  expect props.all(gap => diary.game().bridge.roots[gap] is not none)
 }

@@ -40,6 +40,12 @@ pub fn loose_brace(jobs: [Job] = []) -> Diary {
   Diary { years: [jobs_of(:lead, [h(1), between(9, 1)]), []], jobs }
 }
 
+// It's year 10 or later, and H1 to H3 have been left alone since year 7. H2 has rot.
+pub fn neglected_handrail(year: Int, jobs: [Job] = []) -> Diary {
+  led = [1, 2, 3].map(place => jobs_of(:lead, [h(place)]))
+  Diary { years: led + [[], [], [], jobs_of(:bamboo, [h(3)])] + List.filled(year - 8, []), jobs }
+}
+
 // Nothing has been done until this year, in which these roots are led.
 pub fn late_start(year: Int, led: [Gap]) -> Diary {
   Diary { years: List.filled(year - 1, []), jobs: jobs_of(:lead, led) }
