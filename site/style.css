@@ -190,7 +190,12 @@ dialog.paper h2 {
     align-items: flex-start;
   }
 
-  .move-on { height: 38px }
+  .move-on {
+    flex: none;
+    width: 144px;
+    height: 38px;
+    padding-inline: 0;
+  }
 
   .advice,
   .refusal,

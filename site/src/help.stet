@@ -72,5 +72,6 @@ fn lesson_for(task: Task) -> Text {
     :bamboo => "holds a thin root through the monsoon, and decays in {bamboo_seasons} seasons."
     :clear =>
       "soon. It stops a root's growth, takes a quarter of its strength each year, and spreads."
+    :cut => "away a root that you don't want, unless others live by it. A drag cuts nothing."
   }
 }

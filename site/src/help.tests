@@ -28,6 +28,13 @@ test "the help explains the marks and Prop up, and P does nothing behind it" {
   expect visits.saved_jobs(tab).is_empty()
 }
 
+test "the help has a line for Cut" {
+  tab = open_game(Diary {})
+  tab.press("?")
+  expect tab.texts(css(".help li")).last()
+    == "Cut away a root that you don't want, unless others live by it. A drag cuts nothing."
+}
+
 test "starting again asks first, and empties the album" {
   tab = open_game(deck_years(6))
   tab.click("Help")

@@ -82,12 +82,23 @@
 
 .suns i.spent { background: rgb(255 255 255 / 0.16) }
 
-@media (max-width: 920px) {
+@media (max-width: 1020px) {
   .tool {
-    flex: 1;
+    flex: 1 0 auto;
     width: auto;
-    min-width: min(56px, 11vw);
+    min-width: 56px;
     font-size: 0.8rem;
+  }
+}
+
+/* There isn't room to make each button as wide as the longest label. */
+@media (max-width: 840px) {
+  .tools { gap: 0 }
+
+  .tool {
+    min-width: min(44px, 11vw);
+    padding-inline: 3px;
+    font-size: min(0.8rem, 3.3vw);
   }
 }
 
@@ -103,6 +114,4 @@
   .days { min-width: 0 }
 
   .suns { display: none }
-
-  .tools { gap: 0 }
 }

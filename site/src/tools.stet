@@ -11,6 +11,7 @@ pub table label_of(task: Task) -> Str {
   :stone  => "Stone"
   :bamboo => "Bamboo"
   :clear  => "Clear rot"
+  :cut    => "Cut"
 }
 
 pub table purpose_of(task: Task) -> Str {
@@ -19,6 +20,7 @@ pub table purpose_of(task: Task) -> Str {
   :stone  => "Lay a stone to make a root thicken, or lift one off."
   :bamboo => "Put a fresh pole under a root, to hold it through the monsoon."
   :clear  => "Cut out rot before it spreads."
+  :cut    => "Cut away one root, with its stone and its bamboo."
 }
 
 pub fn key_of(task: Task) -> Text { "{Int(task) + 1}" }
@@ -76,6 +78,7 @@ pub view ToolIcon(task: Task) {
     :stone => <Icon name={icons.weight}/>
     :bamboo => <Icon name={icons.fence}/>
     :clear => <Icon name={icons.scissors}/>
+    :cut => <Icon name={icons.axe}/>
   }
 }
 

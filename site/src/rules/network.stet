@@ -72,6 +72,13 @@ pub fn Network.has_wood_at(self, spot: Spot) -> Bool {
 
 pub fn Network.steps_from_tree(self, spot: Spot) -> Int? { @lifelines[spot]?.gaps.size }
 
+// Whether any other root would die, were the one in this gap gone.
+pub fn Network.feeds_others(self, gap: Gap) -> Bool {
+  var rest = copy @roots
+  rest[gap] = none
+  Network.of(rest).roots != rest
+}
+
 pub fn Network.is_closed(self, triangle: lattice.Triangle) -> Bool {
   triangle.sides.all(side => is_joined(@roots[side]))
 }

@@ -1,8 +1,9 @@
 // The jobs that the bridge's keepers can do in the dry season.
 import json { Json }
 import ./lattice { Gap, Side, ends_of, gap_count }
-import ./network { Network, loses_nothing }
+import ./network { Network, carries_sap, loses_nothing }
 import ./root { Root, bamboo_seasons }
+import ./trails { Trail }
 
 // Leading a root takes a day to lash the bamboo, and another to lay the root along it.
 pub table Task | days: Int {
@@ -11,6 +12,7 @@ pub table Task | days: Int {
   stone        | 1
   bamboo       | 1
   clear        | 1
+  cut          | 1
 }
 
 pub data Job { task: Task, gap: Gap }
@@ -26,10 +28,11 @@ pub table Refusal  | reason: Str {
   not_joined       | "A stone would slip off a loose root. Let it fuse first."
   fresh_bamboo     | "That bamboo is new."
   no_rot           | "That root is sound."
+  feeds_others     | "Other roots live by that one, and would die without it. Cut them first."
 }
 
 // Cutting out rot takes a twentieth of the wood for each year that it has had.
-const cut_percent = 5
+const clearing_percent = 5
 
 // Whether the bridge has a place for this job.
 pub spec fn is_possible(network: Network, job: Job) -> Bool {
@@ -40,15 +43,28 @@ pub spec fn is_possible(network: Network, job: Job) -> Bool {
     (:stone, some(root)) => root.tip is :settled | :fused
     (:bamboo, some(root)) => root.bamboo < 12
     (:clear, some(root)) => root.rot > 0
+    (:cut, some(_)) => others_stay_fed(network, job.gap)
     else => false
   }
 }
 
-// A job does its one thing to its own root. It changes no other root, and kills none.
+// Living wood joins every other root to a tree, by some way that doesn't go through this gap.
+spec fn others_stay_fed(network: Network, gap: Gap) -> Bool {
+  every other in 0..gap_count {
+    if other != gap and network.roots[other] is some(root) {
+      any trail: Trail {
+        trail.end() == root.base_spot(other)
+          and carries_sap(trail, network.roots)
+          and not trail.gaps.has(gap)
+      }
+    }
+  }
+}
+
+// A job does its one thing to its own root. It changes no other root, and kills no other.
 pub spec fn is_done(before: Network, job: Job, after: Network) -> Bool {
-  worked_on = after.roots[job.gap] else return false
-  is_as_asked = match (job.task, before.roots[job.gap]) {
-    (:lead, none) => worked_on == Root {
+  is_as_asked = match (job.task, before.roots[job.gap], after.roots[job.gap]) {
+    (:lead, none, some(worked_on)) => worked_on == Root {
       heading: worked_on.heading,
       tip: :reaching(0),
       wood: 2,
@@ -56,11 +72,14 @@ pub spec fn is_done(before: Network, job: Job, after: Network) -> Bool {
       bamboo: 12,
       has_stone: false,
     }
-    (:twist, some(root)) => worked_on == Root { ..root, tip: :twisted(0) }
-    (:stone, some(root)) => worked_on == Root { ..root, has_stone: not root.has_stone }
-    (:bamboo, some(root)) => worked_on == Root { ..root, bamboo: 12 }
-    (:clear, some(root)) => worked_on == Root { ..root, rot: 0, wood: worked_on.wood }
+    (:twist, some(root), some(worked_on)) => worked_on == Root { ..root, tip: :twisted(0) }
+    (:stone, some(root), some(worked_on)) => worked_on
+      == Root { ..root, has_stone: not root.has_stone }
+    (:bamboo, some(root), some(worked_on)) => worked_on == Root { ..root, bamboo: 12 }
+    (:clear, some(root), some(worked_on)) => worked_on
+        == Root { ..root, rot: 0, wood: worked_on.wood }
       and root.wood - worked_on.wood == root.wood * root.rot / 20
+    (:cut, some(_), none) => true
     else => false
   }
 
@@ -86,7 +105,10 @@ pub fn after_job(network: Network, job: Job) -> Network {
 
   var roots = copy network.roots
   roots[job.gap] = worked(network, job)
-  proof loses_nothing(network, roots)
+  if job.task != :cut {
+    proof loses_nothing(network, roots)
+  }
+
   Network.of(roots)
 }
 
@@ -98,7 +120,8 @@ pub fn refusal_of(network: Network, job: Job) -> Refusal? {
   none
 }
 
-fn worked(network: Network, job: Job) -> Root {
+// What the job leaves in its gap.
+fn worked(network: Network, job: Job) -> Root? {
   root = network.roots[job.gap] else {
     if job.task != :lead { fail Refusal.no_root }
     return Root { heading: heading_for(network, job.gap) else fail Refusal.out_of_reach }
@@ -114,7 +137,13 @@ fn worked(network: Network, job: Job) -> Root {
     :bamboo if root.bamboo == bamboo_seasons => fail Refusal.fresh_bamboo
     :bamboo => Root { ..root, bamboo: bamboo_seasons }
     :clear if root.rot == 0 => fail Refusal.no_rot
-    :clear => Root { ..root, rot: 0, wood: root.wood - root.wood * root.rot * cut_percent / 100 }
+    :clear => Root {
+      ..root,
+      rot: 0,
+      wood: root.wood - root.wood * root.rot * clearing_percent / 100,
+    }
+    :cut if network.feeds_others(job.gap) => fail Refusal.feeds_others
+    :cut => none
   }
 }
 

@@ -58,7 +58,39 @@ test "bamboo is renewed unless it's new" {
   expect root_after(network_of([(gap, root)]), :bamboo, 9, 10) fails Refusal.fresh_bamboo
 }
 
+fn cut(network: Network, a: lattice.Spot, b: lattice.Spot) -> Network {
+  after_job(network, Job { task: :cut, gap: between(a, b) })
+}
+
+test "a cut takes one root, young or old, with its stone, bamboo and rot" {
+  (gap, root) = grown(9, 10, wood: 320)
+  unwanted = each(Root { heading: :east }, Root { ..root, rot: 3, has_stone: true })
+  expect cut(network_of([(gap, unwanted), grown(0, 1)]), 9, 10) == network_of([grown(0, 1)])
+  expect cut(Network(), 9, 10) fails Refusal.no_root
+}
+
+test "a root can't be cut while it's another's only way to a tree" {
+  tip = each(root.Tip.reaching(0), :settled)
+  expect cut(network_of([grown(9, 10), grown(10, 11, tip: tip)]), 9, 10) fails Refusal.feeds_others
+
+  // A twist passes on no sap until it has fused.
+  for west in [9, 10, 11, 14, 15] {
+    expect cut(network_of(deck(:twisted(5))), west, west + 1) fails Refusal.feeds_others
+  }
+}
+
+test "any one root of a joined deck can be cut, and then the rest only from the break outward" {
+  for west in 9..16 {
+    broken = cut(network_of(deck(:fused)), west, west + 1)
+    expect helpers.root_count(broken) == 6
+  }
+
+  broken = cut(network_of(deck(:fused)), 12, 13)
+  expect cut(broken, 10, 11) fails Refusal.feeds_others
+  expect helpers.root_count(cut(cut(broken, 11, 12), 10, 11)) == 4
+}
+
 test "leading a root takes two days, and every other job takes one" {
   expect Task.all.map(task => (task, task.days))
-    == [(Task.lead, 2), (:twist, 1), (:stone, 1), (:bamboo, 1), (:clear, 1)]
+    == [(Task.lead, 2), (:twist, 1), (:stone, 1), (:bamboo, 1), (:clear, 1), (:cut, 1)]
 }

@@ -1,0 +1,97 @@
+// The Cut tool, as a player uses it.
+import test_tabs { BrowserTab, css, wait }
+import ./picture/geometry
+import ./picture/layout { gap_middle, spot_point }
+import ./rules/diary { Diary }
+import ./rules/storms { d, h, jobs_of }
+import ./visits { click_gap, days_left, open_game, point_to, saved_jobs, shows_wood }
+
+with test_tabs
+
+test "a root that's cut is gone, and its place can be led again that year" {
+  set_time_limit(120s)
+  tab = open_game(Diary {})
+  click_gap(tab, 9, 10)
+  tab.press("6")
+  wait(300ms)
+  expect shows_wood(tab, 9, 10, along: 0.15)
+  click_gap(tab, 9, 10)
+  expect tab.texts(css(".note strong")) == ["Deck root, not yet grown"]
+  click_gap(tab, 12, 13)
+  wait(300ms)
+  expect tab.texts(css(".refusal")) == ["There's no root there yet."]
+  expect not shows_wood(tab, 9, 10, along: 0.15) and days_left(tab) == "3 days left"
+  tab.press("1")
+  click_gap(tab, 9, 10)
+  for _ in 0..2 {
+    point_to(tab, gap_middle(d(1)))
+    expect tab.texts(css(".note strong")) == ["Deck root, bears 2 kg"]
+    expect days_left(tab) == "1 day left"
+    tab.reload()
+  }
+}
+
+test "a cut needs a day, and Enter cuts where a drag doesn't" {
+  set_time_limit(120s)
+  led = jobs_of(:lead, [d(1), d(7), h(1)])
+  tab = open_game(Diary { jobs: led })
+  tab.click("Cut")
+  click_gap(tab, 9, 10)
+  expect tab.texts(css(".refusal")) == ["There aren't enough days left this year."]
+  expect saved_jobs(tab) == led
+  for _ in 0..2 { tab.press("n") }
+  wait(500ms)
+
+  // The second drag ends where it began, on the root's middle.
+  for path in [
+    [spot_point(9), spot_point(10)][..],
+    [gap_middle(d(1)), spot_point(10), gap_middle(d(1))],
+  ] {
+    point_to(tab, path[0])
+    tab.pointer_down()
+    for point in path[1..] { point_to(tab, point) }
+    tab.pointer_up()
+  }
+
+  expect days_left(tab) == "6 days left" and tab.count(css(".refusal")) == 0
+  for key in ["right", "left", "enter"] { tab.press(key) }
+  expect saved_jobs(tab) == jobs_of(:cut, [d(1)]) and days_left(tab) == "5 days left"
+}
+
+test "a tap cuts, and a finger's drag doesn't" {
+  tab = open_game(visits.deck_years(1))
+  tab.click("Cut")
+  (middle, tip) = (visits.pixel_of(tab, gap_middle(d(1))), visits.pixel_of(tab, spot_point(10)))
+  tab.finger_down(visits.gorge(), middle.x, middle.y)
+  tab.finger_move(visits.gorge(), tip.x, tip.y)
+  tab.finger_up()
+  expect saved_jobs(tab).is_empty()
+  tab.finger_down(visits.gorge(), middle.x, middle.y)
+  tab.finger_up()
+  expect saved_jobs(tab) == jobs_of(:cut, [d(1)])
+}
+
+// The deck's places that have a tool's ring, whether it's cream or gold.
+fn ringed(tab: BrowserTab) -> List<Int> {
+  wait(300ms)
+  [1, 2, 3, 4, 5, 6, 7].filter(place => {
+    color = visits.color_at(tab, gap_middle(d(place)) + geometry.at(0.0, -13.0))
+    color.r > 240 and color.g > 200
+  })
+}
+
+test "a root that others live by has no marker, and says why, until they've been cut" {
+  set_time_limit(120s)
+  tab = open_game(visits.deck_years(2))
+  tab.set_reduced_motion(true)
+  tab.click("Cut")
+  expect ringed(tab) == [2, 6]
+  click_gap(tab, 9, 10)
+  expect tab.texts(css(".refusal"))
+    == ["Other roots live by that one, and would die without it. Cut them first."]
+  expect days_left(tab) == "6 days left"
+  click_gap(tab, 10, 11)
+  expect ringed(tab) == [1, 6]
+  click_gap(tab, 9, 10)
+  expect saved_jobs(tab) == jobs_of(:cut, [d(2), d(1)])
+}
