@@ -1,7 +1,9 @@
 import test_tabs { css, role, wait }
+import ./picture/geometry
 import ./picture/layout
 import ./rules/diary { Diary }
 import ./rules/player
+import ./rules/storms { d }
 import ./visits { days_left, deck_years, open_game }
 
 with test_tabs
@@ -43,10 +45,23 @@ test "a photo shows the bridge as it was that day" {
   expect not shows_handrail(tab, :child) and shows_handrail(tab, :village)
 }
 
+test "a photo still shows a root that has since been cut" {
+  tab = open_game(storms.year_seven())
+  tab.click("Cut")
+  visits.click_gap(tab, 12, 13)
+  expect visits.saved_jobs(tab) == storms.jobs_of(:cut, [d(4)])
+  tab.click("Album")
+  expect shows_wood(tab, :child, layout.gap_curve(d(4)).point(0.2))
+}
+
 fn shows_handrail(tab: test_tabs.BrowserTab, party: Party) -> Bool {
+  shows_wood(tab, party, layout.spot_point(5))
+}
+
+fn shows_wood(tab: test_tabs.BrowserTab, party: Party, point: geometry.Point) -> Bool {
   photo = role(:img, "{story.title_of(party)} on the bridge")
   camera = camera_for(party)
-  pixel = camera.to_pixel(layout.spot_point(5)) * (tab.bounding_box(photo).width / camera.width)
+  pixel = camera.to_pixel(point) * (tab.bounding_box(photo).width / camera.width)
   color = tab.color_at(photo, pixel.x, pixel.y)
   color.r > color.g
 }

@@ -3,8 +3,10 @@ import test_tabs { BrowserTab, css, wait }
 import ./picture/geometry
 import ./picture/layout { gap_middle, spot_point }
 import ./rules/diary { Diary }
+import ./rules/helpers { between }
+import ./rules/lattice
 import ./rules/storms { d, h, jobs_of }
-import ./visits { click_gap, days_left, open_game, point_to, saved_jobs, shows_wood }
+import ./visits { click_gap, days_left, mark_shown, open_game, point_to, saved_jobs, shows_wood }
 
 with test_tabs
 
@@ -94,4 +96,78 @@ test "a root that others live by has no marker, and says why, until they've been
   expect ringed(tab) == [1, 6]
   click_gap(tab, 9, 10)
   expect saved_jobs(tab) == jobs_of(:cut, [d(2), d(1)])
+}
+
+fn note_at(tab: BrowserTab, gap: lattice.Gap) -> Text {
+  point_to(tab, gap_middle(gap))
+  tab.texts(css(".note > *")).join(" ")
+}
+
+test "the keeper stops asking to twist a root that's cut, and Undo brings it back" {
+  set_time_limit(120s)
+  (tab, brace) = (open_game(storms.loose_brace()), between(9, 1))
+  before = note_at(tab, brace)
+  expect before.contains("Its tip is loose") and before.contains("It has 18 kg of wood")
+  expect tab.has_text(css(".advice"), "Twist them together")
+  expect tab.texts(css(".tool-twist .waiting")) == ["1"]
+  tab.click("Cut")
+  click_gap(tab, 9, 1)
+  expect days_left(tab) == "5 days left" and tab.count(css(".tool-twist .waiting")) == 0
+  expect tab.has_text(css(".advice"), "Lead the deck on from both banks")
+  tab.click("Undo")
+  expect note_at(tab, brace) == before and days_left(tab) == "6 days left"
+}
+
+test "a cut takes the root's stone, and opens its triangle" {
+  set_time_limit(120s)
+  brace = between(9, 1)
+  var diary = storms.loose_brace(jobs: jobs_of(:twist, [brace]) + jobs_of(:bamboo, [brace]))
+  for _ in 0..2 { diary.end_year() }
+  tab = open_game(diary)
+  expect note_at(tab, h(1)).starts_with("Handrail, bears 40 kg")
+  expect tab.has_text(css(".note"), "from 1 triangle")
+  tab.click("Stone")
+  click_gap(tab, 9, 1)
+  expect tab.has_text(css(".note"), "for its stone")
+  tab.click("Cut")
+  click_gap(tab, 9, 1)
+  expect tab.texts(css(".note strong")) == ["Upper brace, not yet grown"]
+  expect note_at(tab, h(1)).starts_with("Handrail, bears 34 kg It has 34 kg of wood.")
+  expect days_left(tab) == "4 days left"
+}
+
+test "the almanac and the marks drop an amber root that's cut" {
+  tab = open_game(storms.year_six())
+  expect tab.texts(css(".forecast")) == ["This monsoon steady", "The next heavy 8 at risk"]
+  tab.click("Cut")
+  click_gap(tab, 4, 5)
+  wait(300ms)
+  expect tab.texts(css(".forecast")) == ["This monsoon steady", "The next heavy 7 at risk"]
+  expect [h(4), h(5)].map(gap => mark_shown(tab, gap)) == [:amber, none]
+  expect days_left(tab) == "5 days left"
+}
+
+test "cutting the deck parts the banks, until that's undone after a reload" {
+  set_time_limit(120s)
+  tab = open_game(storms.year_seven())
+  panels = css(".at-risk, .bearing, .days")
+  expect tab.texts(panels) == ["9 at risk", "The bridge bears 26 kg", "7 days left"]
+  tab.click("Cut")
+  click_gap(tab, 12, 13)
+  expect tab.texts(panels) == ["8 at risk", "The banks aren't joined", "6 days left"]
+  tab.reload()
+  tab.click("Undo")
+  expect tab.texts(panels) == ["9 at risk", "The bridge bears 26 kg", "7 days left"]
+}
+
+test "the year's report doesn't count a cut" {
+  // Left alone, this brace fuses in year 4, and nothing else happens.
+  brace = between(9, 1)
+  var diary = storms.loose_brace(jobs: jobs_of(:twist, [brace]) + jobs_of(:bamboo, [brace]))
+  diary.end_year()
+  (cuts, reports) = each((0, 1), (1, 0))
+  tab = open_game(Diary { ..diary, jobs: jobs_of(:cut, List.filled(cuts, brace)) })
+  for _ in 0..2 { tab.press("n") }
+  wait(500ms)
+  expect tab.texts(css(".date")) == ["Year 5 Dry season"] and tab.count(css(".toast")) == reports
 }

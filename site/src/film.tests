@@ -1,5 +1,6 @@
 import ./rules/diary { after_years }
 import ./rules/player
+import ./rules/storms { d }
 import ./visits { deck_years, job }
 
 test "a child who has crossed before stays off a bridge that's no longer strong enough" {
@@ -17,4 +18,11 @@ test "each shot of a time-lapse ends with the bridge that the saved game had aft
   diary = player.play(4, 12)
   expect time_lapse(diary).map(shot => shot.after)
     == List.filled_by(12, year => after_years(4, diary.years[..year + 1]).bridge)
+}
+
+test "a time-lapse shows a root until the year of its cut" {
+  diary = Diary { years: [[job(:lead, 9, 10)], [], [job(:cut, 9, 10)], []] }
+  shots = time_lapse(diary)
+  expect shots.map(shot => shot.before.roots[d(1)] is not none) == [true, true, false, false]
+  expect shots.map(shot => shot.after.roots[d(1)] is not none) == [true, true, false, false]
 }

@@ -3,6 +3,7 @@ import ./diary { Diary }
 import ./helpers { between, deck, network_of }
 import ./lattice { Gap, gap_count }
 import ./player
+import ./storms
 import ./work { Task }
 
 test "a year has six days of work, and the days that aren't used aren't kept" {
@@ -97,4 +98,23 @@ test "however a game is played, each fusion comes in the sixth season after its 
 
     game.pass_year()
   }
+}
+
+test "any bridge can be cut right back, a root and a day at a time, and keeps its album" (
+  seed: Seed,
+  years: storms.YearsPlayed,
+  picks: [u8; 6],
+) {
+  set_time_limit(120s)
+  start = storms.wanderings(seed, years, picks)[5]
+  var game = copy start
+  for left in reverse 0..helpers.root_count(start.bridge) {
+    game = Game { ..game, days_left: 1 }
+    open = lattice.gaps_where(gap => game.refusal_of(Job { task: :cut, gap }) is none)
+    expect not open.is_empty()
+    game.work(Job { task: :cut, gap: open[Int(picks[left % 6]) % open.size] })
+    expect helpers.root_count(game.bridge) == left and game.days_left == 0
+  }
+
+  expect game.album == start.album
 }
