@@ -118,6 +118,17 @@ test "the keeper stops asking to twist a root that's cut, and Undo brings it bac
   expect note_at(tab, brace) == before and days_left(tab) == "6 days left"
 }
 
+test "nothing asks for a twist, or promises a fusion, where the wood has been cut away" {
+  set_time_limit(120s)
+  brace = between(9, 1)
+  tab = open_game(storms.loose_brace(jobs: jobs_of(:twist, List.filled(each(0, 1), brace))))
+  tab.click("Cut")
+  click_gap(tab, 0, 1)
+  expect note_at(tab, brace).contains("18 kg The wood that its tip met has been cut away. It has")
+  expect tab.count(css(".tool-twist .waiting, .at-risk")) == 0
+  expect tab.has_text(css(".advice"), "Lead the deck on from both banks")
+}
+
 test "a cut takes the root's stone, and opens its triangle" {
   set_time_limit(120s)
   brace = between(9, 1)

@@ -21,7 +21,7 @@ pub fn note_on(bridge: Network, gap: Gap, ahead: Forecast) -> Note {
   stone = if root.has_stone { ", less {root.stone_load()} for its stone" } else { "" }
   Note {
     title: "{name_of(gap)}, bears {bridge.strength(gap)} kg{stone}",
-    facts: tip_facts(root) + facts,
+    facts: tip_facts(bridge, gap, root) + facts,
     figures: figures_on(gap, ahead),
     warning: warning_on(gap, ahead),
   }
@@ -39,9 +39,12 @@ fn note_on_empty(gap: Gap) -> Note {
   Note { title: "{name_of(gap)}, not yet grown", facts: [use] }
 }
 
-fn tip_facts(root: Root) -> List<Text> {
+fn tip_facts(bridge: Network, gap: Gap, root: Root) -> List<Text> {
   match root.tip {
     :reaching(_) => ["It will be across within a year."]
+    :touching | :twisted(_) if not bridge.has_wood_at_tip(gap) => [
+      "The wood that its tip met has been cut away.",
+    ]
     :touching => ["Its tip is loose, and needs a twist."]
     :twisted(held) => ["It fuses in {(seasons_to_fuse - held).with_noun("season", "seasons")}."]
     :settled | :fused => []

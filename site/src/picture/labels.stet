@@ -60,6 +60,7 @@ fn dials_on(bridge: Network, sizes: Sizes) -> List<Label> {
   for gap in 0..lattice.gap_count {
     root = bridge.roots[gap] else continue
     :twisted(held) = root.tip else continue
+    if not bridge.has_wood_at_tip(gap) { continue }
     knot = layout.root_curve(gap, root.heading).point(0.8)
     patch = Patch { center: knot + at(0.0, -15.0), radius: sizes.dial }
     dials.push(Label { face: :dial(held), knot, patch })

@@ -14,11 +14,17 @@ fn spine_of(patch: Patch) -> List<Point> {
 }
 
 fn expect_room(bridge: Network, tags: [Tag]) {
+  twists = gaps_where(gap => {
+    bridge.roots[gap] is some(root)
+      and root.tip is :twisted(_)
+      and bridge.has_wood_at(root.tip_spot(gap))
+  })
+
   for width in [390.0, 1280.0] {
     camera = Camera.fitting(width, 800.0)
     sizes = Sizes.of(camera)
     patches = place(bridge, tags, sizes).map(label => label.patch)
-    expect patches.size == tags.size + bridge.roots.count(root => root?.tip is some(:twisted(_)))
+    expect patches.size == tags.size + twists.size
     markers = gaps_where(_ => true)
       .map(gap => Patch { center: gap_middle(gap), radius: marks.reach(sizes) })
     for i, patch in patches {
@@ -53,4 +59,10 @@ test "there's room even when every brace is twisted, and the way across zigzags"
   zigzag =
     gaps_where(gap => lattice.ends_of(gap).has_row(:deck) and lattice.ends_of(gap).has_row(:rail))
   expect_room(network_of(roots), zigzag.map(gap => Tag { gap, load: 50, is_enough: true }))
+}
+
+test "a twist has no dial once the wood that it met has been cut" {
+  (sizes, twisted) = (Sizes.of(Camera.fitting(1280.0, 800.0)), grown(9, 1, tip: :twisted(4)))
+  expect place(network_of([twisted, grown(0, 1)]), [], sizes).map(it => it.face) == [Face.dial(4)]
+  expect place(network_of([twisted]), [], sizes).is_empty()
 }

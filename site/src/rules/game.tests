@@ -118,3 +118,16 @@ test "any bridge can be cut right back, a root and a day at a time, and keeps it
 
   expect game.album == start.album
 }
+
+test "a twist never fuses with a root that was cut, even if its place is led again at once" {
+  (rail, brace) = (storms.h(1), between(9, 1))
+  var diary =
+    storms.loose_brace(jobs: [Job { task: :twist, gap: brace }, Job { task: :bamboo, gap: brace }])
+  diary.end_year()
+  var game = diary.game()
+  expect game.bridge.roots[brace]?.tip == some(:twisted(4))
+  for task in [Task.cut, :lead] { game.work(Job { task, gap: rail }) }
+  expect game.year_ahead().count(:fused) == 0
+  game.pass_year()
+  expect [brace, rail].map(gap => game.bridge.roots[gap]?.tip) == [some(:settled), some(:touching)]
+}

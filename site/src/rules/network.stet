@@ -70,6 +70,12 @@ pub fn Network.has_wood_at(self, spot: Spot) -> Bool {
   @lifelines[spot] is not none
 }
 
+// Whether there's living wood at the tip of the root in this gap. A tip that was loose or twisted
+// has none once the root that it lay against has been cut.
+pub fn Network.has_wood_at_tip(self, gap: Gap) -> Bool {
+  @roots[gap] is some(root) and @has_wood_at(root.tip_spot(gap))
+}
+
 pub fn Network.steps_from_tree(self, spot: Spot) -> Int? { @lifelines[spot]?.gaps.size }
 
 // Whether any other root would die, were the one in this gap gone.

@@ -25,6 +25,7 @@ pub table Refusal  | reason: Str {
   no_root          | "There's no root there yet."
   still_reaching   | "That root is still on its way. Give it a year."
   nothing_to_twist | "That root has no loose tip to twist."
+  nothing_to_meet  | "The wood that its tip met has been cut away."
   not_joined       | "A stone would slip off a loose root. Let it fuse first."
   fresh_bamboo     | "That bamboo is new."
   no_rot           | "That root is sound."
@@ -39,7 +40,7 @@ pub spec fn is_possible(network: Network, job: Job) -> Bool {
   ends = ends_of(job.gap)
   match (job.task, network.roots[job.gap]) {
     (:lead, none) => network.has_wood_at(ends.west) or network.has_wood_at(ends.east)
-    (:twist, some(root)) => root.tip == :touching
+    (:twist, some(root)) => root.tip == :touching and network.has_wood_at(root.tip_spot(job.gap))
     (:stone, some(root)) => root.tip is :settled | :fused
     (:bamboo, some(root)) => root.bamboo < 12
     (:clear, some(root)) => root.rot > 0
@@ -131,6 +132,7 @@ fn worked(network: Network, job: Job) -> Root? {
     :lead => fail Refusal.taken
     :twist if root.tip is :reaching(_) => fail Refusal.still_reaching
     :twist if root.tip != :touching => fail Refusal.nothing_to_twist
+    :twist if not network.has_wood_at_tip(job.gap) => fail Refusal.nothing_to_meet
     :twist => Root { ..root, tip: :twisted(0) }
     :stone if not root.is_joined() => fail Refusal.not_joined
     :stone => Root { ..root, has_stone: not root.has_stone }

@@ -90,6 +90,13 @@ test "any one root of a joined deck can be cut, and then the rest only from the 
   expect helpers.root_count(cut(cut(broken, 11, 12), 10, 11)) == 4
 }
 
+test "a tip that lay against a cut root stays as it is, and can't be twisted" {
+  loose = grown(9, 1, tip: :touching)
+  bridge = cut(network_of([grown(0, 1), loose]), 0, 1)
+  expect bridge == network_of([loose])
+  expect root_after(bridge, :twist, 9, 1) fails Refusal.nothing_to_meet
+}
+
 test "leading a root takes two days, and every other job takes one" {
   expect Task.all.map(task => (task, task.days))
     == [(Task.lead, 2), (:twist, 1), (:stone, 1), (:bamboo, 1), (:clear, 1), (:cut, 1)]
