@@ -106,6 +106,7 @@ pub fn Game.work(edit self, job: Job) {
   claim if fails { identical(self, old self) } else { @days_left == old @days_left - job.task.days }
   claim if succeeds { is_done(old @bridge, job, @bridge) }
   claim @seed == old @seed and @year == old @year and @album == old @album
+  claim if succeeds and job.task == :cut { @days_left == old @days_left - 1 }
 
   if @refusal_of(job) is some(refusal) { fail refusal }
   @bridge = work.after_job(@bridge, job)

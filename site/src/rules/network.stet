@@ -80,9 +80,30 @@ pub fn Network.steps_from_tree(self, spot: Spot) -> Int? { @lifelines[spot]?.gap
 
 // Whether any other root would die, were the one in this gap gone.
 pub fn Network.feeds_others(self, gap: Gap) -> Bool {
+  claim result == not others_stay_fed(self, gap)
+  claim terminates
+  claim never panics
+
   var rest = copy @roots
   rest[gap] = none
+  prove every trail: Trail {
+    carries_sap(trail, rest) == (carries_sap(trail, @roots) and not trail.gaps.has(gap))
+  }
+
   Network.of(rest).roots != rest
+}
+
+// Living wood joins every other root to a tree, by some way that doesn't go through this gap.
+pub spec fn others_stay_fed(network: Network, gap: Gap) -> Bool {
+  every other in 0..gap_count {
+    if other != gap and network.roots[other] is some(root) {
+      any trail: Trail {
+        trail.end() == root.base_spot(other)
+          and carries_sap(trail, network.roots)
+          and not trail.gaps.has(gap)
+      }
+    }
+  }
 }
 
 pub fn Network.is_closed(self, triangle: lattice.Triangle) -> Bool {

@@ -18,6 +18,14 @@ pub fn next_prop(game: Game) -> Prop? {
     game.refusal_of(Job { task: :bamboo, gap: prop.gap }) is none
   }
 
+  // No day goes on a root that would still die by the end of the year that it's marked for.
+  claim if result is some(prop)
+      and work.after_job(game.bridge, Job { task: :bamboo, gap: prop.gap }) returns propped
+      and Forecast(propped, game.monsoon_after(0), game.monsoon_after(1)) returns after {
+    after.this_year.stages[3].after.roots[prop.gap] is not none
+      and (prop.mark == :red or after.next_year.stages[3].after.roots[prop.gap] is not none)
+  }
+
   ahead = Forecast.of(game)
   var best: Prop? = none
   for gap in 0..gap_count {

@@ -1,9 +1,9 @@
 // The jobs that the bridge's keepers can do in the dry season.
 import json { Json }
 import ./lattice { Gap, Side, ends_of, gap_count }
-import ./network { Network, carries_sap, loses_nothing }
+import ./network { Network, loses_nothing, others_stay_fed }
 import ./root { Root, bamboo_seasons }
-import ./trails { Trail }
+import ./season { touches_only_wood }
 
 // Leading a root takes a day to lash the bamboo, and another to lay the root along it.
 pub table Task | days: Int {
@@ -49,19 +49,6 @@ pub spec fn is_possible(network: Network, job: Job) -> Bool {
   }
 }
 
-// Living wood joins every other root to a tree, by some way that doesn't go through this gap.
-spec fn others_stay_fed(network: Network, gap: Gap) -> Bool {
-  every other in 0..gap_count {
-    if other != gap and network.roots[other] is some(root) {
-      any trail: Trail {
-        trail.end() == root.base_spot(other)
-          and carries_sap(trail, network.roots)
-          and not trail.gaps.has(gap)
-      }
-    }
-  }
-}
-
 // A job does its one thing to its own root. It changes no other root, and kills no other.
 pub spec fn is_done(before: Network, job: Job, after: Network) -> Bool {
   is_as_asked = match (job.task, before.roots[job.gap], after.roots[job.gap]) {
@@ -94,6 +81,21 @@ pub fn after_job(network: Network, job: Job) -> Network {
   claim if succeeds { is_done(network, job, result) }
   claim terminates
   claim never panics
+
+  // No job, not even a cut, costs the bridge any root but the one that was chosen.
+  claim if succeeds {
+    every gap in 0..gap_count {
+      if network.roots[gap] is not none and result.roots[gap] is none {
+        job.task == :cut and gap == job.gap
+      }
+    }
+  }
+
+  // Only a cut can leave a tip against nothing, so no twist in a save without one is refused for
+  // it.
+  claim if succeeds and job.task != :cut and touches_only_wood(network) {
+    touches_only_wood(result)
+  }
 
   // No job joins roots or hurries them. It can only start one growing, or start a twist's count.
   claim if succeeds and result.roots[job.gap] is some(after) {
