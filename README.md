@@ -21,7 +21,7 @@ It's a web page, written in Stet and drawn on a 2D canvas. Stet's pages are expe
 
 ## How to play
 
-Each year has a few days of work. Pick a tool, and click a marked place or drag along several. Then **let the year pass**. The keeper suggests what to do next, and pointing at a root tells you how it's doing.
+Each year has a few days of work. Pick a tool, and click a marked place or, with any tool but Cut, drag along several. Then **let the year pass**. The keeper suggests what to do next, and pointing at a root tells you how it's doing.
 
 | Key | Tool | What it does |
 |-|-|-|
@@ -76,12 +76,13 @@ The rules are in site/src/rules, which has no vars or views. These hold for ever
 - **Thickening.** An idle root gains 2 kg a season, up to 50. A stone or daily footsteps make that 3, and both make it 4, up to 320. A stone that's more than half of what the root bears stops its growth, and so does rot. The footsteps follow a path that bears a child, whenever there is one. (aging.stet, year.stet)
 - **Monsoons and rot.** The monsoon that comes is the one that was foretold for this year. It snaps a root if its force is more than the root's strength, plus 5 kg for each season left in its bamboo. Rot starts in autumn where there are spores, spreads from its second year, and eats through in its fourth. (aging.stet, game.stet)
 - **Jobs.** A job is done just when the bridge has a place for it and there are days enough. It does its one thing to its own root, costs its days, and changes nothing else. One that's refused changes nothing. (work.stet, game.stet)
+- **Cuts.** With a day left, a root can be cut just when every other root has living wood to a tree by another way. A cut costs one day, empties that place and changes no other root, and no other job takes a root away. A tip can be twisted only against living wood, and no job but a cut leaves one without any. (network.stet, work.stet, game.stet)
 - Each method that changes a game, including any that's added later, does one job or passes one year by all of these rules, and can't lose or change a photo. That covers Game's methods, and not a plain function in its file. The album has each party at most once, in order. (game.stet)
 - A root's events, from which the warnings and the year's report are made, are just what happens to it that year. What the page makes of them is only tested. (year.stet)
 - **Amber turns red.** When a year passes in which no spores fall, every root that was amber is then red, and every root that's then red was amber or red. (forecast.stet)
 - **The forecast doesn't know the spores.** Two games with the same bridge and the same two monsoons have the same forecast. That the marks, notes, panels and keeper go by nothing else about the weather is only tested. (forecast.stet)
 - In the year that's forecast, every root that snaps or rots through is red, and a red root does one of those or loses its twist. A monsoon's pull is more than a root's hold just when it snaps that root. (forecast.stet)
-- Prop up's job is never one that the rules refuse. It has a root whenever bamboo would clear some mark, and no other such root ranks before it. The ranking itself, and what counts as clearing, are only tested. (propping.stet)
+- Prop up's job is never one that the rules refuse. With its bamboo, the root that it takes is forecast to live through this year, and through the next if it was amber. It has a root whenever bamboo would save one, and no other such root ranks before it. The ranking itself, and the rest of what counts as saving, are only tested. (propping.stet)
 - Given Prop up's root, the keeper asks for bamboo in just the three cases above, and calls a root beyond saving only with days left and no job to ask for. Finding her other jobs is only tested. (advice.stet)
 - A year's weather and its seasons, a job's change to the bridge, and the searches for a crossing and for what the bridge bears always end, and never panic. That leaves out a count of years beyond 2^56.
 - A save is replayed for just as many years as it holds. (diary.stet)
@@ -99,14 +100,16 @@ And they don't reach these:
 
 - Which end a new root sprouts from, which of several safe paths is walked, and the reason that's given for a refusal.
 - That a replay does the saved jobs, and comes to the very game that was played. A finished game from the first release is kept in site/src/rules/golden, and has to grow the same bridge.
+- That undo puts a cut root back, that a drag cuts nothing, and that any bridge can be cut right back to the trees.
 - That the game can be won. A scripted player finishes each of six gorges in 24 to 36 years.
 - That a job which the keeper asks for can be done, and that bamboo lifts the danger that she names.
 - That this year's dangers, and a break in the way across, come true wherever the spores land. Also that amber turns red in a year whose spores start no rot.
 - The widths of marks and of Lead's markers, by their pixels, and that labels keep clear of marks and markers. Both are tried at 1280 by 800 and at 390 by 800.
+- That the bar of tools fits, with each label inside its own button, at 390 by 800, at 667 by 375 and at four other sizes.
 - The page: what its controls save, its figures, advice, warnings and reports, and that people are drawn only on a crossing's trail. Tests read pixels back for roots, stones, rot, bamboo and markers.
 - The figures on the kg tags and the twist dials. Tests read each one's text and place as it's handed to the lettering, and see by pixels that ink reaches the canvas. They don't recognize the digits' shapes.
 
-A save's jobs and gaps are checked at run time, as it's read. If it can't be read, the page says so and opens a new game. The first work there takes its place, and the old text is kept in the browser under "diary.unread". A saved job that the rules refuse is passed over.
+A save's jobs and gaps are checked at run time, as it's read. If it can't be read, the page says so and opens a new game. The first work there takes its place, and the old text is kept in the browser under "diary.unread". A saved job that the rules refuse is passed over. A release from before Cut can't read a save that has a cut in it.
 
 The sounds are run by a test, but nobody has listened to them. They're off until you turn them on.
 
