@@ -41,7 +41,7 @@ A year can't be undone, so for half a second after a film ends, a press that was
 - A cut takes a day, and takes the chosen root alone, young or old. Its place can be led again that same year.
 - A click, a tap or Enter cuts, and a drag cuts nothing.
 - It's refused if another root would be left with no living wood to a tree. A root with a second way round doesn't count.
-- A tip that lay against the cut root stays as it is, but has nothing to fuse with. It can't be twisted and has no dial, and its note says why. In the spring it takes the empty spot, as it would if the other root had died.
+- A tip that lay against the cut root stays as it is, but has nothing to fuse with. It can't be twisted and has no dial, and its note says why. In the spring it takes the empty spot, unless another tip does, just as if the cut root had died.
 - The keeper never asks for a cut, and the year's report doesn't count one. No cut changes a photo. The time-lapse shows the root in each year before the year of its cut.
 
 ## Seeing a storm coming
