@@ -66,27 +66,45 @@ While a film plays, the almanac's counts stay as they were. So does the goal's w
 
 ### Proved
 
-The rules are in site/src/rules, which has no vars or views. These hold for every input, for any call that returns. season.stet states what one season has to do. A year is proved to be four such seasons with nothing between them, and passing a year is proved to do just that to the bridge. (year.stet, game.stet)
+These are proved of the game's rules, for every bridge and any weather. That the page shows their answers faithfully, and that a click reaches the root that was meant, is only tested. The claims are in site/src/rules, except that advice.stet and app.stet are in site/src.
 
-- **Roots fuse only after six seasons in contact.** A twist's count starts at zero, and in each season it either goes up by one or is lost. A season counts only if there's living wood against the tip at both its start and its end, and a tip fuses only when its count reaches six. A twist that keeps its contact does fuse on time, unless a monsoon leaves it with no bamboo. A tip takes a spot without fusing only if that spot is empty, and only one tip does. (season.stet)
-- **Villagers cross only along a connected path that's judged strong enough.** Every `Crossing` has an unbroken trail from bank to bank, over living, joined roots that each bear the party's whole load as well as their own stone. The party that's waiting gets its photo if the bridge has such a path at the year's end, and not otherwise. (crossing.stet, game.stet)
-- **A root lives only while living wood joins it to a tree.** Every root in a `Network` has an unbroken trail of joined roots from a tree to its base. A root lives through a season just when it doesn't snap or rot through, and has such a trail on which no root does. (network.stet, season.stet)
-- **The load that the bridge is said to bear** is the most that any path across it can take, or 0 if none can take anything. It's enough for a party just when that party could cross the bridge as it stands. (crossing.stet)
-- **Strength.** A root bears its wood, less a quarter for each year of rot, plus a fifth for each closed triangle that touches it once it's joined. (network.stet)
-- **Thickening.** An idle root gains 2 kg a season, up to 50. A stone or daily footsteps make that 3, and both make it 4, up to 320. A stone that's more than half of what the root bears stops its growth, and so does rot. The footsteps follow a path that bears a child, whenever there is one. (aging.stet, year.stet)
-- **Monsoons and rot.** The monsoon that comes is the one that was foretold for this year. It snaps a root if its force is more than the root's strength, plus 5 kg for each season left in its bamboo. Rot starts in autumn where there are spores, spreads from its second year, and eats through in its fourth. (aging.stet, game.stet)
-- **Jobs.** A job is done just when the bridge has a place for it and there are days enough. It does its one thing to its own root, costs its days, and changes nothing else. One that's refused changes nothing. (work.stet, game.stet)
-- **Cuts.** With a day left, a root can be cut just when every other root has living wood to a tree by another way. A cut costs one day, empties that place and changes no other root, and no other job takes a root away. A tip can be twisted only against living wood, and no job but a cut leaves one without any. (network.stet, work.stet, game.stet)
-- Each method that changes a game, including any that's added later, does one job or passes one year by all of these rules, and can't lose or change a photo. That covers Game's methods, and not a plain function in its file. The album has each party at most once, in order. (game.stet)
-- A root's events, from which the warnings and the year's report are made, are just what happens to it that year. What the page makes of them is only tested. (year.stet)
-- **Amber turns red.** When a year passes in which no spores fall, every root that was amber is then red, and every root that's then red was amber or red. (forecast.stet)
-- **The forecast doesn't know the spores.** Two games with the same bridge and the same two monsoons have the same forecast. That the marks, notes, panels and keeper go by nothing else about the weather is only tested. (forecast.stet)
-- In the year that's forecast, every root that snaps or rots through is red, and a red root does one of those or loses its twist. A monsoon's pull is more than a root's hold just when it snaps that root. (forecast.stet)
-- Prop up's job is never one that the rules refuse. With its bamboo, the root that it takes is forecast to live through this year, and through the next if it was amber. It has a root whenever bamboo would save one, and no other such root ranks before it. The ranking itself, and the rest of what counts as saving, are only tested. (propping.stet)
-- Given Prop up's root, the keeper asks for bamboo in just the three cases above, and calls a root beyond saving only with days left and no job to ask for. Finding her other jobs is only tested. (advice.stet)
-- A year's weather and its seasons, a job's change to the bridge, and the searches for a crossing and for what the bridge bears always end, and never panic. That leaves out a count of years beyond 2^56.
-- A save is replayed for just as many years as it holds. (diary.stet)
-- The page starts a new gorge only after a yes, and calls `Storage.set` only to add or undo a job, end a year, start over or switch the sound. The first four all go through one function. These rest on Stet's experimental model of pages. What each of them saves is only tested, and so is that function's refusal to save over a game that the tab isn't showing. (app.stet)
+**Growing**
+
+- **Roots fuse only after six seasons in contact.** A twist's count starts at zero, and in each season it either goes up by one or is lost. A season counts only if there's living wood against the tip at both its start and its end. A twist that keeps its contact fuses at six, unless a monsoon leaves it with no bamboo. A tip takes a spot without fusing only if that spot is empty, and only one tip does. (season.stet)
+- **A root lives only while living wood joins it to a tree.** It lives through a season just when it doesn't snap or rot through, and has a way to a tree on which no root does. (network.stet, season.stet)
+- **Strength.** A root bears its wood, less a quarter for each year of rot. Once it's joined, each closed triangle that touches it adds a fifth to that. (network.stet)
+- **Thickening.** An idle root gains 2 kg a season, up to 50. A stone or daily footsteps make that 3, and both make it 4, up to 320. Rot stops its growth, and so does a stone if the root bears less than 20 kg. The footsteps follow a path that bears a child, whenever there is one. (aging.stet, year.stet)
+- **Monsoons.** The monsoon that comes is the one that was foretold for this year. It snaps a root if it pulls harder than the root's strength, plus 5 kg for each season left in its bamboo. (aging.stet, game.stet)
+- **Rot** starts in autumn where there are spores, spreads from its second year, and eats through in its fourth. It spares a root that's still reaching across its gap. (aging.stet)
+- **A year** is four seasons by these rules, and nothing else happens to the bridge in it. Its list of what snapped, rotted, withered, came loose or fused is right and complete. (year.stet, game.stet)
+
+**Crossing**
+
+- **Villagers cross only along a connected path that's strong enough.** It runs from bank to bank, over living, joined roots that each bear the party's whole load as well as their own stone. The party that's waiting gets its photo just when the bridge has such a path at the year's end. (crossing.stet, game.stet)
+- **The load that the bridge bears** is the most that any path across it can take, or 0 if none can take anything. It's enough for a party just when that party could cross the bridge as it stands. (crossing.stet)
+- **The album** has each party at most once, in order. No job or year loses or changes a photo. (game.stet)
+
+**Working**
+
+- **Jobs.** A job is done just when the bridge has a place for it and there are days enough. It does its one thing to its own root, costs its days, and changes nothing else. One that's refused changes nothing. A tip can be twisted only against living wood. (work.stet, game.stet)
+- **Cuts.** With a day left, a root can be cut just when every other root has living wood to a tree by another way. A cut costs one day, empties that place and changes no other root. No other job takes a root away, or leaves a tip lying against nothing. (network.stet, work.stet, game.stet)
+- A game changes only by one job or one year at a time. That will hold for any method that's added to Game, but not for a plain function in its file. (game.stet)
+
+**Looking ahead**
+
+The forecast supposes that no new spores land. That this year's dangers come true even if some do is only tested.
+
+- **Red.** Every root that's forecast to snap or rot through this year is red. Any other red root is forecast to lose its twist. A monsoon's pull is more than a root's hold just when it's forecast to snap that root. (forecast.stet)
+- **Amber turns red.** When a year passes with no spores anywhere in the gorge, every root that was amber is then red, and every root that's then red was amber or red. (forecast.stet)
+- **The forecast doesn't know the spores.** Two games with the same bridge and the same two monsoons have the same forecast. (forecast.stet)
+- **Prop up** takes only a marked root, and its job is never refused. With its bamboo, that root is forecast to live through this year, and through the next if it was amber. That the mark clears, that Prop up finds every root that bamboo would save, and the order in which it takes them are only tested. (propping.stet)
+- **The keeper,** given Prop up's root, asks for bamboo in just the three cases above. She calls a root beyond saving only with days left and no job to ask for. Finding her other jobs is only tested. (advice.stet)
+
+**Saving**
+
+- A save is replayed for just as many years as it holds. The bridge and the album come from that replay after every job, undo and reload, and the rest of it is only tested. (diary.stet)
+- Working out a year's weather and seasons, a job's change to the bridge, a crossing or the load that the bridge bears always ends, and never crashes, up to year 2^56. The other rules here say nothing of a call that hangs or crashes.
+- The page starts a new gorge only after a yes. It writes to the browser's storage only to add or undo a job, end a year, start over or switch the sound. What it writes is only tested, and so is its refusal to save over a game that the tab isn't showing. These proofs rest on Stet's experimental model of pages. (app.stet)
 
 ### Only tested
 
