@@ -75,6 +75,20 @@ pub fn click_gap(tab: BrowserTab, a: Spot, b: Spot) {
   tab.pointer_up()
 }
 
+// This is the whole window, for a pointer that's to land on whatever is in front.
+pub fn screen() -> Text { css(".game") }
+
+pub fn tap_at(tab: BrowserTab, pixel: Point) {
+  tab.finger_down(screen(), pixel.x, pixel.y)
+  tab.finger_up()
+}
+
+pub fn click_at(tab: BrowserTab, pixel: Point) {
+  tab.point_at(screen(), pixel.x, pixel.y)
+  tab.pointer_down()
+  tab.pointer_up()
+}
+
 pub fn days_left(tab: BrowserTab) -> Text { tab.texts(css(".days")).join("") }
 
 fn saved_diary(tab: BrowserTab) -> Diary {

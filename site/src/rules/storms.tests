@@ -1,4 +1,5 @@
 // Games in the first gorge that have a storm on the way.
+import json
 import ./diary { Diary }
 import ./game { Game }
 import ./helpers { between }
@@ -33,6 +34,13 @@ pub fn year_seven(propped: [Gap] = []) -> Diary {
   var diary = year_six()
   diary.end_year()
   Diary { ..diary, jobs: jobs_of(:bamboo, propped) }
+}
+
+const first_release_save: [u8] = embed "golden/finished_game.json"
+
+// A whole game, as the first release saved it. It opens in year 27.
+pub fn finished_game() -> Diary {
+  json.try_decode<Diary>(first_release_save.utf8_lossy()) else panic("an old save still opens")
 }
 
 // It's year 3, and the brace from the west landing lies loose against H1, on old bamboo.
