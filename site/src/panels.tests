@@ -1,13 +1,19 @@
 // The panels that float over the gorge.
-import test_tabs { BoundingBox, css }
+import test_tabs { BoundingBox, BrowserTab, css }
 import ./picture/geometry { Point, at }
 import ./picture/layout { gap_middle }
-import ./rules/storms { d, jobs_of }
-import ./visits { days_left, open_game, pixel_of, saved_jobs, tap_at }
+import ./rules/storms { d, h, jobs_of }
+import ./rules/work { Task }
+import ./tools
+import ./visits { click_at, days_left, open_game, pixel_of, saved_jobs, screen, tap_at }
 
 with test_tabs
 
 fn middle_of(box: BoundingBox) -> Point { at(box.x + box.width / 2.0, box.y + box.height / 2.0) }
+
+fn covers(box: BoundingBox, pixel: Point) -> Bool {
+  box.x <= pixel.x <= box.x + box.width and box.y <= pixel.y <= box.y + box.height
+}
 
 test "a tap on a root's note cuts nothing" {
   tab = open_game(storms.year_seven())
@@ -27,4 +33,76 @@ test "a tap on the almanac cuts nothing" {
   tab.tap("Cut")
   tap_at(tab, at(60.0, 90.0))
   expect days_left(tab) == "11 days left"
+}
+
+// These go down to windows in which the panels can't keep clear of the span.
+type AnyWidth = Int where 320 <= it <= 1000
+type AnyHeight = Int where 280 <= it <= 700
+type Percent = Int where 0 <= it <= 100
+
+// The panels that have no buttons, as far as they're in the window.
+fn plain_panels(tab: BrowserTab) -> List<BoundingBox> {
+  window = tab.bounding_box(screen())
+  tab.bounding_boxes(css(".panel:not(nav, .bar)")).map(box => {
+    (x, y) = (max(box.x, 0.0), max(box.y, 0.0))
+    (right, bottom) = (min(box.x + box.width, window.width), min(box.y + box.height, window.height))
+    BoundingBox { x, y, width: right - x, height: bottom - y }
+  })
+}
+
+fn point_in(box: BoundingBox, across: Percent, down: Percent) -> Point {
+  at(box.x + 1.0, box.y + 1.0)
+    + at((box.width - 2.0) * F64(across), (box.height - 2.0) * F64(down)) / 100.0
+}
+
+// Any job that's tried is either saved or refused aloud.
+fn has_tried_a_job(tab: BrowserTab) -> Bool {
+  not saved_jobs(tab).is_empty() or tab.count(css(".refusal")) > 0
+}
+
+test "no click or tap on any part of a panel tries a job, with any tool and at any size" (
+  width: AnyWidth,
+  height: AnyHeight,
+  task: Task,
+  across: Percent,
+  down: Percent,
+) {
+  set_time_limit(120s)
+  tab = open_game(storms.finished_game())
+  tab.resize(width, height)
+  for key in [tools.key_of(task), "shift+right"] { tab.press(key) }
+  for box in plain_panels(tab) {
+    // The corners are rounded, but a finger can't tell that.
+    for (x, y) in [(across, down), (0, 0), (100, 0), (0, 100), (100, 100)] {
+      tap_at(tab, point_in(box, x, y))
+      expect not has_tried_a_job(tab)
+    }
+
+    click_at(tab, point_in(box, across, down))
+    expect not has_tried_a_job(tab)
+    tab.press("shift+right")
+  }
+}
+
+test "a drag that goes under a panel does no job there" {
+  tab = open_game(storms.finished_game())
+  tab.resize(568, 280)
+  tab.press("4")
+  almanac = tab.bounding_box(css(".almanac"))
+  hidden = pixel_of(tab, gap_middle(h(1)))
+  expect covers(almanac, hidden)
+  tab.finger_down(screen(), 2.0, 2.0)
+  tab.finger_move(screen(), hidden.x, hidden.y)
+  tab.finger_up()
+  expect not has_tried_a_job(tab)
+}
+
+test "a note stays while the mouse is on it, so that a click can't land behind it" {
+  tab = open_game(storms.year_seven())
+  tab.resize(667, 375)
+  visits.point_to(tab, gap_middle(d(4)))
+  click_at(tab, point_in(tab.bounding_box(css(".note")), 50, 0))
+  expect tab.count(css(".note")) == 1 and not has_tried_a_job(tab)
+  tab.hover("Undo")
+  expect tab.count(css(".note")) == 0
 }
