@@ -54,15 +54,25 @@ body { background: var(--forest) }
 #gorge.has-target { cursor: pointer }
 
 .panel {
+  position: relative;
+  isolation: isolate;
   margin: 0;
   padding: 10px 16px;
   border: 1px solid rgb(255 240 200 / 0.14);
   border-radius: 16px;
   background: rgb(16 34 27 / 0.9);
   box-shadow: 0 6px 24px rgb(0 0 0 / 0.25);
+  pointer-events: auto;
+  touch-action: none;
 }
 
-.panel button { pointer-events: auto }
+/* A panel takes the pointer at its rounded corners too, and just beyond its edge. */
+.panel::before {
+  position: absolute;
+  inset: -3px;
+  z-index: -1;
+  content: "";
+}
 
 .advice,
 .refusal {
@@ -83,7 +93,7 @@ body { background: var(--forest) }
   gap: 18px;
   align-items: center;
   padding: 8px 14px 8px 8px;
-  pointer-events: auto;
+  touch-action: auto;
 }
 
 .year-controls {

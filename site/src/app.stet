@@ -91,7 +91,7 @@ view Inspector() {
   <div role="status" aria-label="The chosen root">
     if not showing.is_playing and tending.chosen is some(gap) {
       note = notes.note_on(saved.game.bridge, gap, outlook.ahead)
-      <div class="panel note">
+      <div class="panel note" on.pointerleave={if not event.touch { tending.look_away() }}>
         <strong>{note.title}</strong>
         <p>{note.facts.join(" ")}</p>
         if not note.figures.is_empty() { <p class="figures">{note.figures.join(" ")}</p> }

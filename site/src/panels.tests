@@ -1,4 +1,5 @@
 // The panels that float over the gorge.
+import random
 import test_tabs { BoundingBox, BrowserTab, css }
 import ./picture/geometry { Point, at }
 import ./picture/layout { gap_middle }
@@ -35,19 +36,15 @@ test "a tap on the almanac cuts nothing" {
   expect days_left(tab) == "11 days left"
 }
 
-// These go down to windows in which the panels can't keep clear of the span.
-type AnyWidth = Int where 320 <= it <= 1000
-type AnyHeight = Int where 280 <= it <= 700
 type Percent = Int where 0 <= it <= 100
 
-// The panels that have no buttons, as far as they're in the window.
-fn plain_panels(tab: BrowserTab) -> List<BoundingBox> {
-  window = tab.bounding_box(screen())
-  tab.bounding_boxes(css(".panel:not(nav, .bar)")).map(box => {
-    (x, y) = (max(box.x, 0.0), max(box.y, 0.0))
-    (right, bottom) = (min(box.x + box.width, window.width), min(box.y + box.height, window.height))
-    BoundingBox { x, y, width: right - x, height: bottom - y }
-  })
+// As much of the panel as is in the window, or none if there's no room for a finger.
+fn part_shown(tab: BrowserTab, panel: Str) -> BoundingBox? {
+  (window, box) = (tab.bounding_box(screen()), tab.bounding_box(css(panel)))
+  (x, y) = (max(box.x, 0.0), max(box.y, 0.0))
+  (width, height) =
+    (min(box.x + box.width, window.width) - x, min(box.y + box.height, window.height) - y)
+  if min(width, height) < 2.0 { none } else { BoundingBox { x, y, width, height } }
 }
 
 fn point_in(box: BoundingBox, across: Percent, down: Percent) -> Point {
@@ -60,18 +57,21 @@ fn has_tried_a_job(tab: BrowserTab) -> Bool {
   not saved_jobs(tab).is_empty() or tab.count(css(".refusal")) > 0
 }
 
-test "no click or tap on any part of a panel tries a job, with any tool and at any size" (
-  width: AnyWidth,
-  height: AnyHeight,
-  task: Task,
-  across: Percent,
-  down: Percent,
-) {
+// Each run takes seconds, so this draws its own few cases. Its windows go down to some in which the
+// panels can't keep clear of the span.
+test "no click or tap on any part of a panel tries a job, with any tool and at any size" {
   set_time_limit(120s)
+  task = each(Task.all)
+  var dice = random.new(u64(Int(task)))
+  (width, height) = (320 + dice.below(500), 280 + dice.below(300))
+  (across, down) = (dice.below(101), dice.below(101))
   tab = open_game(storms.finished_game())
   tab.resize(width, height)
-  for key in [tools.key_of(task), "shift+right"] { tab.press(key) }
-  for box in plain_panels(tab) {
+  tab.press(tools.key_of(task))
+  for panel in [".almanac", ".goal", ".note", ".advice"] {
+    tab.press("shift+right")
+    box = part_shown(tab, panel) else continue
+
     // The corners are rounded, but a finger can't tell that.
     for (x, y) in [(across, down), (0, 0), (100, 0), (0, 100), (100, 100)] {
       tap_at(tab, point_in(box, x, y))
@@ -80,7 +80,6 @@ test "no click or tap on any part of a panel tries a job, with any tool and at a
 
     click_at(tab, point_in(box, across, down))
     expect not has_tried_a_job(tab)
-    tab.press("shift+right")
   }
 }
 

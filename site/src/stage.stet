@@ -8,6 +8,7 @@ import ./picture/camera { Camera }
 import ./picture/geometry { Point, at }
 import ./picture/labels
 import ./picture/marks
+import ./picture/picking
 import ./picture/scene { Backdrop }
 import ./picture/sizes { Sizes }
 import ./saved
@@ -32,11 +33,11 @@ pub view Stage() {
     on.pointerdown={if event.button == 0 { @pointers.press(event) }}
     on.pointermove={
       here = point_of(event, event.x, event.y)
-      match @pointers.move(event) {
-        some(motion) if motion.pointer_count == 1 =>
-          tending.drag(point_of(event, motion.x - motion.dx, motion.y - motion.dy), here)
-        else => tending.point_at(here)
+      if @pointers.move(event) is some(motion) and motion.pointer_count == 1 {
+        drag(event, point_of(event, motion.x - motion.dx, motion.y - motion.dy), here)
       }
+
+      tending.point_at(here)
     }
     on.pointerup={
       if @pointers.lift(event) {
@@ -45,13 +46,30 @@ pub view Stage() {
       }
     }
     on.pointercancel={@pointers.cancel(event)}
-    on.pointerleave={if not event.touch { tending.look_away() }}
+    on.pointerleave={
+      // If the note went as the mouse came onto it, a click on it would land on the gorge.
+      if not event.touch and not is_under(".note", at(event.x, event.y)) { tending.look_away() }
+    }
     on.keydown.enter={if not event.repeat { tending.work_on_chosen() }}
   ></canvas>
 }
 
 fn point_of(event: PointerEvent, x: F64, y: F64) -> Point {
   Camera.fitting(event.width, event.height).to_picture(at(x, y))
+}
+
+// The canvas goes on hearing a drag that has gone under a panel.
+fn drag(event: PointerEvent, from: Point, to: Point) {
+  camera = Camera.fitting(event.width, event.height)
+  for passing in picking.gaps_passed(from, to) {
+    if not is_under(".panel, .toast", camera.to_pixel(passing.point)) {
+      tending.drag_over(passing.gap)
+    }
+  }
+}
+
+fn is_under(selector: Str, pixel: Point) -> Bool {
+  document.element_from_point(pixel.x, pixel.y)?.closest(selector) is not none
 }
 
 // More pixels than this would cost more than they'd show.

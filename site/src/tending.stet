@@ -54,14 +54,10 @@ fn try_job(job: Job) {
 }
 
 // A drag passes over what doesn't need the tool, and never lifts a stone or cuts a root.
-pub fn drag(from: Point, to: Point) {
-  for gap in picking.gaps_passed(from, to) {
-    would_lift = @tool == :stone and saved.game.bridge.roots[gap]?.has_stone == true
-    is_needed = work.refusal_of(saved.game.bridge, Job { task: @tool, gap }) is none
-    if is_needed and not would_lift and @tool != :cut { try_job(Job { task: @tool, gap }) }
-  }
-
-  point_at(to)
+pub fn drag_over(gap: Gap) {
+  would_lift = @tool == :stone and saved.game.bridge.roots[gap]?.has_stone == true
+  is_needed = work.refusal_of(saved.game.bridge, Job { task: @tool, gap }) is none
+  if is_needed and not would_lift and @tool != :cut { try_job(Job { task: @tool, gap }) }
 }
 
 pub fn forget_refusal() { @refusal = none }

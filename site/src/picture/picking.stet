@@ -21,11 +21,15 @@ pub fn gap_near(point: Point, targets: [Gap]) -> Gap? {
     .min_by(gap => distance_to(gap, point) - (if targets.has(gap) { target_pull } else { 0.0 }))
 }
 
+// The point is where a drag came closest to the gap's middle.
+pub data Passing { gap: Gap, point: Point }
+
 // The gaps whose middles a drag has passed, in the order that it passed them.
-pub fn gaps_passed(from: Point, to: Point) -> List<Gap> {
-  gaps_where(
-    gap => (closest_on_line(from, to, gap_middle(gap)) - gap_middle(gap)).length() <= drag_reach
-  ).sorted_by(gap => (gap_middle(gap) - from).length())
+pub fn gaps_passed(from: Point, to: Point) -> List<Passing> {
+  gaps_where(_ => true)
+    .map(gap => Passing { gap, point: closest_on_line(from, to, gap_middle(gap)) })
+    .filter(it => (it.point - gap_middle(it.gap)).length() <= drag_reach)
+    .sorted_by(it => (gap_middle(it.gap) - from).length())
 }
 
 fn closest_on_line(from: Point, to: Point, point: Point) -> Point {
