@@ -1,8 +1,13 @@
 // The panels that float over the gorge.
 import random
 import test_tabs { BoundingBox, BrowserTab, css }
+import ./notes
+import ./picture/camera { Camera }
 import ./picture/geometry { Point, at }
 import ./picture/layout { gap_middle }
+import ./rules/forecast { Forecast }
+import ./rules/game { Game }
+import ./rules/lattice { Gap, gaps_where }
 import ./rules/storms { d, h, jobs_of }
 import ./rules/work { Task }
 import ./tools
@@ -104,4 +109,43 @@ test "a note stays while the mouse is on it, so that a click can't land behind i
   expect tab.count(css(".note")) == 1 and not has_tried_a_job(tab)
   tab.hover("Undo")
   expect tab.count(css(".note")) == 0
+}
+
+// Whatever's off the screen, over a place, or missing from the chosen place's note.
+fn faults(tab: BrowserTab, game: Game, chosen: Gap) -> List<Text> {
+  (window, panels) = (tab.bounding_box(screen()), tab.bounding_boxes(css(".panel")))
+  camera = Camera.fitting(window.width, window.height)
+  var found = List<Text>()
+  for box in panels {
+    if not is_within(box, window) { found.push("{box} runs off the screen") }
+    hidden = gaps_where(gap => covers(box, camera.to_pixel(gap_middle(gap))))
+    if not hidden.is_empty() { found.push("{box} covers {hidden.size} places") }
+  }
+
+  note = notes.note_on(game.bridge, chosen, Forecast.of(game))
+  words = [note.title] + note.facts + note.figures + [note.warning else ""]
+  shown = tab.texts(css(".note > *")).join(" ")
+  if shown != words.join(" ").trim() { found.push("the note says only: {shown}") }
+  found
+}
+
+fn is_within(inner: BoundingBox, outer: BoundingBox) -> Bool {
+  corner = at(inner.x, inner.y)
+  covers(outer, corner) and covers(outer, corner + at(inner.width, inner.height))
+}
+
+const common_sizes: List<(Int, Int)> = [
+  (360, 560), (375, 553), (390, 800), (667, 375), (800, 600), (1366, 650), (1280, 800),
+]
+
+test "whichever place is chosen, its note is whole, and no panel covers a place" {
+  set_time_limit(120s)
+  diary = each(storms.year_seven(), storms.finished_game())
+  (width, height) = each(common_sizes)
+  (tab, game) = (open_game(diary), diary.game())
+  tab.resize(width, height)
+  for gap in gaps_where(_ => true).sorted_by(gap => gap_middle(gap).x) {
+    tab.press("shift+right")
+    expect faults(tab, game, gap) == []
+  }
 }
