@@ -1,13 +1,16 @@
 // The panels that float over the gorge.
 import random
-import test_tabs { BoundingBox, BrowserTab, css }
+import test_tabs { BoundingBox, BrowserTab, css, wait }
 import ./notes
 import ./picture/camera { Camera }
 import ./picture/geometry { Point, at }
 import ./picture/layout { gap_middle }
+import ./rules/diary { Diary }
 import ./rules/forecast { Forecast }
 import ./rules/game { Game }
+import ./rules/helpers { between }
 import ./rules/lattice { Gap, gaps_where }
+import ./rules/player
 import ./rules/storms { d, h, jobs_of }
 import ./rules/work { Task }
 import ./tools
@@ -148,4 +151,68 @@ test "whichever place is chosen, its note is whole, and no panel covers a place"
     tab.press("shift+right")
     expect faults(tab, game, gap) == []
   }
+}
+
+// No note that a search of the first gorge found was longer than this brace's.
+fn longest_note() -> (Diary, Gap) {
+  brace = between(9, 18)
+  (
+    Diary { ..player.play(4, 24), jobs: jobs_of(:bamboo, [brace]) + jobs_of(:stone, [brace]) },
+    brace,
+  )
+}
+
+// The party with the longest name is waiting, and the goal has its warning.
+fn tallest_goal() -> (Diary, Gap) {
+  var diary = player.play(5, 11, builds_braces: false)
+  for _ in 0..2 { diary.end_year() }
+  (diary, d(4))
+}
+
+// README.md gives these limits.
+fn is_large_enough(width: Int, height: Int) -> Bool {
+  (width >= 360 and height >= 553) or (width >= 667 and height >= 375)
+}
+
+// The smallest windows, those on each side of a change of layout, and others drawn at random.
+fn many_sizes() -> List<(Int, Int)> {
+  heights = [375, 520, 521, 553, 640, 641, 799, 800]
+  var sizes =
+    [360, 553, 666, 667, 840, 841, 1021].flat_map(width => heights.map(height => (width, height)))
+
+  var dice = random.new(1)
+  for _ in 0..40 { sizes.push((360 + dice.below(1200), 375 + dice.below(600))) }
+  sizes.filter(((width, height)) => is_large_enough(width, height))
+}
+
+test "the wordiest panels are whole and clear of the places, in any window that's large enough" {
+  set_time_limit(120s)
+  (diary, chosen) = each(longest_note(), tallest_goal())
+  (tab, game) = (open_game(diary), diary.game())
+  for gap in gaps_where(_ => true).sorted_by(gap => gap_middle(gap).x) {
+    tab.press("shift+right")
+    if gap == chosen { break }
+  }
+
+  expect tab.has_text(css(".note"), "Its stone is too heavy")
+    or tab.has_text(css(".goal"), "The orange harvest") and tab.count(css(".breaking")) == 1
+  for (width, height) in many_sizes() {
+    tab.resize(width, height)
+    expect (width, height, faults(tab, game, chosen)) == (width, height, [])
+  }
+}
+
+test "the year's report and the news of a new keeper cover no place" {
+  set_time_limit(120s)
+  (width, height) = each(common_sizes)
+  var diary = player.play(4, 24)
+  diary.jobs = diary.years.pop() else []
+  tab = open_game(diary)
+  tab.resize(width, height)
+  for _ in 0..2 { tab.press("n") }
+  wait(1s)
+  toasts = tab.bounding_boxes(css(".toast"))
+  expect toasts.size == 2 and toasts.all(box => is_within(box, tab.bounding_box(screen())))
+  camera = Camera.fitting(F64(width), F64(height))
+  expect gaps_where(gap => toasts.any(box => covers(box, camera.to_pixel(gap_middle(gap))))) == []
 }

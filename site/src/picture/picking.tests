@@ -13,7 +13,8 @@ test "a tap on a loose tip picks the root that can be twisted" {
 }
 
 test "a drag along the deck passes none of the braces" {
-  expect gaps_passed(spot_point(13), spot_point(11)).map(it => it.gap) == [between(12, 13), between(11, 12)]
+  expect gaps_passed(spot_point(13), spot_point(11)).map(it => it.gap)
+    == [between(12, 13), between(11, 12)]
 }
 
 test "an arrow key visits every target in turn" {
