@@ -110,8 +110,10 @@ body { background: var(--forest) }
 
 .corner {
   display: grid;
+  grid-template-columns: minmax(0, auto);
   gap: 8px;
   justify-items: end;
+  min-width: 0;
   margin-left: auto;
 }
 
@@ -158,6 +160,7 @@ dialog.paper h2 {
 
 .toasts { --toasts-inset: 14px calc(50% - 180px) auto calc(50% - 180px) }
 
+/* The span keeps its size and its place, so in a small window it's the panels that give way. */
 @media (max-width: 840px) {
   .game { padding: 8px }
 
@@ -178,48 +181,116 @@ dialog.paper h2 {
   .advice,
   .refusal { font-size: 0.98rem }
 
+  .note { font-size: 0.8rem }
+}
+
+@media (max-width: 420px) {
+  .game > header { gap: 4px }
+
+  .corner nav .small:not(.icon) svg { display: none }
+
   .toasts { --toasts-inset: 160px 8px auto 8px }
 }
 
-/* A phone on its side has little room below the span, so the footer is made shorter. */
-@media (max-height: 520px) {
+@media (max-height: 799px), (max-width: 840px) and (min-aspect-ratio: 1) {
   .game { padding: 6px }
 
-  .game > footer { gap: 3px }
+  .game > footer,
+  .corner { gap: 4px }
 
+  .bar {
+    gap: 4px 10px;
+    padding: 4px;
+  }
+
+  .move-on { height: 38px }
+
+  .advice,
+  .refusal,
+  .note {
+    padding-block: 4px;
+    line-height: 1.25;
+  }
+
+  /* The widest of the systems' own fonts would take a line or two more than there's room for. */
+  .note {
+    max-width: 960px;
+    font-family: Arial, "Liberation Sans", sans-serif;
+  }
+
+  .toasts { --toasts-inset: 6px calc(50% - 168px) auto }
+}
+
+/* A wide window has room for the bar in one row. */
+@media (min-width: 667px) and (max-width: 840px) and (min-aspect-ratio: 1),
+  (min-width: 560px) and (max-height: 520px) {
   .bar {
     flex-direction: row;
     align-items: center;
     width: auto;
-    padding: 4px;
-  }
-
-  .corner {
-    display: flex;
-    flex-direction: row-reverse;
-    align-items: flex-start;
   }
 
   .move-on {
     flex: none;
     width: 144px;
-    height: 38px;
     padding-inline: 0;
   }
+}
+
+/* A note takes fewer lines as one paragraph under its title. */
+@media (max-height: 640px) {
+  .advice,
+  .refusal { font-size: 0.875rem }
+
+  .note {
+    padding-inline: 8px;
+    font-size: 0.8rem;
+  }
+
+  .note strong { display: block }
+
+  .note p { display: inline }
+
+  .note p::before { content: " " }
+
+  .toast { padding-block: 4px }
+}
+
+/* A phone on its side has room below the span for just the bar and a note. */
+@media (max-height: 520px) {
+  .game { padding: 4px }
+
+  .game > footer { gap: 3px }
+
+  .bar { padding: 2px 4px }
 
   .advice,
   .refusal,
   .note {
     padding-block: 2px;
     font-size: 0.8rem;
+    line-height: 1.2;
   }
 
-  .note {
+  .note strong {
+    display: inline;
+    margin-right: 4px;
+  }
+}
+
+/* So the keeper speaks from under the menu, between the almanac and the goal. */
+@media (min-width: 560px) and (max-height: 520px) {
+  .corner {
     display: flex;
-    flex-wrap: wrap;
-    gap: 0 8px;
-    justify-content: center;
+    flex-direction: row-reverse;
+    align-items: flex-start;
   }
 
-  .note p:not(.figures, .danger-ahead) { display: none }
+  .advice,
+  .refusal {
+    position: fixed;
+    inset: 44px 192px auto;
+    width: fit-content;
+    margin-inline: auto;
+  }
 }

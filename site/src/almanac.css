@@ -84,8 +84,10 @@ dd.at-risk {
   dd { font-size: 0.8rem }
 }
 
-@media (max-height: 520px) {
-  .almanac { padding-block: 4px }
+@media (max-height: 640px) {
+  .almanac { padding: 4px 8px }
+}
 
+@media (max-height: 520px) {
   h1 { display: none }
 }

@@ -37,7 +37,10 @@ progress {
 }
 
 @media (max-width: 840px), (max-height: 520px) {
-  .goal { width: 184px }
+  .goal {
+    width: 184px;
+    max-width: 100%;
+  }
 
   .party {
     flex-wrap: wrap;
@@ -51,8 +54,12 @@ progress {
   .breaking { font-size: 0.78rem }
 }
 
-@media (max-height: 520px) {
-  .goal { padding-block: 4px }
+@media (max-height: 640px) {
+  .goal { padding: 4px 8px }
 
+  progress { margin-block: 3px }
+}
+
+@media (max-height: 520px) {
   small { display: none }
 }

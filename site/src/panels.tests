@@ -171,7 +171,7 @@ fn tallest_goal() -> (Diary, Gap) {
 
 // README.md gives these limits.
 fn is_large_enough(width: Int, height: Int) -> Bool {
-  (width >= 360 and height >= 553) or (width >= 667 and height >= 375)
+  if height > width { width >= 360 and height >= 553 } else { width >= 667 and height >= 375 }
 }
 
 // The smallest windows, those on each side of a change of layout, and others drawn at random.

@@ -102,15 +102,30 @@
   }
 }
 
-@media (max-height: 520px) {
-  .tool { padding: 3px 4px }
-
-  .tool small { display: none }
+@media (max-height: 799px) {
+  .tool {
+    padding-block: 3px;
+    line-height: 1.15;
+  }
 
   .tool :global(svg) { margin: 0 }
 }
 
-@media (max-height: 520px) and (max-width: 760px) {
+@media (max-height: 640px) {
+  .tool { gap: 0 }
+
+  .tool :global(svg) { height: 20px }
+}
+
+@media (max-height: 520px) {
+  .tool { padding-inline: 4px }
+
+  .tool small { display: none }
+}
+
+/* The bar is in one row here, which leaves no room for the suns. */
+@media (max-width: 760px) and (max-height: 520px),
+  (min-width: 667px) and (max-width: 760px) and (min-aspect-ratio: 1) {
   .days { min-width: 0 }
 
   .suns { display: none }
