@@ -98,6 +98,33 @@ test "a root that others live by has no marker, and says why, until they've been
   expect saved_jobs(tab) == jobs_of(:cut, [d(2), d(1)])
 }
 
+test "a click near the end of a root that can't be cut leaves the brace beside it" {
+  set_time_limit(120s)
+  brace = between(1, 10)
+  tab = open_game(Diary {
+    years: [jobs_of(:lead, [d(1), h(1)]), jobs_of(:lead, [d(2), brace]), []],
+  })
+
+  tab.resize(1280, 800)
+  tab.press("6")
+  visits.click_at(tab, geometry.at(351.0, 397.0))
+  expect tab.has_text(css(".game"), "Other roots live by that one")
+  expect days_left(tab) == "6 days left"
+  click_gap(tab, 1, 10)
+  expect saved_jobs(tab) == jobs_of(:cut, [brace]) and days_left(tab) == "5 days left"
+}
+
+test "a double click cuts one root" {
+  set_time_limit(120s)
+  tab = open_game(Diary { years: storms.finished_game().years[..20] })
+  tab.resize(1280, 800)
+  tab.press("6")
+  tab.point_at(visits.gorge(), 602.0, 415.0)
+  tab.double_click(visits.gorge())
+  expect saved_jobs(tab) == jobs_of(:cut, [d(4)]) and days_left(tab) == "8 days left"
+  expect tab.texts(css(".refusal")) == ["There's no root there yet."]
+}
+
 fn note_at(tab: BrowserTab, gap: lattice.Gap) -> Text {
   point_to(tab, gap_middle(gap))
   tab.texts(css(".note > *")).join(" ")
