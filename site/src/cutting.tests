@@ -1,10 +1,14 @@
 // The Cut tool, as a player uses it.
+import random
 import test_tabs { BrowserTab, css, wait }
+import ./notes
 import ./picture/geometry
 import ./picture/layout { gap_middle, spot_point }
 import ./rules/diary { Diary }
+import ./rules/forecast { Forecast }
 import ./rules/helpers { between }
 import ./rules/lattice
+import ./rules/player
 import ./rules/storms { d, h, jobs_of }
 import ./visits { click_gap, days_left, mark_shown, open_game, point_to, saved_jobs, shows_wood }
 
@@ -123,6 +127,32 @@ test "a double click cuts one root" {
   tab.double_click(visits.gorge())
   expect saved_jobs(tab) == jobs_of(:cut, [d(4)]) and days_left(tab) == "8 days left"
   expect tab.texts(css(".refusal")) == ["There's no root there yet."]
+}
+
+// Each game has places that are empty, that can be cut and that can't, side by side.
+test "a click anywhere along a place cuts that root or none, as its note showed beforehand" {
+  set_time_limit(120s)
+  (seed, diary) = each((1, storms.year_seven()), (2, player.play(4, 12)))
+  (tab, game) = (open_game(diary), diary.game())
+  var dice = random.new(u64(seed))
+  for _ in 0..30 {
+    gap = dice.below(lattice.gap_count)
+    along = [0.03, 0.1, 0.2, 0.8, 0.9, 0.97][dice.below(6)]
+
+    // Cut is taken up while the pointer rests where another tool has chosen.
+    tab.press("{1 + dice.below(5)}")
+    point_to(tab, layout.gap_curve(gap).point(along))
+    tab.press("6")
+    note = notes.note_on(game.bridge, gap, Forecast.of(game))
+    expect tab.texts(css(".note > *"))[..2] == [note.title, note.facts.join(" ")]
+    for _ in 0..2 {
+      tab.pointer_down()
+      tab.pointer_up()
+    }
+
+    expect saved_jobs(tab) == jobs_of(:cut, [gap]).filter(job => game.refusal_of(job) is none)
+    tab.press("ctrl+z")
+  }
 }
 
 fn note_at(tab: BrowserTab, gap: lattice.Gap) -> Text {
