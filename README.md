@@ -46,6 +46,7 @@ A year can't be undone, so for half a second after a film ends, a press that was
 
 - A cut takes a day, and takes the chosen root alone, young or old. Its place can be led again that same year.
 - A click, a tap or Enter cuts, and a drag cuts nothing.
+- With Cut in hand, the pointer chooses the place whose line is nearest, whether it's empty, can be cut or can't. The highlight and the note show that place from the moment that Cut is taken up, and a second click finds it empty. The other tools lean toward a place where they can be used.
 - It's refused if another root would be left with no living wood to a tree. A root with a second way round doesn't count.
 - A tip that lay against the cut root stays as it is, but has nothing to fuse with. It can't be twisted and has no dial, and its note says why. In the spring it takes the empty spot, unless another tip does, just as if the cut root had died.
 - The keeper never asks for a cut, and the year's report doesn't count one. No cut changes a photo. The time-lapse shows the root in each year before the year of its cut.
@@ -124,7 +125,7 @@ And they don't reach these:
 
 - Which end a new root sprouts from, which of several safe paths is walked, and the reason that's given for a refusal.
 - That a replay does the saved jobs, and comes to the very game that was played. A finished game from the first release is kept in site/src/rules/golden, and has to grow the same bridge.
-- That undo puts a cut root back, that a drag cuts nothing, and that any bridge can be cut right back to the trees.
+- That Cut chooses the nearest place, that undo puts a cut root back, that a drag cuts nothing, and that any bridge can be cut right back to the trees.
 - That the game can be won. A scripted player finishes each of six gorges in 24 to 36 years.
 - That a job which the keeper asks for can be done, and that bamboo lifts the danger that she names.
 - That this year's dangers, and a break in the way across, come true wherever the spores land. Also that amber turns red in a year whose spores start no rot.

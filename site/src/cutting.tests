@@ -155,6 +155,13 @@ test "a click anywhere along a place cuts that root or none, as its note showed 
   }
 }
 
+test "taking up Cut keeps a place that the keys chose, wherever the pointer rests" {
+  tab = open_game(visits.deck_years(1))
+  point_to(tab, gap_middle(d(7)))
+  for key in ["4", "right", "6", "enter"] { tab.press(key) }
+  expect saved_jobs(tab) == jobs_of(:cut, [d(1)])
+}
+
 fn note_at(tab: BrowserTab, gap: lattice.Gap) -> Text {
   point_to(tab, gap_middle(gap))
   tab.texts(css(".note > *")).join(" ")

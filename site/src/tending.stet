@@ -13,6 +13,9 @@ pub var tool = Task.lead
 // The gap that's under the pointer, or that the arrow keys have got to.
 pub var chosen: Gap? = none
 
+// Where the pointer is, if it was the pointer that chose.
+var pointer: Point? = none
+
 // Why the last job that was tried couldn't be done.
 pub var refusal: Refusal? = none
 
@@ -21,17 +24,27 @@ pub live targets = gaps_where(gap => saved.game.refusal_of(Job { task: @tool, ga
 pub fn take_up(task: Task) {
   @tool = task
   @refusal = none
+
+  // What's lit has to be what a click would cut, even before the pointer moves.
+  if task == :cut and @pointer is some(point) { point_at(point) }
 }
 
-pub fn point_at(point: Point) { @chosen = picking.gap_near(point, @targets) }
+// The other tools lean toward where they can be used, but a cut mustn't stray to a neighbor.
+pub fn point_at(point: Point) {
+  @pointer = point
+  @chosen = if @tool == :cut { picking.nearest_gap(point) } else { picking.gap_near(point, @targets) }
+}
 
-pub fn look_away() { @chosen = none }
+pub fn look_away() { (@chosen, @pointer) = (none, none) }
 
-pub fn step_to(side: Side) { @chosen = picking.next_target(@chosen, @targets, side) }
+pub fn step_to(side: Side) { step_among(@targets, side) }
 
 // This stops where the tool can't be used too, so that any root's note can be read.
-pub fn look_to(side: Side) {
-  @chosen = picking.next_target(@chosen, gaps_where(_ => true), side)
+pub fn look_to(side: Side) { step_among(gaps_where(_ => true), side) }
+
+fn step_among(gaps: [Gap], side: Side) {
+  @chosen = picking.next_target(@chosen, gaps, side)
+  @pointer = none
 }
 
 pub fn work_on_chosen() {

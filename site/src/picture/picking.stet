@@ -21,6 +21,18 @@ pub fn gap_near(point: Point, targets: [Gap]) -> Gap? {
     .min_by(gap => distance_to(gap, point) - (if targets.has(gap) { target_pull } else { 0.0 }))
 }
 
+// This goes by the whole of each gap's line and by nothing else, so no job changes its answer.
+pub fn nearest_gap(point: Point) -> Gap? {
+  nearest = try gaps_where(_ => true).min_by(gap => distance_to_line(gap, point))
+  if distance_to(nearest, point) <= tap_reach { nearest } else { none }
+}
+
+fn distance_to_line(gap: Gap, point: Point) -> F64 {
+  line = gap_curve(gap).points()
+  closest = List.filled_by(line.size - 1, i => closest_on_line(line[i], line[i + 1], point))
+  closest.map(it => (it - point).length()).min() else panic("a line has two ends")
+}
+
 // The point is where a drag came closest to the gap's middle.
 pub data Passing { gap: Gap, point: Point }
 

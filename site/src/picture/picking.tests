@@ -1,4 +1,5 @@
 import ../rules/helpers { between }
+import ../rules/root
 import ./layout { spot_point }
 
 test "a tap on a gap's middle picks it, even when all the others are targets" {
@@ -10,6 +11,28 @@ test "a tap on a gap's middle picks it, even when all the others are targets" {
 test "a tap on a loose tip picks the root that can be twisted" {
   expect gap_near(spot_point(13), [between(12, 13)]) == between(12, 13)
   expect gap_near(geometry.at(0.0, -300.0), [between(12, 13)]) is none
+}
+
+test "a point anywhere along a gap's line is nearest to that gap" {
+  for gap in 0..lattice.gap_count {
+    for percent in 1..100 {
+      expect nearest_gap(gap_curve(gap).point(F64(percent) / 100.0)) == gap
+    }
+  }
+}
+
+type Across = Int where -480 <= it <= 480
+type Down = Int where -180 <= it <= 180
+
+test "no gap is nearer than the nearest, and a point on any wood has one" (x: Across, y: Down) {
+  point = geometry.at(F64(x), F64(y))
+  distances = gaps_where(_ => true)
+    .map(gap => gap_curve(gap).points(steps: 200).map(it => (it - point).length()).min() else 0.0)
+
+  match nearest_gap(point) {
+    some(gap) => expect distances.all(it => it > distances[gap] - 0.5) and distances[gap] <= 42.5
+    none => expect distances.all(it => it > layout.root_radius(F64(root.thickest_wood)))
+  }
 }
 
 test "a drag along the deck passes none of the braces" {
