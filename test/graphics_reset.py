@@ -1,0 +1,156 @@
+#!/usr/bin/env python3
+"""Crashes Chromium's GPU process under the built site, and expects the picture to come back.
+
+A page test can't take a 2D canvas's pixels away, so this speaks to DevTools over a pipe.
+"""
+import functools, http.server, json, os, shutil, signal, subprocess, sys, tempfile, threading, time
+
+CHROMIUM = os.environ.get("CHROME_PATH") or shutil.which("chromium")
+
+# With these the canvases are drawn by the GPU process, even on a machine that has no GPU.
+FLAGS = """--headless --no-sandbox --remote-debugging-pipe --enable-gpu --use-gl=angle
+  --use-angle=swiftshader --enable-unsafe-swiftshader --ignore-gpu-blocklist
+  --enable-gpu-rasterization""".split()
+
+
+def jobs(task, *gaps):
+    return [{"task": task, "gap": gap} for gap in gaps]
+
+
+# This is year_seven in site/src/rules/storms.tests.
+YEAR_SEVEN = [
+    jobs("lead", 16, 34, 0),
+    jobs("lead", 19, 31, 1),
+    jobs("lead", 22, 28, 3),
+    jobs("lead", 25, 5, 13),
+    jobs("twist", 25) + jobs("lead", 7, 11),
+    [],
+]
+
+
+class Tab:
+    """A browser of its own, since Chromium gives up on a GPU that has crashed a few times."""
+
+    def __init__(self, url, profile):
+        self.url, self.session, self.last_id, self.unread = url, None, 0, b""
+
+        # Chromium listens on descriptor 3, and answers on 4.
+        self.process = subprocess.Popen(
+            ["sh", "-c", 'exec "$@" 3<&0 4>&1 </dev/null >/dev/null 2>&1', "sh", CHROMIUM, *FLAGS,
+             f"--user-data-dir={profile}"],
+            stdin=subprocess.PIPE, stdout=subprocess.PIPE, bufsize=0, start_new_session=True)
+        target = self.send("Target.createTarget", url="about:blank")
+        self.session = self.send("Target.attachToTarget", flatten=True, **target)["sessionId"]
+        self.send("Page.enable")
+        self.resize(1280, 800)
+
+        # The mist and the passers-by keep still, so that two pictures can be compared.
+        self.send("Emulation.setEmulatedMedia",
+                  features=[{"name": "prefers-reduced-motion", "value": "reduce"}])
+
+    def close(self):
+        os.killpg(self.process.pid, signal.SIGKILL)
+        self.process.wait()
+
+    def send(self, method, **params):
+        self.last_id += 1
+        message = {"id": self.last_id, "method": method, "params": params}
+        if self.session and not method.startswith("Browser."):
+            message["sessionId"] = self.session
+        self.process.stdin.write(json.dumps(message).encode() + b"\0")
+        while True:
+            while b"\0" not in self.unread:
+                more = self.process.stdout.read(1 << 20)
+                assert more, "Chromium has gone"
+                self.unread += more
+            text, self.unread = self.unread.split(b"\0", 1)
+            reply = json.loads(text)
+            if reply.get("id") == self.last_id:
+                assert "error" not in reply, reply
+                return reply["result"]
+
+    def run(self, script):
+        reply = self.send("Runtime.evaluate", expression=script, awaitPromise=True)
+        assert "exceptionDetails" not in reply, reply
+        return reply["result"].get("value")
+
+    def wait_until(self, condition):
+        deadline = time.monotonic() + 60
+        while not self.run(f"Boolean({condition})"):
+            assert time.monotonic() < deadline, f"never saw {condition}"
+            time.sleep(0.05)
+
+    def resize(self, width, height):
+        self.send("Emulation.setDeviceMetricsOverride",
+                  width=width, height=height, deviceScaleFactor=1, mobile=False)
+
+    def open(self, years):
+        diary = json.dumps({"seed": 4, "years": years, "jobs": []})
+        self.send("Page.addScriptToEvaluateOnNewDocument", source=f"""
+            localStorage.diary = {json.dumps(diary)}
+            heard = {{contextlost: 0, contextrestored: 0}}
+            for (const name in heard) addEventListener(name, () => heard[name]++, true)""")
+        self.send("Page.navigate", url=self.url)
+        self.wait_until("document.querySelector('#gorge')")
+
+    def click(self, label):
+        button = f"[...document.querySelectorAll('button')].find(it => it.innerText == '{label}')"
+        self.wait_until(button)
+        self.run(f"{button}.click()")
+
+    def picture(self, selector="canvas"):
+        """Each canvas's own pixels, after a second and two frames."""
+        time.sleep(1)
+        self.run("new Promise(done => requestAnimationFrame(() => requestAnimationFrame(done)))")
+        return self.run(f"[...document.querySelectorAll('{selector}')].map(it => it.toDataURL()).join()")
+
+    def crash(self):
+        self.run("heard.contextlost = heard.contextrestored = 0")
+        self.send("Browser.crashGpuProcess")
+        self.wait_until("heard.contextlost > 0")
+
+    def wait_for_restoring(self):
+        self.wait_until("heard.contextrestored >= heard.contextlost")
+
+    def survives_a_reset(self):
+        before = self.picture()
+        self.crash()
+        self.wait_for_restoring()
+        return self.picture() == before
+
+
+def the_gorge_and_the_childs_photo(tab):
+    tab.open(YEAR_SEVEN)
+    assert tab.survives_a_reset(), "the gorge didn't come back"
+    tab.click("Album")
+    assert tab.survives_a_reset(), "the photo didn't come back"
+
+
+CASES = [the_gorge_and_the_childs_photo]
+
+
+class Site(http.server.SimpleHTTPRequestHandler):
+    def log_message(self, *_):
+        pass
+
+
+def main():
+    handler = functools.partial(Site, directory=os.environ["SITE"])
+    server = http.server.ThreadingHTTPServer(("127.0.0.1", 0), handler)
+    threading.Thread(target=server.serve_forever, daemon=True).start()
+    failures = 0
+    for case in CASES:
+        with tempfile.TemporaryDirectory(ignore_cleanup_errors=True) as profile:
+            tab = Tab(f"http://127.0.0.1:{server.server_port}/", profile)
+            try:
+                case(tab)
+                print(f"ok: {case.__name__}")
+            except AssertionError as error:
+                print(f"failed: {case.__name__}: {error}")
+                failures += 1
+            finally:
+                tab.close()
+    return 1 if failures else 0
+
+
+sys.exit(main())
