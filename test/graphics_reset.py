@@ -27,6 +27,9 @@ YEAR_SEVEN = [
     [],
 ]
 
+with open("site/src/rules/golden/finished_game.json") as file:
+    FINISHED_GAME = json.load(file)["years"]
+
 
 class Tab:
     """A browser of its own, since Chromium gives up on a GPU that has crashed a few times."""
@@ -84,12 +87,13 @@ class Tab:
         self.send("Emulation.setDeviceMetricsOverride",
                   width=width, height=height, deviceScaleFactor=1, mobile=False)
 
-    def open(self, years):
+    def open(self, years, prelude=""):
         diary = json.dumps({"seed": 4, "years": years, "jobs": []})
         self.send("Page.addScriptToEvaluateOnNewDocument", source=f"""
             localStorage.diary = {json.dumps(diary)}
             heard = {{contextlost: 0, contextrestored: 0}}
-            for (const name in heard) addEventListener(name, () => heard[name]++, true)""")
+            for (const name in heard) addEventListener(name, () => heard[name]++, true)
+            {prelude}""")
         self.send("Page.navigate", url=self.url)
         self.wait_until("document.querySelector('#gorge')")
 
@@ -98,11 +102,15 @@ class Tab:
         self.wait_until(button)
         self.run(f"{button}.click()")
 
-    def picture(self, selector="canvas"):
-        """Each canvas's own pixels, after a second and two frames."""
+    def picture(self, width=1280):
+        """The pixels of every canvas on the page, this far across, after a second and two frames."""
         time.sleep(1)
         self.run("new Promise(done => requestAnimationFrame(() => requestAnimationFrame(done)))")
-        return self.run(f"[...document.querySelectorAll('{selector}')].map(it => it.toDataURL()).join()")
+        return self.run(f"""[...document.querySelectorAll('canvas')].map(canvas => {{
+            const copy = Object.assign(document.createElement('canvas'), {{width: {width}, height: 800}})
+            copy.getContext('2d', {{willReadFrequently: true}}).drawImage(canvas, 0, 0)
+            return copy.toDataURL()
+        }}).join()""")
 
     def crash(self):
         self.run("heard.contextlost = heard.contextrestored = 0")
@@ -112,11 +120,11 @@ class Tab:
     def wait_for_restoring(self):
         self.wait_until("heard.contextrestored >= heard.contextlost")
 
-    def survives_a_reset(self):
-        before = self.picture()
+    def survives_a_reset(self, width=1280):
+        before = self.picture(width)
         self.crash()
         self.wait_for_restoring()
-        return self.picture() == before
+        return self.picture(width) == before
 
 
 def the_gorge_and_the_childs_photo(tab):
@@ -126,7 +134,71 @@ def the_gorge_and_the_childs_photo(tab):
     assert tab.survives_a_reset(), "the photo didn't come back"
 
 
-CASES = [the_gorge_and_the_childs_photo]
+def a_new_photo(tab):
+    tab.open(YEAR_SEVEN[:5])
+    tab.click("Let the year pass")
+    tab.click("Skip ahead")
+    tab.wait_until("document.querySelector('.new-photo')")
+    assert tab.survives_a_reset(), "it didn't come back"
+
+
+def a_film(tab):
+    # The long wait makes the time-lapse as long as one can be. The west bank stays the same in it.
+    tab.open(FINISHED_GAME + [[]] * 20)
+    tab.click("Album")
+    tab.click("Watch it grow")
+    assert tab.survives_a_reset(width=200), "it didn't come back"
+    assert tab.run("document.body.innerText.includes('Skip ahead')"), "it ended too soon to tell"
+
+
+def a_resize_and_a_full_album_while_the_graphics_are_gone(tab):
+    tab.open(FINISHED_GAME)
+    tab.click("Album")
+    before = tab.picture()
+    tab.click("Close")
+    tab.resize(1000, 700)
+    tab.picture()
+    tab.crash()
+    tab.resize(1280, 800)
+    tab.click("Album")
+    tab.wait_for_restoring()
+    assert tab.picture() == before, "they didn't come back"
+
+
+def a_tab_that_gets_no_frames_until_it_is_all_over(tab):
+    tab.open(YEAR_SEVEN, prelude="""
+        held = null
+        const request = requestAnimationFrame
+        requestAnimationFrame = paint => request(now => held ? held.push(paint) : paint(now))""")
+    before = tab.picture()
+    tab.run("held = []")
+    tab.crash()
+    tab.wait_for_restoring()
+    tab.run("held.splice(0).forEach(paint => requestAnimationFrame(paint)); held = null")
+    assert tab.picture() == before, "the gorge didn't come back"
+
+
+def only_the_canvases_that_are_kept_off_the_page(tab):
+    # The gorge's own canvas is drawn without the GPU here, so the page hears of no loss.
+    tab.open(YEAR_SEVEN, prelude="""
+        const get = HTMLCanvasElement.prototype.getContext
+        HTMLCanvasElement.prototype.getContext = function (kind, options) {
+            return get.call(this, kind, this.id == 'gorge' ? {willReadFrequently: true} : options)
+        }""")
+    before = tab.picture()
+    tab.send("Browser.crashGpuProcess")
+    time.sleep(3)
+    assert tab.picture() == before, "the gorge didn't come back"
+
+
+CASES = [
+    the_gorge_and_the_childs_photo,
+    a_new_photo,
+    a_film,
+    a_resize_and_a_full_album_while_the_graphics_are_gone,
+    a_tab_that_gets_no_frames_until_it_is_all_over,
+    only_the_canvases_that_are_kept_off_the_page,
+]
 
 
 class Site(http.server.SimpleHTTPRequestHandler):
