@@ -32,7 +32,11 @@ pub fn take_up(task: Task) {
 // The other tools lean toward where they can be used, but a cut mustn't stray to a neighbor.
 pub fn point_at(point: Point) {
   @pointer = point
-  @chosen = if @tool == :cut { picking.nearest_gap(point) } else { picking.gap_near(point, @targets) }
+  @chosen = if @tool == :cut {
+    picking.nearest_gap(point)
+  } else {
+    picking.gap_near(point, @targets)
+  }
 }
 
 pub fn look_away() { (@chosen, @pointer) = (none, none) }
