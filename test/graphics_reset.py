@@ -4,6 +4,7 @@
 A page test can't take a 2D canvas's pixels away, so this speaks to DevTools over a pipe.
 """
 import functools, http.server, json, os, shutil, signal, subprocess, sys, tempfile, threading, time
+from concurrent.futures import ThreadPoolExecutor
 
 CHROMIUM = os.environ.get("CHROME_PATH") or shutil.which("chromium")
 
@@ -102,15 +103,24 @@ class Tab:
         self.wait_until(button)
         self.run(f"{button}.click()")
 
-    def picture(self, width=1280):
-        """The pixels of every canvas on the page, this far across, after a second and two frames."""
+    def picture(self, width):
+        """Gives a script for every canvas's pixels, this far across, once they've had time to come."""
         time.sleep(1)
         self.run("new Promise(done => requestAnimationFrame(() => requestAnimationFrame(done)))")
-        return self.run(f"""[...document.querySelectorAll('canvas')].map(canvas => {{
-            const copy = Object.assign(document.createElement('canvas'), {{width: {width}, height: 800}})
-            copy.getContext('2d', {{willReadFrequently: true}}).drawImage(canvas, 0, 0)
-            return copy.toDataURL()
-        }}).join()""")
+        return f"""[...document.querySelectorAll('canvas')].map(canvas => {{
+            const pen = new OffscreenCanvas({width}, 800).getContext('2d', {{willReadFrequently: true}})
+            pen.drawImage(canvas, 0, 0)
+            return pen.getImageData(0, 0, {width}, 800).data
+        }})"""
+
+    def remember(self, width=1280):
+        self.run(f"void (before = {self.picture(width)})")
+
+    def is_as_before(self, width=1280):
+        # Two GPU processes smooth a few edges a little differently. The smallest marker is 130 pixels.
+        return self.run(f"""after = {self.picture(width)}
+            after.length == before.length && after.every((bytes, canvas) =>
+                bytes.filter((byte, i) => Math.abs(byte - before[canvas][i]) > 32).length < 100)""")
 
     def crash(self):
         self.run("heard.contextlost = heard.contextrestored = 0")
@@ -121,10 +131,10 @@ class Tab:
         self.wait_until("heard.contextrestored >= heard.contextlost")
 
     def survives_a_reset(self, width=1280):
-        before = self.picture(width)
+        self.remember(width)
         self.crash()
         self.wait_for_restoring()
-        return self.picture(width) == before
+        return self.is_as_before(width)
 
 
 def the_gorge_and_the_childs_photo(tab):
@@ -147,22 +157,22 @@ def a_film(tab):
     tab.open(FINISHED_GAME + [[]] * 20)
     tab.click("Album")
     tab.click("Watch it grow")
-    assert tab.survives_a_reset(width=200), "it didn't come back"
+    assert tab.survives_a_reset(width=160), "it didn't come back"
     assert tab.run("document.body.innerText.includes('Skip ahead')"), "it ended too soon to tell"
 
 
 def a_resize_and_a_full_album_while_the_graphics_are_gone(tab):
     tab.open(FINISHED_GAME)
     tab.click("Album")
-    before = tab.picture()
+    tab.remember()
     tab.click("Close")
     tab.resize(1000, 700)
-    tab.picture()
+    assert not tab.is_as_before(), "any picture would pass"
     tab.crash()
     tab.resize(1280, 800)
     tab.click("Album")
     tab.wait_for_restoring()
-    assert tab.picture() == before, "they didn't come back"
+    assert tab.is_as_before(), "they didn't come back"
 
 
 def a_tab_that_gets_no_frames_until_it_is_all_over(tab):
@@ -170,12 +180,12 @@ def a_tab_that_gets_no_frames_until_it_is_all_over(tab):
         held = null
         const request = requestAnimationFrame
         requestAnimationFrame = paint => request(now => held ? held.push(paint) : paint(now))""")
-    before = tab.picture()
+    tab.remember()
     tab.run("held = []")
     tab.crash()
     tab.wait_for_restoring()
     tab.run("held.splice(0).forEach(paint => requestAnimationFrame(paint)); held = null")
-    assert tab.picture() == before, "the gorge didn't come back"
+    assert tab.is_as_before(), "the gorge didn't come back"
 
 
 def only_the_canvases_that_are_kept_off_the_page(tab):
@@ -185,10 +195,10 @@ def only_the_canvases_that_are_kept_off_the_page(tab):
         HTMLCanvasElement.prototype.getContext = function (kind, options) {
             return get.call(this, kind, this.id == 'gorge' ? {willReadFrequently: true} : options)
         }""")
-    before = tab.picture()
+    tab.remember()
     tab.send("Browser.crashGpuProcess")
     time.sleep(3)
-    assert tab.picture() == before, "the gorge didn't come back"
+    assert tab.is_as_before(), "the gorge didn't come back"
 
 
 CASES = [
@@ -206,23 +216,27 @@ class Site(http.server.SimpleHTTPRequestHandler):
         pass
 
 
+def passes(case, url):
+    with tempfile.TemporaryDirectory(ignore_cleanup_errors=True) as profile:
+        tab = Tab(url, profile)
+        try:
+            case(tab)
+            print(f"ok: {case.__name__}")
+            return True
+        except AssertionError as error:
+            print(f"failed: {case.__name__}: {error}")
+            return False
+        finally:
+            tab.close()
+
+
 def main():
     handler = functools.partial(Site, directory=os.environ["SITE"])
     server = http.server.ThreadingHTTPServer(("127.0.0.1", 0), handler)
     threading.Thread(target=server.serve_forever, daemon=True).start()
-    failures = 0
-    for case in CASES:
-        with tempfile.TemporaryDirectory(ignore_cleanup_errors=True) as profile:
-            tab = Tab(f"http://127.0.0.1:{server.server_port}/", profile)
-            try:
-                case(tab)
-                print(f"ok: {case.__name__}")
-            except AssertionError as error:
-                print(f"failed: {case.__name__}: {error}")
-                failures += 1
-            finally:
-                tab.close()
-    return 1 if failures else 0
+    url = f"http://127.0.0.1:{server.server_port}/"
+    with ThreadPoolExecutor(2) as pool:
+        return 0 if all(list(pool.map(lambda case: passes(case, url), CASES))) else 1
 
 
 sys.exit(main())

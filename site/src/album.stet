@@ -59,7 +59,12 @@ view Print(photo: Photo) {
     <canvas
       role="img"
       aria-label="{story.title_of(party)} on the bridge"
-      on.mount={develop(element, photo)}
+      on.mount={
+        develop(element, photo)
+
+        // A canvas comes back blank after the browser has reset its graphics.
+        element.on_contextrestored(_ => develop(element, photo))
+      }
     ></canvas>
     <figcaption>
       <h3>{story.photo_title_of(party)}</h3>

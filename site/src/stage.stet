@@ -95,10 +95,15 @@ fn animate(canvas: HTMLCanvasElement) {
     while framing_of(canvas) == framing and camera_for(canvas) == camera {
       paint(pen, edit backdrop, seconds)
       now = await Window.next_frame()
+      if brush.is_wiped(pen) or backdrop.is_wiped() { break }
 
       // With its clock stopped, the mist, the rain and the passers-by keep still.
       if not Window.matches_media("(prefers-reduced-motion: reduce)") { seconds = now / 1000.0 }
     }
+
+    // Nothing that's painted before the graphics are back would be kept. A browser that can't be
+    // asked never takes them away.
+    while pen.is_context_lost() catch _ { false } { _ = await Window.next_frame() }
   }
 }
 

@@ -27,6 +27,10 @@ pub fn aim(pen: Pen, camera: Camera) {
   pen.line_join = :round
 }
 
+// When the browser resets its graphics, a canvas loses its pixels, and its pen forgets its aim.
+// That can still be seen afterward, by a tab that was hidden at the time.
+pub fn is_wiped(pen: Pen) -> Bool { pen.line_join != :round }
+
 pub fn fill_view(pen: Pen, camera: Camera) {
   (corner, size) = (camera.top_left(), camera.bottom_right() - camera.top_left())
   pen.fill_rect(corner.x, corner.y, size.x, size.y)

@@ -31,6 +31,10 @@ pub fn Backdrop.new(camera: Camera) -> Backdrop {
   }
 }
 
+pub fn Backdrop.is_wiped(self) -> Bool {
+  [@hills, @banks, @span].any(canvas => brush.is_wiped(pen_of(canvas)))
+}
+
 // A bridge that isn't growing is kept too, until it changes.
 fn Backdrop.paint_resting(edit self, pen: Pen, bridge: Network) {
   if bridge != @painted_bridge {
@@ -61,9 +65,13 @@ fn layer(camera: Camera, paint_layer: fn(Pen)) -> HTMLCanvasElement {
 pub fn fitted_pen(canvas: HTMLCanvasElement, camera: Camera) -> Pen {
   canvas.width = camera.width.to_int_clamped(low: 1)
   canvas.height = camera.height.to_int_clamped(low: 1)
-  pen = canvas.get_context("2d") else panic("a canvas has a 2D context")
+  pen = pen_of(canvas)
   brush.aim(pen, camera)
   pen
+}
+
+fn pen_of(canvas: HTMLCanvasElement) -> Pen {
+  canvas.get_context("2d") else panic("a canvas has a 2D context")
 }
 
 fn paste(pen: Pen, canvas: HTMLCanvasElement) {
