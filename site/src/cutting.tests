@@ -134,7 +134,7 @@ test "a click anywhere along a place cuts that root or none, as its note showed 
   set_time_limit(120s)
   (seed, diary) = each((1, storms.year_seven()), (2, player.play(4, 12)))
   (tab, game) = (open_game(diary), diary.game())
-  var dice = random.new(u64(seed))
+  var dice = random.new(seed)
   for _ in 0..30 {
     gap = dice.below(lattice.gap_count)
     along = [0.03, 0.1, 0.2, 0.8, 0.9, 0.97][dice.below(6)]

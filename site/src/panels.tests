@@ -70,7 +70,7 @@ fn has_tried_a_job(tab: BrowserTab) -> Bool {
 test "no click or tap on any part of a panel tries a job, with any tool and at any size" {
   set_time_limit(120s)
   task = each(Task.all)
-  var dice = random.new(u64(Int(task)))
+  var dice = random.new(Int(task))
   (width, height) = (320 + dice.below(500), 280 + dice.below(300))
   (across, down) = (dice.below(101), dice.below(101))
   tab = open_game(storms.finished_game())
