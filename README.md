@@ -37,9 +37,10 @@ The left and right arrows choose a place, and Enter works there. With Shift they
 
 A year can't be undone, so for half a second after a film ends, a press that was meant to skip it passes no year. All tabs share one game. If a tab has fallen behind the others, the next thing that you do there isn't done, and it shows the saved game instead.
 
-## Panels and small screens
+## Panels, fingers and small screens
 
 - A click or tap on a panel does no job, at any size. Nor does a drag, where it passes under one. A note stays while the mouse is on it.
+- From when a second finger comes down until the last one lifts, no job is done, wherever the fingers are. What a drag did before then stays done. A pinch doesn't zoom.
 - Every panel is whole on the screen, and none covers the middle of a place, in an upright window of **at least 360 by 553**, or any other of **at least 667 by 375**.
 - It's the panels that give way, and the span keeps its size. A note always says all that it has to say, in type of 12.8 px or more. On a phone held sideways, the keeper speaks from the top of the screen. In a short window, the year's report lies over the upper panels until it goes.
 
@@ -136,7 +137,7 @@ And they don't reach these:
 - That this year's dangers, and a break in the way across, come true wherever the spores land. Also that amber turns red in a year whose spores start no rot.
 - The widths of marks and of Lead's markers, by their pixels, and that labels keep clear of marks and markers. Both are tried at 1280 by 800 and at 390 by 800.
 - That the bar of tools fits, with each label inside its own button, at 390 by 800, at 667 by 375 and at four other sizes.
-- That no job is done through a panel, and that the panels are whole and clear of the places. That's tried with all 51 notes of two games at seven sizes, and with the longest note that was found at some 80 more. The year's report is tried at those seven, with one more notice beside it.
+- That no job is done through a panel or in a pinch, and that the panels are whole and clear of the places. The layout is tried with all 51 notes of two games at seven sizes, and with the longest note that was found at some 80 more. The year's report is tried at those seven, with one more notice beside it.
 - That the picture comes back after a graphics reset. test/graphics_reset.py crashes Chromium's GPU process under the built site, and compares every canvas's pixels.
 - The page: what its controls save, its figures, advice, warnings and reports, and that people are drawn only on a crossing's trail. Tests read pixels back for roots, stones, rot, bamboo and markers.
 - The figures on the kg tags and the twist dials. Tests read each one's text and place as it's handed to the lettering, and see by pixels that ink reaches the canvas. They don't recognize the digits' shapes.

@@ -93,7 +93,6 @@ body { background: var(--forest) }
   gap: 18px;
   align-items: center;
   padding: 8px 14px 8px 8px;
-  touch-action: auto;
 }
 
 .year-controls {

@@ -5,6 +5,7 @@ import widgets/toasts
 import widgets/tooltips
 import ./album { Album, NewPhoto }
 import ./almanac { Almanac }
+import ./fingers
 import ./goal { Goal }
 import ./help { Help }
 import ./notes
@@ -47,6 +48,9 @@ view Page() {
       // An arrow key may be held down, but holding N mustn't pass year after year.
       if not event.repeat or order is :step_to(_) | :look_to(_) { obey(order) }
     }
+    on.pointerdown={fingers.land(event)}
+    on.pointerup={fingers.lift(event)}
+    on.pointercancel={fingers.lift(event)}
   >
     <Stage/>
     <header>

@@ -44,20 +44,20 @@ test "from a second finger's landing to the last one's lifting, nothing tries a 
   tab.resize(390, 800)
   tab.press(tools.key_of(task))
   for _ in 0..5 {
-    var down = List<Int>(), landed = 0
-    while landed < 2 or not down.is_empty() {
+    var held = List<Int>(), landed = 0
+    while landed < 2 or not held.is_empty() {
       point = somewhere(tab, edit dice)
       step = if landed < 2 { 0 } else { dice.below(6) }
       if step == 0 and landed < 5 {
         landed += 1
-        down.push(landed)
+        held.push(landed)
         tab.finger_down(screen(), point.x, point.y, finger: landed)
       } else if step <= 2 {
-        tab.finger_move(screen(), point.x, point.y, finger: down[dice.below(down.size)])
+        tab.finger_move(screen(), point.x, point.y, finger: held[dice.below(held.size)])
       } else if step == 3 {
         tab.press("p")
       } else {
-        tab.finger_up(finger: down.remove(dice.below(down.size)))
+        tab.finger_up(finger: held.remove(dice.below(held.size)))
       }
 
       expect saved_jobs(tab).is_empty() and tab.count(css(".refusal")) == 0

@@ -1,4 +1,5 @@
 // The tool in hand, and what happens when it's used.
+import ./fingers
 import ./outlook
 import ./picture/geometry { Point }
 import ./picture/picking
@@ -62,7 +63,7 @@ pub fn prop_up() {
 }
 
 fn try_job(job: Job) {
-  if showing.is_playing { return }
+  if showing.is_playing or fingers.is_pinching { return }
   @refusal = saved.game.refusal_of(job)
   if @refusal is not none or not saved.add_job(job) { return }
 
