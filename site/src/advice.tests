@@ -71,6 +71,45 @@ test "a few amber roots wait until she has no other job, as on a finished bridge
     == :keep
 }
 
+fn neglected(years: Size) -> Diary {
+  finished = storms.finished_game()
+  Diary { ..finished, years: finished.years + List.filled(years, []) }
+}
+
+test "over a bare gorge she asks for the deck, though the village once crossed" with test_tabs {
+  set_time_limit(120s)
+  tab = open_game(neglected(9))
+  expect tab.texts(css(".date")) == ["Year 36 Dry season"]
+  expect tab.has_text(css(".advice"), "Lead the deck on from both banks")
+  click_gap(tab, 9, 10)
+  expect tab.has_text(css(".advice"), "Lead the deck on from both banks")
+  expect visits.days_left(tab) == "9 days left"
+  click_gap(tab, 15, 16)
+  expect tab.has_text(css(".advice"), "The deck needs time now")
+  expect visits.days_left(tab) == "7 days left"
+  expect tab.has_text(css(".goal"), "Everyone has crossed")
+}
+
+fn after_every(task: Task, game: Game) -> Game {
+  diary.with_jobs(game, jobs_of(task, open_to(game, task)))
+}
+
+// What the bridge bears, the days that are left, and what she says.
+fn standing(game: Game) -> (Int, Int, Advice) {
+  (crossing.judge(game.bridge)?.load else 0, game.days_left, advice_in(game))
+}
+
+test "she calls a finished bridge done at 630 kg, and not at 450" {
+  expect standing(after_every(:clear, neglected(3).game())) == (450, 1, :rest)
+  var game = after_every(:twist, after_every(:clear, neglected(0).game()))
+  for _ in 0..3 {
+    prop = propping.next_prop(game) else panic("three roots are amber")
+    game.work(Job { task: :bamboo, gap: prop.gap })
+  }
+
+  expect standing(game) == (630, 3, :keep)
+}
+
 // The deck's places that are lit in blue.
 fn picked_out(tab: BrowserTab) -> List<Int> {
   wait(300ms)
