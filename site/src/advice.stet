@@ -1,11 +1,12 @@
 // What the bridge's keeper thinks should be done next.
 import ./rules/aging { strength_for_stone }
-import ./rules/crossing
+import ./rules/crossing { is_safe }
 import ./rules/forecast { Forecast, danger_at }
 import ./rules/game { Game }
 import ./rules/lattice { Gap, ends_of, gaps_where }
 import ./rules/propping { Prop }
 import ./rules/root { thickest_wood }
+import ./rules/trails { Trail }
 import ./rules/work { Job, Task }
 
 pub table Advice | words: Str {
@@ -40,6 +41,11 @@ pub fn advice_for(game: Game, ahead: Forecast, prop: Prop?) -> Advice {
 
   // Giving up on a root never hides a job that could be done.
   claim if result == :beyond_saving { game.days_left > 0 and prop is none and has_no_other_job }
+
+  // She calls the bridge done only once the whole village has crossed, and while it still could.
+  spec is_finished = game.album.size >= 5 and any trail: Trail { is_safe(trail, game.bridge, 600) }
+  claim if result == :keep { is_finished }
+  claim if is_finished and game.days_left > 0 { result != :rest }
 
   if game.days_left == 0 { return :rest }
   if prop is some(pressing) and pressing.mark == :red {

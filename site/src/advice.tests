@@ -110,6 +110,28 @@ test "she calls a finished bridge done at 630 kg, and not at 450" {
   expect standing(game) == (630, 3, :keep)
 }
 
+type YearsLeftAlone = Int where 0 <= it <= 12
+
+test "after the last crossing, she asks for building just while the village couldn't cross" (
+  years: YearsLeftAlone,
+  picks: [u8; 12],
+) {
+  var game = neglected(years).game()
+  for pick in picks {
+    (load, _, advice) = standing(game)
+    if load >= 600 {
+      expect advice is not :lead_on | :let_grow | :lay_stones | :brace
+    } else {
+      expect advice != :keep
+      expect advice is not :rest | :beyond_saving or open_to(game, :lead).is_empty()
+    }
+
+    task = Task.all[Int(pick) % Task.all.size]
+    if pick % 7 == 0 { game.pass_year() } else { game = after_every(task, game) }
+    expect game.album.size == 5
+  }
+}
+
 // The deck's places that are lit in blue.
 fn picked_out(tab: BrowserTab) -> List<Int> {
   wait(300ms)
