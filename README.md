@@ -70,7 +70,7 @@ The gorge, a film that's playing and any photo that's open are all painted again
   4. Building, which includes the handrail that she suggests while the deck needs time.
   5. Bamboo, if Prop up's root is amber.
 
-  She says "Not even new bamboo will hold" only when days are left and none of those applies.
+  She says "Not even new bamboo will hold" only when days are left and none of those applies. She says "It's done" only once the village has crossed, and while the bridge still bears its 600 kg. Below that she advises as if the village were still waiting, though the goal and the album stay as they are.
 - **Room.** Marks and tool markers are at least 12 px wide. No mark hides a dial, and no kg tag a marker. A mark is on its root's middle, and each dial and tag hangs from its root by a string, in the nearest clear place.
 
 While a film plays, the almanac's counts stay as they were. So does the goal's warning, until the way does break, and a time-lapse leaves it out.
@@ -111,7 +111,7 @@ The forecast supposes that no new spores land. That this year's dangers come tru
 - **Amber turns red.** When a year passes with no spores anywhere in the gorge, every root that was amber is then red, and every root that's then red was amber or red. (forecast.stet)
 - **The forecast doesn't know the spores.** Two games with the same bridge and the same two monsoons have the same forecast. (forecast.stet)
 - **Prop up** takes only a marked root, and its job is never refused. With its bamboo, that root is forecast to live through this year, and through the next if it was amber. That the mark clears, that Prop up finds every root that bamboo would save, and the order in which it takes them are only tested. (propping.stet)
-- **The keeper,** given Prop up's root, asks for bamboo in just the three cases above. She calls a root beyond saving only with days left and no job to ask for. Finding her other jobs is only tested. (advice.stet)
+- **The keeper,** given Prop up's root, asks for bamboo in just the three cases above. She calls a root beyond saving only with days left and no job to ask for. She calls the bridge done only if the village has crossed, and there's still a path that bears 600 kg. Finding her other jobs is only tested. (advice.stet)
 
 **Saving**
 
@@ -133,7 +133,7 @@ And they don't reach these:
 - That a replay does the saved jobs, and comes to the very game that was played. A finished game from the first release is kept in site/src/rules/golden, and has to grow the same bridge.
 - That Cut chooses the nearest place, that undo puts a cut root back, that a drag cuts nothing, and that any bridge can be cut right back to the trees.
 - That the game can be won. A scripted player finishes each of six gorges in 24 to 36 years.
-- That a job which the keeper asks for can be done, and that bamboo lifts the danger that she names.
+- That a job which the keeper asks for can be done, that bamboo lifts the danger that she names, and that she asks for building again when a finished bridge weakens.
 - That this year's dangers, and a break in the way across, come true wherever the spores land. Also that amber turns red in a year whose spores start no rot.
 - The widths of marks and of Lead's markers, by their pixels, and that labels keep clear of marks and markers. Both are tried at 1280 by 800 and at 390 by 800.
 - That the bar of tools fits, with each label inside its own button, at 390 by 800, at 667 by 375 and at four other sizes.

@@ -1,6 +1,6 @@
 // What the bridge's keeper thinks should be done next.
 import ./rules/aging { strength_for_stone }
-import ./rules/crossing { is_safe }
+import ./rules/crossing { Crossing, is_safe }
 import ./rules/forecast { Forecast, danger_at }
 import ./rules/game { Game }
 import ./rules/lattice { Gap, ends_of, gaps_where }
@@ -60,7 +60,12 @@ pub fn advice_for(game: Game, ahead: Forecast, prop: Prop?) -> Advice {
   if building_advice(game) is some(advice) { return advice }
   if prop is not none { return :prop_ahead }
   if ahead.this_year.count(:snapped) > 0 { return :beyond_saving }
-  if game.next_party() is none { :keep } else { :rest }
+  if is_done(game) { :keep } else { :rest }
+}
+
+// A bridge that the village once crossed may have weakened since.
+fn is_done(game: Game) -> Bool {
+  game.next_party() is none and Crossing.find(game.bridge, :village) is not none
 }
 
 fn mending_advice(game: Game) -> Advice? {
@@ -73,7 +78,7 @@ fn mending_advice(game: Game) -> Advice? {
 }
 
 fn building_advice(game: Game) -> Advice? {
-  if game.next_party() is none { return none }
+  if is_done(game) { return none }
   is_joined = crossing.judge(game.bridge) is not none
   is_in_use = is_joined and not game.album.is_empty()
   if is_in_use and open_to(game, :stone).any(gap => is_deck(gap) and wants_stone(game, gap)) {
