@@ -216,3 +216,15 @@ test "the year's report and the news of a new keeper cover no place" {
   camera = Camera.fitting(F64(width), F64(height))
   expect gaps_where(gap => toasts.any(box => covers(box, camera.to_pixel(gap_middle(gap))))) == []
 }
+
+test "a note that comes and goes under a resting mouse leaves the keys' choice alone" {
+  tab = open_game(storms.year_seven())
+  tab.press("shift+right")
+  corner = point_in(tab.bounding_box(css(".note")), 10, 10)
+  tab.point_at(screen(), corner.x, corner.y)
+  for _ in 0..4 {
+    tab.press("shift+right")
+    wait(500ms)
+    expect tab.count(css(".note")) == 1
+  }
+}

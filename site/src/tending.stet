@@ -40,7 +40,10 @@ pub fn point_at(point: Point) {
   }
 }
 
-pub fn look_away() { (@chosen, @pointer) = (none, none) }
+// A panel may come or go under a resting mouse, which mustn't undo what the keys chose.
+pub fn look_away() {
+  if @pointer is not none { (@chosen, @pointer) = (none, none) }
+}
 
 pub fn step_to(side: Side) { step_among(@targets, side) }
 
