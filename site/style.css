@@ -186,6 +186,8 @@ dialog.paper h2 {
 @media (max-width: 420px) {
   .game > header { gap: 4px }
 
+  .corner nav .small:not(.icon) { padding-inline: 6px }
+
   .corner nav .small:not(.icon) svg { display: none }
 
   .toasts { --toasts-inset: 160px 8px auto 8px }
@@ -197,12 +199,17 @@ dialog.paper h2 {
   .game > footer,
   .corner { gap: 4px }
 
+  .corner nav { padding: 2px }
+
   .bar {
     gap: 4px 10px;
     padding: 4px;
   }
 
-  .move-on { height: 38px }
+  .year-controls button {
+    height: 38px;
+    min-height: 0;
+  }
 
   .advice,
   .refusal,
@@ -229,10 +236,16 @@ dialog.paper h2 {
     width: auto;
   }
 
+  .year-controls {
+    gap: 4px;
+    padding-left: 0;
+  }
+
   .move-on {
     flex: none;
     width: 144px;
     padding-inline: 0;
+    font-size: 0.875rem;
   }
 }
 
@@ -251,8 +264,14 @@ dialog.paper h2 {
   .note p { display: inline }
 
   .note p::before { content: " " }
+}
 
-  .toast { padding-block: 4px }
+@media (max-width: 420px), (max-height: 640px) {
+  .toast {
+    padding-block: 4px;
+    font-size: 0.875rem;
+    line-height: 1.25;
+  }
 }
 
 /* A phone on its side has room below the span for just the bar and a note. */
@@ -288,7 +307,7 @@ dialog.paper h2 {
   .advice,
   .refusal {
     position: fixed;
-    inset: 44px 192px auto;
+    inset: 49px 192px auto;
     width: fit-content;
     margin-inline: auto;
   }

@@ -114,13 +114,14 @@ test "a note stays while the mouse is on it, so that a click can't land behind i
   expect tab.count(css(".note")) == 0
 }
 
-// Whatever's off the screen, over a place, or missing from the chosen place's note.
+// Whatever's off the screen, over a panel or a place, or missing from the chosen place's note.
 fn faults(tab: BrowserTab, game: Game, chosen: Gap) -> List<Text> {
   (window, panels) = (tab.bounding_box(screen()), tab.bounding_boxes(css(".panel")))
   camera = Camera.fitting(window.width, window.height)
   var found = List<Text>()
   for box in panels {
     if not is_within(box, window) { found.push("{box} runs off the screen") }
+    if panels.count(other => other.overlaps(box)) > 1 { found.push("{box} overlaps a panel") }
     hidden = gaps_where(gap => covers(box, camera.to_pixel(gap_middle(gap))))
     if not hidden.is_empty() { found.push("{box} covers {hidden.size} places") }
   }
@@ -145,7 +146,7 @@ test "whichever place is chosen, its note is whole, and no panel covers a place"
   set_time_limit(120s)
   diary = each(storms.year_seven(), storms.finished_game())
   (width, height) = each(common_sizes)
-  (tab, game) = (open_game(diary), diary.game())
+  (tab, game) = (open_game(diary, has_touch_screen: width < 800), diary.game())
   tab.resize(width, height)
   for gap in gaps_where(_ => true).sorted_by(gap => gap_middle(gap).x) {
     tab.press("shift+right")
@@ -188,7 +189,9 @@ fn many_sizes() -> List<(Int, Int)> {
 test "the wordiest panels are whole and clear of the places, in any window that's large enough" {
   set_time_limit(120s)
   (diary, chosen) = each(longest_note(), tallest_goal())
-  (tab, game) = (open_game(diary), diary.game())
+
+  // A touch screen gets larger buttons and type.
+  (tab, game) = (open_game(diary, has_touch_screen: each(false, true)), diary.game())
   for gap in gaps_where(_ => true).sorted_by(gap => gap_middle(gap).x) {
     tab.press("shift+right")
     if gap == chosen { break }
@@ -207,7 +210,7 @@ test "the year's report and the news of a new keeper cover no place" {
   (width, height) = each(common_sizes)
   var diary = player.play(4, 24)
   diary.jobs = diary.years.pop() else []
-  tab = open_game(diary)
+  tab = open_game(diary, has_touch_screen: width < 800)
   tab.resize(width, height)
   for _ in 0..2 { tab.press("n") }
   wait(1s)

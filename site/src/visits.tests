@@ -14,8 +14,9 @@ import ./rules/lattice { Gap, Spot }
 import ./rules/work { Job, Task }
 
 // Few frames are drawn, since each takes a while without a graphics card.
-pub fn open_game(diary: Diary) -> BrowserTab {
+pub fn open_game(diary: Diary, has_touch_screen: Bool = false) -> BrowserTab {
   tab = open_blank_tab()
+  if has_touch_screen { tab.add_touch_screen() }
   tab.store(:local, "diary", json.encode(diary))
   tab.set_frame_rate(4)
   tab.visit("/")
