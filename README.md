@@ -9,16 +9,22 @@ It's a web page, written in Stet and drawn on a 2D canvas. Stet's pages are expe
     stet test           # runs the tests, some of them in Chromium
     stet test --scripts # also runs the script in test/, which needs Python 3
 
-## An open question
-
-- **What should Cut do to a root that others live by?** The ticket says that a cut takes the chosen root alone, and the brief that a root lives only while living wood joins it to a tree. Both can't hold if the chosen root is another's only way to a tree, as D1 is for D2 before the deck's halves fuse. So that cut is refused, and says why. A branch is cut back from its tip, at a day a root. The other way would be to let all that it feeds die with it.
-
 ## The owner's answers
 
 - The growing rules and their numbers stay, so saves need no version.
 - A crash may lose the last minute.
 - A handrail alone doesn't join the banks.
 - Prop up passes over a root that would die anyway.
+- A cut that other roots live by is refused. A branch is cut back from its tip, at a day a root.
+- A release from before Cut needn't read a newer save.
+- The help's Close can stay where it is, though it may lie over "Let the year pass".
+
+## Known limits
+
+- On a phone held sideways, a new photo opens scrolled to its foot, with the villagers out of sight, and the year's report may lie over what's left. Scroll up, or look in the album.
+- In a window that's smaller than the sizes under "Panels, fingers and small screens", a panel may cover places or run off the edge. At 568 by 320, both ends of the bar are off the screen, and a long note hides the lowest row.
+- On a phone, three notices at once, or two long ones, may reach the handrail until they go or are closed.
+- Those sizes are for the browser's usual size of type. Larger type needs a larger window.
 
 ## How to play
 
@@ -137,7 +143,7 @@ And they don't reach these:
 - That this year's dangers, and a break in the way across, come true wherever the spores land. Also that amber turns red in a year whose spores start no rot.
 - The widths of marks and of Lead's markers, by their pixels, and that labels keep clear of marks and markers. Both are tried at 1280 by 800 and at 390 by 800.
 - That the bar of tools fits, with each label inside its own button, at 390 by 800, at 667 by 375 and at four other sizes.
-- That no job is done through a panel or in a pinch, and that the panels are whole and clear of the places. The layout is tried with all 51 notes of two games at seven sizes, and with the longest note that was found at some 80 more. The year's report is tried at those seven, with one more notice beside it.
+- That no job is done through a panel or in a pinch, and that the panels are whole and clear of the places. The layout is tried with all 51 notes of two games at seven sizes, and with the longest note that was found at some 80 more, with a mouse and with a touch screen. The year's report is tried at those seven, with one more notice beside it.
 - That the picture comes back after a graphics reset. test/graphics_reset.py crashes Chromium's GPU process under the built site, and compares every canvas's pixels.
 - The page: what its controls save, its figures, advice, warnings and reports, and that people are drawn only on a crossing's trail. Tests read pixels back for roots, stones, rot, bamboo and markers.
 - The figures on the kg tags and the twist dials. Tests read each one's text and place as it's handed to the lettering, and see by pixels that ink reaches the canvas. They don't recognize the digits' shapes.
