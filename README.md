@@ -161,6 +161,6 @@ The sounds are run by a test, but nobody has listened to them. They're off until
 
 ## The code
 
-site/src/rules has the game, and site/src/picture paints it. In site/src, saved.stet, tending.stet and showing.stet hold the state, and app.stet puts the views together.
+site/src/rules has the game, and site/src/picture paints it. In site/src, saved.stet, tending.stet, fingers.stet and showing.stet hold the state, and app.stet puts the views together.
 
 The page uses Stet's look, icons, dialog, toasts, tooltips, shortcuts and extra/gestures. It leaves out two parts that might have fitted. extra/zoomable pans on a drag, which here uses a tool. extra/undo keeps its history in memory, where dropping the diary's last job also works after a reload.
