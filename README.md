@@ -24,7 +24,7 @@ It's a web page, written in Stet and drawn on a 2D canvas. Stet's pages are expe
 - On a phone held sideways, a new photo opens scrolled to its foot, with the villagers out of sight, and the year's report may lie over what's left. Scroll up, or look in the album.
 - In a window that's smaller than the sizes under "Panels, fingers and small screens", a panel may cover places or run off the edge. At 568 by 320, both ends of the bar are off the screen, and a long note hides the lowest row.
 - On a phone, three notices at once, or two long ones, may reach the handrail until they go or are closed.
-- Those sizes are for the browser's usual size of type. Larger type needs a larger window.
+- The smallest sizes are for the browser's usual size of type. Larger type needs a larger window.
 
 ## How to play
 
