@@ -25,6 +25,9 @@ It's a web page, written in Stet and drawn on a 2D canvas. Stet's pages are expe
 - In a window that's smaller than the sizes under "Panels, fingers and small screens", a panel may cover places or run off the edge. At 568 by 320, both ends of the bar are off the screen, and a long note hides the lowest row.
 - On a phone, three notices at once, or two long ones, may reach the handrail until they go or are closed.
 - The smallest sizes are for the browser's usual size of type. Larger type needs a larger window.
+- After the last crossing, the kg tags stay green even when the bridge bears less than 600 kg.
+- Clicks still work for the moment that the browser's graphics are gone.
+- On an upright phone, the last of eleven days' dots touch the Undo button.
 
 ## How to play
 
