@@ -18,7 +18,7 @@ def jobs(task, *gaps):
     return [{"task": task, "gap": gap} for gap in gaps]
 
 
-# This is year_seven in site/src/rules/storms.tests.
+# This is year_seven in site/src/rules/games.tests.
 YEAR_SEVEN = [
     jobs("lead", 16, 34, 0),
     jobs("lead", 19, 31, 1),

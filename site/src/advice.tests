@@ -2,12 +2,12 @@ import test_tabs { BrowserTab, css, wait }
 import ./picture/geometry { at }
 import ./picture/layout { gap_middle }
 import ./rules/diary { Diary }
-import ./rules/helpers { between }
+import ./rules/games
+import ./rules/places { allowed_jobs, between, d, h, jobs_of }
 import ./rules/player
-import ./rules/storms { YearsPlayed, d, h, jobs_of }
-import ./rules/year { Event }
-import ./visits { click_gap, deck_years, job, open_game }
 import ./rules/weather
+import ./rules/year { Event }
+import ./visits { click_gap, color_at, days_left, job, open_game }
 
 fn advice_in(game: Game) -> Advice {
   advice_for(game, Forecast.of(game), propping.next_prop(game))
@@ -18,18 +18,18 @@ fn advice_after(diary: Diary, jobs: [Job] = []) -> Advice {
 }
 
 test "the keeper talks a new player through the first bridge" {
-  expect List.filled_by(7, years => advice_after(deck_years(years)))
+  expect List.filled_by(7, years => advice_after(games.deck_years(years)))
     == [Advice.begin, :lead_on, :lead_on, :lead_on, :twist, :let_grow, :prop_up]
 }
 
 test "once the storm is provided for, the keeper turns to rot, and then to stones" {
   props = [11, 12, 13, 14].map(west => job(:bamboo, west, west + 1))
-  expect advice_after(deck_years(6), jobs: props) == :clear_rot
-  expect advice_after(deck_years(6), jobs: props + [job(:clear, 14, 15)]) == :lay_stones
+  expect advice_after(games.deck_years(6), jobs: props) == :clear_rot
+  expect advice_after(games.deck_years(6), jobs: props + [job(:clear, 14, 15)]) == :lay_stones
 }
 
 test "the keeper notices a stone that's too heavy, and a twist that will work loose" {
-  expect advice_after(deck_years(1), jobs: [job(:stone, 9, 10)]) == :lift_stone
+  expect advice_after(games.deck_years(1), jobs: [job(:stone, 9, 10)]) == :lift_stone
   left_loose = Diary { years: [[job(:lead, 0, 1), job(:lead, 9, 1)], [], []] }
   expect advice_after(left_loose, jobs: [job(:twist, 9, 1)]) == :hold_twist
 }
@@ -40,7 +40,7 @@ test "the keeper doesn't suggest bamboo for a root that it couldn't save" {
 }
 
 test "she says that a root is beyond saving only with a day left, and no job to ask for" {
-  var diary = storms.late_start(10, [d(1)])
+  var diary = games.late_start(10, [d(1)])
   diary.end_year()
   jobs = jobs_of(:bamboo, [d(1)]) + jobs_of(:lead, [between(17, 18), d(2)])
   expect advice_after(diary, jobs: jobs[..2]) == :lead_on
@@ -49,9 +49,9 @@ test "she says that a root is beyond saving only with a day left, and no job to 
 }
 
 test "many amber roots come before building, but after a heavy stone or a twist" {
-  expect advice_after(storms.year_six()) == :prop_ahead
-  expect advice_after(storms.year_six(), jobs: jobs_of(:stone, [h(5)])) == :lift_stone
-  var untwisted = storms.year_six()
+  expect advice_after(games.year_six()) == :prop_ahead
+  expect advice_after(games.year_six(), jobs: jobs_of(:stone, [h(5)])) == :lift_stone
+  var untwisted = games.year_six()
   untwisted.years[4].retain(it => it.task != :twist)
   expect advice_after(untwisted) == :twist
   expect advice_after(untwisted, jobs: jobs_of(:twist, [d(4)])) == :prop_ahead
@@ -59,9 +59,9 @@ test "many amber roots come before building, but after a heavy stone or a twist"
 
 test "a few amber roots wait until she has no other job, as on a finished bridge" {
   jobs = jobs_of(:lead, [h(1), h(8)]) + jobs_of(:bamboo, [d(1)])
-  expect advice_after(deck_years(5), jobs: jobs[..2]) == :let_grow
-  expect advice_after(deck_years(5), jobs: jobs) == :prop_ahead
-  var game = player.play(4, 60).game()
+  expect advice_after(games.deck_years(5), jobs: jobs[..2]) == :let_grow
+  expect advice_after(games.deck_years(5), jobs: jobs) == :prop_ahead
+  var game = player.whole_game().game()
   for task in [Task.clear, :twist] {
     game = diary.with_jobs(game, jobs_of(task, open_to(game, task)))
   }
@@ -71,22 +71,17 @@ test "a few amber roots wait until she has no other job, as on a finished bridge
     == :keep
 }
 
-fn neglected(years: Size) -> Diary {
-  finished = storms.finished_game()
-  Diary { ..finished, years: finished.years + List.filled(years, []) }
-}
-
 test "over a bare gorge she asks for the deck, though the village once crossed" with test_tabs {
   set_time_limit(120s)
-  tab = open_game(neglected(9))
+  tab = open_game(games.neglected_bridge(9))
   expect tab.texts(css(".date")) == ["Year 36 Dry season"]
   expect tab.has_text(css(".advice"), "Lead the deck on from both banks")
   click_gap(tab, 9, 10)
   expect tab.has_text(css(".advice"), "Lead the deck on from both banks")
-  expect visits.days_left(tab) == "9 days left"
+  expect days_left(tab) == "9 days left"
   click_gap(tab, 15, 16)
   expect tab.has_text(css(".advice"), "The deck needs time now")
-  expect visits.days_left(tab) == "7 days left"
+  expect days_left(tab) == "7 days left"
   expect tab.has_text(css(".goal"), "Everyone has crossed")
 }
 
@@ -100,8 +95,8 @@ fn standing(game: Game) -> (Int, Int, Advice) {
 }
 
 test "she calls a finished bridge done at 630 kg, and not at 450" {
-  expect standing(after_every(:clear, neglected(3).game())) == (450, 1, :rest)
-  var game = after_every(:twist, after_every(:clear, neglected(0).game()))
+  expect standing(after_every(:clear, games.neglected_bridge(3).game())) == (450, 1, :rest)
+  var game = after_every(:twist, after_every(:clear, games.neglected_bridge(0).game()))
   for _ in 0..3 {
     prop = propping.next_prop(game) else panic("three roots are amber")
     game.work(Job { task: :bamboo, gap: prop.gap })
@@ -116,7 +111,7 @@ test "after the last crossing, she asks for building just while the village coul
   years: YearsLeftAlone,
   picks: [u8; 12],
 ) {
-  var game = neglected(years).game()
+  var game = games.neglected_bridge(years).game()
   for pick in picks {
     (load, _, advice) = standing(game)
     if load >= 600 {
@@ -136,7 +131,7 @@ test "after the last crossing, she asks for building just while the village coul
 fn picked_out(tab: BrowserTab) -> List<Int> {
   wait(300ms)
   [1, 2, 3, 4, 5, 6, 7].filter(place => {
-    color = visits.color_at(tab, gap_middle(d(place)) + at(10.0, -10.0))
+    color = color_at(tab, gap_middle(d(place)) + at(10.0, -10.0))
     color.r < 40 and color.b > 240
   })
 }
@@ -144,7 +139,7 @@ fn picked_out(tab: BrowserTab) -> List<Int> {
 test "she names the year, and her root is picked out just while she asks for bamboo"
     with test_tabs {
   set_time_limit(120s)
-  tab = open_game(storms.year_six())
+  tab = open_game(games.year_six())
   expect tab.has_text(css(".advice"), "next year. Put fresh Bamboo") and picked_out(tab) == [3]
   for _ in 0..2 { tab.press("p") }
   expect tab.has_text(css(".advice"), "The deck needs time now") and picked_out(tab).is_empty()
@@ -162,20 +157,20 @@ test "a marked root on new bamboo doesn't hide her other advice" with test_tabs 
     (11, between(17, 18), "This monsoon fierce 1 at risk", "The next heavy"),
   )
 
-  tab = open_game(storms.late_start(year, [gap]))
+  tab = open_game(games.late_start(year, [gap]))
   expect tab.texts(css(".forecast")) == [this_year, next_year]
-  expect tab.is_disabled("Prop up") and visits.days_left(tab) == "4 days left"
+  expect tab.is_disabled("Prop up") and days_left(tab) == "4 days left"
   expect tab.has_text(css(".advice"), "Lead the deck on from both banks")
 }
 
 test "the keeper doesn't suggest bamboo for a twist that rot will undo" {
-  diary = visits.rotting_handrail()
+  diary = games.rotting_handrail()
   expect advice_after(diary, jobs: diary.jobs) == :clear_rot
 }
 
 test "the keeper doesn't suggest leading a root, which takes two days, with one day left" {
   jobs = [job(:lead, 10, 11), job(:lead, 0, 1), job(:bamboo, 9, 10)]
-  expect advice_after(deck_years(1), jobs: jobs) == :rest
+  expect advice_after(games.deck_years(1), jobs: jobs) == :rest
 }
 
 test "the keeper's words follow the work, and the bridge is handed down" with test_tabs {
@@ -188,7 +183,7 @@ test "the keeper's words follow the work, and the bridge is handed down" with te
   expect tab.texts(css(".advice b")) == ["Daphi"]
 }
 
-// Whether the rules allow this job, and it's one that those words ask for.
+// Whether this job can be done, and is one that those words ask for.
 fn follows(advice: Advice, game: Game, job: Job) -> Bool {
   var after = copy game
   after.work(job) catch _ { return false }
@@ -213,20 +208,19 @@ fn escapes(before: Game, after: Game, gap: Gap, danger: Event) -> Bool {
 
 test "whenever the keeper asks for a job, it can be done, and bamboo does what she says" (
   seed: weather.Seed,
-  years: YearsPlayed,
+  years: games.YearsPlayed,
   picks: [u8; 24],
 ) {
   set_time_limit(120s)
-  every_job = Task.all.flat_map(task => gaps_where(_ => true).map(gap => Job { task, gap }))
-  for start in [player.play(seed, years), visits.rotting_handrail()] {
+  for start in [player.first_years(years, seed: seed), games.rotting_handrail()] {
     var game = start.game()
     for pick in picks {
       advice = advice_in(game)
-      asked = every_job.filter(it => follows(advice, game, it))
+      allowed = allowed_jobs(game)
+      asked = allowed.filter(it => follows(advice, game, it))
       expect advice is :rest | :beyond_saving | :keep or not asked.is_empty()
 
       // The player takes her advice half of the time.
-      allowed = every_job.filter(it => game.refusal_of(it) is none)
       choices = if pick % 2 == 0 and not asked.is_empty() { asked } else { allowed }
       if choices.is_empty() {
         game.pass_year()

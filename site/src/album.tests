@@ -1,15 +1,15 @@
 import test_tabs { css, role, wait }
 import ./picture/geometry
 import ./picture/layout
-import ./rules/diary { Diary }
+import ./rules/games
+import ./rules/places { d, jobs_of }
 import ./rules/player
-import ./rules/storms { d }
-import ./visits { days_left, deck_years, open_game }
+import ./visits { click_gap, days_left, open_game, saved_jobs }
 
 with test_tabs
 
 test "an empty album says what each crossing will take" {
-  tab = open_game(Diary {})
+  tab = open_game(games.new_game())
   tab.press("a")
   expect tab.count(css("figure")) == 0 and tab.is_disabled("Watch it grow")
   expect tab.texts(css(".blank small"))
@@ -17,7 +17,7 @@ test "an empty album says what each crossing will take" {
 }
 
 test "a first crossing gets its photo once, even if its film is skipped, and brings a helper" {
-  tab = open_game(deck_years(5))
+  tab = open_game(games.deck_years(5))
   tab.click("Let the year pass")
   tab.click("Skip ahead")
   wait(1s)
@@ -34,7 +34,7 @@ test "a first crossing gets its photo once, even if its film is skipped, and bri
 }
 
 test "a photo shows the bridge as it was that day" {
-  tab = open_game(player.play(4, 60))
+  tab = open_game(player.whole_game())
   tab.click("Album")
   expect tab.texts(css("figure small"))
     == [(6, "Iba"), (10, "Iba"), (16, "Daphi"), (21, "Daphi"), (26, "Larisa")].map(
@@ -46,10 +46,10 @@ test "a photo shows the bridge as it was that day" {
 }
 
 test "a photo still shows a root that has since been cut" {
-  tab = open_game(storms.year_seven())
+  tab = open_game(games.year_seven())
   tab.click("Cut")
-  visits.click_gap(tab, 12, 13)
-  expect visits.saved_jobs(tab) == storms.jobs_of(:cut, [d(4)])
+  click_gap(tab, 12, 13)
+  expect saved_jobs(tab) == jobs_of(:cut, [d(4)])
   tab.click("Album")
   expect shows_wood(tab, :child, layout.gap_curve(d(4)).point(0.2))
 }
@@ -67,7 +67,7 @@ fn shows_wood(tab: test_tabs.BrowserTab, party: Party, point: geometry.Point) ->
 }
 
 test "the last crossing says how long the bridge took" {
-  var diary = player.play(4, 60)
+  var diary = player.whole_game()
   diary.jobs = diary.years.pop() else []
   tab = open_game(diary)
   for _ in 0..2 { tab.press("n") }

@@ -1,5 +1,5 @@
 import test_tabs { BrowserTab, css, wait }
-import ./rules/storms
+import ./rules/games
 import ./visits { click_gap, open_game }
 
 with test_tabs
@@ -7,7 +7,7 @@ with test_tabs
 fn forecasts(tab: BrowserTab) -> List<Text> { tab.texts(css(".forecast")) }
 
 test "the count of amber roots follows each job and undo" {
-  tab = open_game(storms.year_six())
+  tab = open_game(games.year_six())
   expect forecasts(tab) == ["This monsoon steady", "The next heavy 8 at risk"]
   tab.click("Bamboo")
   click_gap(tab, 11, 12)
@@ -17,7 +17,7 @@ test "the count of amber roots follows each job and undo" {
 }
 
 test "the count of red roots waits for the film to end, so as not to give away its spores" {
-  tab = open_game(storms.year_six())
+  tab = open_game(games.year_six())
   tab.click("Let the year pass")
   expect forecasts(tab) == ["This monsoon steady", "The next heavy 8 at risk"]
   tab.click("Skip ahead")

@@ -1,15 +1,15 @@
 import test_tabs { css }
 import ./picture/layout { gap_middle, spot_point }
-import ./rules/diary { Diary }
-import ./rules/helpers { between }
+import ./rules/games
 import ./rules/lattice { ends_of }
+import ./rules/places { between }
 import ./rules/player
 import ./visits { click_gap, days_left, gorge, job, open_game, pixel_of, point_to, saved_jobs }
 
 with test_tabs
 
 test "a click leads a root for two days, and Undo gives them back, even after a reload" {
-  tab = open_game(Diary {})
+  tab = open_game(games.new_game())
   expect days_left(tab) == "6 days left" and tab.is_disabled("Undo")
   click_gap(tab, 9, 10)
   click_gap(tab, 15, 16)
@@ -20,7 +20,7 @@ test "a click leads a root for two days, and Undo gives them back, even after a 
 }
 
 test "a job that can't be done says why, and costs nothing" {
-  tab = open_game(Diary {})
+  tab = open_game(games.new_game())
   click_gap(tab, 12, 13)
   expect tab.texts(css(".refusal")) == ["A root has to sprout from a tree, or from living wood."]
   click_gap(tab, 9, 10)
@@ -33,7 +33,7 @@ test "a job that can't be done says why, and costs nothing" {
 }
 
 test "a drag from the landing leads a root the way that it goes" {
-  tab = open_game(Diary {})
+  tab = open_game(games.new_game())
   point_to(tab, spot_point(9))
   tab.pointer_down()
   point_to(tab, spot_point(1))
@@ -42,7 +42,7 @@ test "a drag from the landing leads a root the way that it goes" {
 }
 
 test "a drag to and fro lays each stone once, and only a click lifts one" {
-  tab = open_game(player.play(4, 2))
+  tab = open_game(player.first_years(2))
   tab.click("Stone")
   point_to(tab, spot_point(9))
   tab.pointer_down()
@@ -54,7 +54,7 @@ test "a drag to and fro lays each stone once, and only a click lifts one" {
 }
 
 test "a tap works, and a touch that's interrupted doesn't" {
-  tab = open_game(Diary {})
+  tab = open_game(games.new_game())
   pixel = pixel_of(tab, gap_middle(between(9, 10)))
   tab.finger_down(gorge(), pixel.x, pixel.y)
   tab.cancel_touch()
@@ -65,7 +65,7 @@ test "a tap works, and a touch that's interrupted doesn't" {
 }
 
 test "the keyboard chooses a tool and a place, and works there" {
-  tab = open_game(player.play(4, 4))
+  tab = open_game(player.first_years(4))
   expect tab.texts(css(".tool-twist .waiting")) == ["1"]
   for key in ["2", "left", "enter"] { tab.press(key) }
   expect saved_jobs(tab) == [job(:twist, 12, 13)]
@@ -75,7 +75,7 @@ test "the keyboard chooses a tool and a place, and works there" {
 }
 
 test "two tabs share one game, and one year's days" {
-  first = open_game(Diary {})
+  first = open_game(games.new_game())
   second = test_tabs.open_tab("/")
   click_gap(first, 9, 10)
   click_gap(second, 9, 10)
@@ -85,7 +85,7 @@ test "two tabs share one game, and one year's days" {
 }
 
 test "the game goes on when nothing more can be saved" {
-  tab = open_game(Diary {})
+  tab = open_game(games.new_game())
   tab.set_storage_full(true)
   click_gap(tab, 9, 10)
   click_gap(tab, 15, 16)
@@ -93,7 +93,7 @@ test "the game goes on when nothing more can be saved" {
 }
 
 test "a held arrow key goes on through the places" {
-  tab = open_game(Diary {})
+  tab = open_game(games.new_game())
   tab.key_down("right")
   for _ in 0..4 { tab.key_repeat("right") }
   tab.key_up("right")
@@ -105,7 +105,7 @@ test "a new player gets the first child across in six years" {
   set_time_limit(120s)
   tab = test_tabs.open_tab("/")
   tab.set_frame_rate(4)
-  for jobs in visits.deck_years(6).years {
+  for jobs in games.deck_years(6).years {
     expect tab.texts(css(".bearing")) == ["The banks aren't joined"]
     for planned in jobs {
       tab.click(tools.label_of(planned.task))
@@ -121,7 +121,7 @@ test "a new player gets the first child across in six years" {
 }
 
 test "a save that can't be read starts a new game" {
-  tab = open_game(Diary {})
+  tab = open_game(games.new_game())
   tab.store(:local, "diary", `{"seed":4,"years":[[{"task":"lead","gap":51}]]}`)
   tab.reload()
   expect tab.texts(css(".date")) == ["Year 1 Dry season"]
@@ -129,7 +129,7 @@ test "a save that can't be read starts a new game" {
 
 test "nothing that's pressed at random breaks the page" {
   set_time_limit(120s)
-  tab = open_game(player.play(4, 9))
+  tab = open_game(player.first_years(9))
   tab.run_random_steps(40)
   expect tab.count(gorge()) == 1
 }

@@ -6,17 +6,20 @@ import ./picture/geometry
 import ./picture/layout { gap_middle, spot_point }
 import ./rules/diary { Diary }
 import ./rules/forecast { Forecast }
-import ./rules/helpers { between }
+import ./rules/games
 import ./rules/lattice
+import ./rules/places { between, d, h, jobs_of }
 import ./rules/player
-import ./rules/storms { d, h, jobs_of }
-import ./visits { click_gap, days_left, mark_shown, open_game, point_to, saved_jobs, shows_wood }
+import ./visits {
+  click_at, click_gap, color_at, days_left, gorge, mark_shown, open_game, pixel_of, point_to,
+  saved_jobs, shows_wood,
+}
 
 with test_tabs
 
 test "a root that's cut is gone, and its place can be led again that year" {
   set_time_limit(120s)
-  tab = open_game(Diary {})
+  tab = open_game(games.new_game())
   click_gap(tab, 9, 10)
   tab.press("6")
   wait(300ms)
@@ -65,14 +68,14 @@ test "a cut needs a day, and Enter cuts where a drag doesn't" {
 }
 
 test "a tap cuts, and a finger's drag doesn't" {
-  tab = open_game(visits.deck_years(1))
+  tab = open_game(games.deck_years(1))
   tab.click("Cut")
-  (middle, tip) = (visits.pixel_of(tab, gap_middle(d(1))), visits.pixel_of(tab, spot_point(10)))
-  tab.finger_down(visits.gorge(), middle.x, middle.y)
-  tab.finger_move(visits.gorge(), tip.x, tip.y)
+  (middle, tip) = (pixel_of(tab, gap_middle(d(1))), pixel_of(tab, spot_point(10)))
+  tab.finger_down(gorge(), middle.x, middle.y)
+  tab.finger_move(gorge(), tip.x, tip.y)
   tab.finger_up()
   expect saved_jobs(tab).is_empty()
-  tab.finger_down(visits.gorge(), middle.x, middle.y)
+  tab.finger_down(gorge(), middle.x, middle.y)
   tab.finger_up()
   expect saved_jobs(tab) == jobs_of(:cut, [d(1)])
 }
@@ -81,14 +84,14 @@ test "a tap cuts, and a finger's drag doesn't" {
 fn ringed(tab: BrowserTab) -> List<Int> {
   wait(300ms)
   [1, 2, 3, 4, 5, 6, 7].filter(place => {
-    color = visits.color_at(tab, gap_middle(d(place)) + geometry.at(0.0, -13.0))
+    color = color_at(tab, gap_middle(d(place)) + geometry.at(0.0, -13.0))
     color.r > 240 and color.g > 200
   })
 }
 
 test "a root that others live by has no marker, and says why, until they've been cut" {
   set_time_limit(120s)
-  tab = open_game(visits.deck_years(2))
+  tab = open_game(games.deck_years(2))
   tab.set_reduced_motion(true)
   tab.click("Cut")
   expect ringed(tab) == [2, 6]
@@ -111,7 +114,7 @@ test "a click near the end of a root that can't be cut leaves the brace beside i
 
   tab.resize(1280, 800)
   tab.press("6")
-  visits.click_at(tab, geometry.at(351.0, 397.0))
+  click_at(tab, geometry.at(351.0, 397.0))
   expect tab.has_text(css(".game"), "Other roots live by that one")
   expect days_left(tab) == "6 days left"
   click_gap(tab, 1, 10)
@@ -120,11 +123,11 @@ test "a click near the end of a root that can't be cut leaves the brace beside i
 
 test "a double click cuts one root" {
   set_time_limit(120s)
-  tab = open_game(Diary { years: storms.finished_game().years[..20] })
+  tab = open_game(Diary { years: games.finished_game().years[..20] })
   tab.resize(1280, 800)
   tab.press("6")
-  tab.point_at(visits.gorge(), 602.0, 415.0)
-  tab.double_click(visits.gorge())
+  tab.point_at(gorge(), 602.0, 415.0)
+  tab.double_click(gorge())
   expect saved_jobs(tab) == jobs_of(:cut, [d(4)]) and days_left(tab) == "8 days left"
   expect tab.texts(css(".refusal")) == ["There's no root there yet."]
 }
@@ -132,7 +135,7 @@ test "a double click cuts one root" {
 // Each game has places that are empty, that can be cut and that can't, side by side.
 test "a click anywhere along a place cuts that root or none, as its note showed beforehand" {
   set_time_limit(120s)
-  (seed, diary) = each((1, storms.year_seven()), (2, player.play(4, 12)))
+  (seed, diary) = each((1, games.year_seven()), (2, player.first_years(12)))
   (tab, game) = (open_game(diary), diary.game())
   var dice = random.new(seed)
   for _ in 0..30 {
@@ -156,7 +159,7 @@ test "a click anywhere along a place cuts that root or none, as its note showed 
 }
 
 test "taking up Cut keeps a place that the keys chose, wherever the pointer rests" {
-  tab = open_game(visits.deck_years(1))
+  tab = open_game(games.deck_years(1))
   point_to(tab, gap_middle(d(7)))
   for key in ["4", "right", "6", "enter"] { tab.press(key) }
   expect saved_jobs(tab) == jobs_of(:cut, [d(1)])
@@ -169,7 +172,7 @@ fn note_at(tab: BrowserTab, gap: lattice.Gap) -> Text {
 
 test "the keeper stops asking to twist a root that's cut, and Undo brings it back" {
   set_time_limit(120s)
-  (tab, brace) = (open_game(storms.loose_brace()), between(9, 1))
+  (tab, brace) = (open_game(games.loose_brace()), between(9, 1))
   before = note_at(tab, brace)
   expect before.contains("Its tip is loose") and before.contains("It has 18 kg of wood")
   expect tab.has_text(css(".advice"), "Twist them together")
@@ -185,7 +188,7 @@ test "the keeper stops asking to twist a root that's cut, and Undo brings it bac
 test "nothing asks for a twist, or promises a fusion, where the wood has been cut away" {
   set_time_limit(120s)
   brace = between(9, 1)
-  tab = open_game(storms.loose_brace(jobs: jobs_of(:twist, List.filled(each(0, 1), brace))))
+  tab = open_game(games.loose_brace(jobs: jobs_of(:twist, List.filled(each(0, 1), brace))))
   tab.click("Cut")
   click_gap(tab, 0, 1)
   expect note_at(tab, brace).contains("18 kg The wood that its tip met has been cut away. It has")
@@ -196,7 +199,7 @@ test "nothing asks for a twist, or promises a fusion, where the wood has been cu
 test "a cut takes the root's stone, and opens its triangle" {
   set_time_limit(120s)
   brace = between(9, 1)
-  var diary = storms.loose_brace(jobs: jobs_of(:twist, [brace]) + jobs_of(:bamboo, [brace]))
+  var diary = games.loose_brace(jobs: jobs_of(:twist, [brace]) + jobs_of(:bamboo, [brace]))
   for _ in 0..2 { diary.end_year() }
   tab = open_game(diary)
   expect note_at(tab, h(1)).starts_with("Handrail, bears 40 kg")
@@ -212,7 +215,7 @@ test "a cut takes the root's stone, and opens its triangle" {
 }
 
 test "the almanac and the marks drop an amber root that's cut" {
-  tab = open_game(storms.year_six())
+  tab = open_game(games.year_six())
   expect tab.texts(css(".forecast")) == ["This monsoon steady", "The next heavy 8 at risk"]
   tab.click("Cut")
   click_gap(tab, 4, 5)
@@ -224,7 +227,7 @@ test "the almanac and the marks drop an amber root that's cut" {
 
 test "cutting the deck parts the banks, until that's undone after a reload" {
   set_time_limit(120s)
-  tab = open_game(storms.year_seven())
+  tab = open_game(games.year_seven())
   panels = css(".at-risk, .bearing, .days")
   expect tab.texts(panels) == ["9 at risk", "The bridge bears 26 kg", "7 days left"]
   tab.click("Cut")
@@ -238,7 +241,7 @@ test "cutting the deck parts the banks, until that's undone after a reload" {
 test "the year's report doesn't count a cut" {
   // Left alone, this brace fuses in year 4, and nothing else happens.
   brace = between(9, 1)
-  var diary = storms.loose_brace(jobs: jobs_of(:twist, [brace]) + jobs_of(:bamboo, [brace]))
+  var diary = games.loose_brace(jobs: jobs_of(:twist, [brace]) + jobs_of(:bamboo, [brace]))
   diary.end_year()
   (cuts, reports) = each((0, 1), (1, 0))
   tab = open_game(Diary { ..diary, jobs: jobs_of(:cut, List.filled(cuts, brace)) })

@@ -4,8 +4,9 @@ import ./picture/brush { Pen }
 import ./picture/geometry { Point, at }
 import ./picture/lettering { Lettering }
 import ./rules/diary { Diary }
+import ./rules/games
 import ./rules/player
-import ./visits { click_gap, color_at, deck_years, job, label_point, open_game }
+import ./visits { click_gap, color_at, job, label_point, open_game }
 
 data UnseenLettering {}
 
@@ -36,7 +37,7 @@ fn deck_tags(tab: BrowserTab, loads: [Int; 7]) -> List<(Text, Point)> {
 test "each tag says what its own root could carry, less its rot and its stone"
     with test_tabs, Lettering = UnseenLettering {} {
   set_time_limit(120s)
-  tab = open_game(deck_years(6))
+  tab = open_game(games.deck_years(6))
   expect figures() == deck_tags(tab, [50, 42, 34, 26, 34, 30, 50])
   tab.click("Stone")
   click_gap(tab, 10, 11)
@@ -48,7 +49,7 @@ test "each tag says what its own root could carry, less its rot and its stone"
 test "on a braced bridge, the lowest tag is what the bridge bears"
     with test_tabs, Lettering = UnseenLettering {} {
   set_time_limit(120s)
-  tab = open_game(player.play(4, 60))
+  tab = open_game(player.whole_game())
   loads = figures().filter_map(((text, _)) => text.strip_suffix(" kg")?.to_int())
   expect loads.size >= 7 and loads.all(load => load >= 600)
   expect tab.texts(css(".bearing")) == ["The bridge bears {loads.min() else 0} kg"]
@@ -85,15 +86,15 @@ fn dial_ink(tab: BrowserTab) -> List<Bool> {
 // depend on the machine's fonts.
 test "a figure's ink reaches the canvas, and is different for another figure" with test_tabs {
   set_time_limit(120s)
-  six = dial_ink(open_game(Diary { ..deck_years(4), jobs: [job(:twist, 12, 13)] }))
-  two = dial_ink(open_game(deck_years(5)))
+  six = dial_ink(open_game(Diary { ..games.deck_years(4), jobs: [job(:twist, 12, 13)] }))
+  two = dial_ink(open_game(games.deck_years(5)))
   expect six != two
   for patch in [six, two] { expect patch.has(true) and patch.has(false) }
 }
 
 test "a tag's figure stands out from its paper, whether that's amber or green" with test_tabs {
   set_time_limit(120s)
-  for (diary, is_amber) in [(deck_years(6), true), (player.play(4, 9), false)] {
+  for (diary, is_amber) in [(games.deck_years(6), true), (player.first_years(9), false)] {
     tab = open_game(diary)
     center = label_point(tab, 9, 10)
     expect (color_at(tab, center + at(-21.0, 0.0)).r > 200) == is_amber

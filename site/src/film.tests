@@ -1,11 +1,13 @@
 import ./rules/diary { after_years }
+import ./rules/games
+import ./rules/places { d }
 import ./rules/player
-import ./rules/storms { d }
-import ./visits { deck_years, job }
+import ./visits { job }
 
 test "a child who has crossed before stays off a bridge that's no longer strong enough" {
-  expect regulars(deck_years(6).game()).map(regular => regular.party) == [crossing.Party.child]
-  weighed_down = Diary { ..deck_years(6), jobs: [job(:stone, 12, 13)] }.game()
+  expect regulars(games.deck_years(6).game()).map(regular => regular.party)
+    == [crossing.Party.child]
+  weighed_down = Diary { ..games.deck_years(6), jobs: [job(:stone, 12, 13)] }.game()
   expect everyday_scene(weighed_down, regulars(weighed_down), 11.0).procession is none
 }
 
@@ -15,7 +17,7 @@ test "the time-lapse of a very long game is no longer than any other" {
 }
 
 test "each shot of a time-lapse ends with the bridge that the saved game had after that year" {
-  diary = player.play(4, 12)
+  diary = player.first_years(12)
   expect time_lapse(diary).map(shot => shot.after)
     == List.filled_by(12, year => after_years(4, diary.years[..year + 1]).bridge)
 }

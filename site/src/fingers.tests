@@ -3,8 +3,9 @@ import random
 import test_tabs { BrowserTab, css }
 import ./picture/geometry { Point, at }
 import ./picture/layout { gap_middle }
+import ./rules/games
 import ./rules/lattice { gap_count }
-import ./rules/storms { d, jobs_of }
+import ./rules/places { d, jobs_of }
 import ./rules/work { Task }
 import ./tools
 import ./visits { days_left, open_game, pixel_of, saved_jobs, screen, tap_at }
@@ -13,7 +14,7 @@ with test_tabs
 
 test "a pinch does no job when one finger lifts first, and a tap works straight afterward" {
   (tool, y) = each(("Lead", 355.0), ("Bamboo", 340.0))
-  tab = open_game(storms.year_seven())
+  tab = open_game(games.year_seven())
   tab.resize(390, 800)
   tab.tap(tool)
   tab.finger_down(screen(), 150.0, y, finger: 1)
@@ -40,7 +41,7 @@ test "from a second finger's landing to the last one's lifting, nothing tries a 
   set_time_limit(120s)
   task = each(Task.all)
   var dice = random.new(Int(task))
-  tab = open_game(storms.year_seven())
+  tab = open_game(games.year_seven())
   tab.resize(390, 800)
   tab.press(tools.key_of(task))
   for _ in 0..5 {
@@ -75,7 +76,7 @@ fn drag_to(tab: BrowserTab, place: Int) {
 
 test "what a drag did before a pinch stays done, and the next drag works however the pinch ended" {
   is_interrupted = each(false, true)
-  tab = open_game(storms.year_seven())
+  tab = open_game(games.year_seven())
   tab.resize(390, 800)
   tab.tap("Bamboo")
   for first in [1, 5] {

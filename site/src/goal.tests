@@ -1,8 +1,9 @@
 import test_tabs { BrowserTab, css, wait }
 import ./picture/geometry { at }
 import ./rules/forecast { Forecast }
-import ./rules/storms { d }
-import ./visits { click_gap, color_at, deck_years, open_game }
+import ./rules/games
+import ./rules/places { d }
+import ./visits { click_gap, color_at, open_game }
 
 with test_tabs
 
@@ -18,7 +19,7 @@ fn shows_child(tab: BrowserTab) -> Bool {
 }
 
 test "the child waits until the middle has fused, and then crosses" {
-  tab = open_game(deck_years(5))
+  tab = open_game(games.deck_years(5))
   expect goal(tab) == ["Waiting to cross", "A child 25 kg", "The banks aren't joined"]
   tab.click("Let the year pass")
   expect test_tabs.becomes_true(6s, () => tab.is_visible("Crossing now"))
@@ -36,7 +37,7 @@ test "the child waits until the middle has fused, and then crosses" {
 }
 
 test "a stone's weight comes off what the bridge bears" {
-  tab = open_game(deck_years(6))
+  tab = open_game(games.deck_years(6))
   tab.click("Stone")
   click_gap(tab, 12, 13)
   expect tab.texts(css(".bearing")) == ["The bridge bears 16 kg"]
@@ -44,7 +45,7 @@ test "a stone's weight comes off what the bridge bears" {
 }
 
 test "the goal warns of a break only while the banks are joined, and won't stay so" {
-  tab = open_game(storms.year_six())
+  tab = open_game(games.year_six())
   tab.press("n")
   expect not tab.is_visible(break_warning)
   tab.reload()
@@ -55,7 +56,7 @@ test "the goal warns of a break only while the banks are joined, and won't stay 
 }
 
 test "a time-lapse doesn't warn of a break in a year that had none" {
-  var diary = storms.year_seven(propped: [d(6), d(3), d(5), d(4)])
+  var diary = games.year_seven(propped: [d(6), d(3), d(5), d(4)])
   while not Forecast.of(diary.game()).breaks_the_way() { diary.end_year() }
   tab = open_game(diary)
   expect tab.is_visible(break_warning)

@@ -1,12 +1,13 @@
 import json
 import test_tabs { css, role, wait }
 import ./rules/diary { Diary }
-import ./visits { deck_years, job, open_game }
+import ./rules/games
+import ./visits { job, open_game, saved_jobs }
 
 with test_tabs
 
 test "the game's keys do nothing while the help is open" {
-  tab = open_game(deck_years(2))
+  tab = open_game(games.deck_years(2))
   tab.press("?")
   expect tab.is_visible("How to grow a bridge")
   tab.press("n")
@@ -15,7 +16,7 @@ test "the game's keys do nothing while the help is open" {
 }
 
 test "the help explains the marks and Prop up, and P does nothing behind it" {
-  tab = open_game(deck_years(6))
+  tab = open_game(games.deck_years(6))
   tab.press("?")
   for words in [
     "red triangle", "amber diamond", "The almanac counts", "Prop up, or P", "lit in blue",
@@ -25,18 +26,18 @@ test "the help explains the marks and Prop up, and P does nothing behind it" {
   }
 
   tab.press("p")
-  expect visits.saved_jobs(tab).is_empty()
+  expect saved_jobs(tab).is_empty()
 }
 
 test "the help has a line for Cut" {
-  tab = open_game(Diary {})
+  tab = open_game(games.new_game())
   tab.press("?")
   expect tab.texts(css(".help li")).last()
     == "Cut away a root that you don't want, unless others live by it. A drag cuts nothing."
 }
 
 test "starting again asks first, and empties the album" {
-  tab = open_game(deck_years(6))
+  tab = open_game(games.deck_years(6))
   tab.click("Help")
   tab.click("Start in a new gorge")
   tab.click("Stay")
@@ -49,7 +50,7 @@ test "starting again asks first, and empties the album" {
 }
 
 test "starting again in the middle of a year doesn't bring the old bridge's photo" {
-  tab = open_game(deck_years(5))
+  tab = open_game(games.deck_years(5))
   tab.click("Let the year pass")
   for button in ["Help", "Start in a new gorge", "Start again"] { tab.click(button) }
   wait(12s)
@@ -58,7 +59,7 @@ test "starting again in the middle of a year doesn't bring the old bridge's phot
 
 test "starting again in another tab doesn't bring the old bridge's photo to this one" {
   set_time_limit(120s)
-  tab = open_game(deck_years(5))
+  tab = open_game(games.deck_years(5))
   other = test_tabs.open_tab("/")
   other.set_frame_rate(4)
   tab.click("Let the year pass")
@@ -72,7 +73,7 @@ type Sight = year_film | time_lapse | new_photo
 test "whatever's on show goes when another tab leaves the gorge, and stays if it only does a job" {
   set_time_limit(120s)
   sight = each(Sight.all)
-  tab = open_game(deck_years(if sight == :time_lapse { 6 } else { 5 }))
+  tab = open_game(games.deck_years(if sight == :time_lapse { 6 } else { 5 }))
   match sight {
     :year_film => tab.click("Let the year pass")
     :time_lapse => for button in ["Album", "Watch it grow"] { tab.click(button) }
@@ -80,7 +81,7 @@ test "whatever's on show goes when another tab leaves the gorge, and stays if it
   }
 
   wait(500ms)
-  tab.store(:local, "diary", json.encode(Diary { ..deck_years(6), jobs: [job(:lead, 0, 1)] }))
+  tab.store(:local, "diary", json.encode(Diary { ..games.deck_years(6), jobs: [job(:lead, 0, 1)] }))
   expect tab.is_visible(if sight == :new_photo { "The first child" } else { "Skip ahead" })
   tab.store(:local, "diary", json.encode(Diary { seed: 5 }))
   expect tab.count(role(:dialog)) == 0 and tab.texts(css(".date")) == ["Year 1 Dry season"]

@@ -4,25 +4,25 @@ import test_tabs { BrowserTab, TestColor, wait }
 import ./picture/geometry { Point, at }
 import ./picture/layout { gap_middle }
 import ./rules/diary { Diary }
-import ./rules/helpers { between }
+import ./rules/games
 import ./rules/lattice { Gap, gaps_where }
-import ./rules/storms { d, h }
+import ./rules/places { between, d, h, jobs_of }
 import ./rules/work { Job }
-import ./visits { color_at, gorge, mark_shown, open_game, pixel_of }
+import ./visits { color_at, gorge, is_amber, is_red, label_point, mark_shown, open_game, pixel_of }
 
 with test_tabs
 
 test "amber diamonds turn to red triangles when the year passes" {
   set_time_limit(120s)
-  tab = open_game(storms.year_six())
+  tab = open_game(games.year_six())
   (foot, corner) = (gap_middle(d(3)) + at(0.0, 8.5), gap_middle(d(3)) + at(8.0, 6.0))
   expect [d(2), d(3), d(6), h(8)].map(gap => mark_shown(tab, gap)) == [none, :amber, none, :amber]
-  expect visits.is_amber(color_at(tab, foot)) and not visits.is_amber(color_at(tab, corner))
+  expect is_amber(color_at(tab, foot)) and not is_amber(color_at(tab, corner))
   tab.press("n")
   tab.reload()
   wait(300ms)
   expect [d(2), d(3), d(6), h(8)].map(gap => mark_shown(tab, gap)) == [none, :red, :red, :red]
-  expect visits.is_red(color_at(tab, corner)) and not visits.is_red(color_at(tab, foot))
+  expect is_red(color_at(tab, corner)) and not is_red(color_at(tab, foot))
 }
 
 // Whether 12 pixels of the color could lie side by side here, judging by the two at their ends.
@@ -33,14 +33,14 @@ fn is_12_px_wide(tab: BrowserTab, middle: Point, is_it: fn(TestColor) -> Bool) -
 test "each red mark and each of Lead's markers shows 12 px wide, clear of the tags" {
   set_time_limit(120s)
   (width, base_of_mark) = each((390, 3.5), (1280, 5.0))
-  tab = open_game(storms.year_seven())
+  tab = open_game(games.year_seven())
   tab.resize(width, 800)
   wait(600ms)
   for gap in [d(3), d(4), d(5), d(6), h(3), h(4), h(5), h(7), h(8)] {
-    expect is_12_px_wide(tab, pixel_of(tab, gap_middle(gap)) + at(0.0, base_of_mark), visits.is_red)
+    expect is_12_px_wide(tab, pixel_of(tab, gap_middle(gap)) + at(0.0, base_of_mark), is_red)
   }
 
-  game = storms.year_seven().game()
+  game = games.year_seven().game()
   sprouts = gaps_where(gap => game.refusal_of(Job { task: :lead, gap }) is none)
   expect sprouts.size == 31
   for gap in sprouts {
@@ -53,15 +53,15 @@ test "a twist's dial shows whole beside its mark and its ring" {
   (width, rim) = each((390, 4.5), (1280, 8.5))
   brace = between(16, 7)
   tab = open_game(Diary {
-    years: [storms.jobs_of(:lead, [h(8)]), storms.jobs_of(:lead, [brace]), [], []],
-    jobs: storms.jobs_of(:twist, [brace]),
+    years: [jobs_of(:lead, [h(8)]), jobs_of(:lead, [brace]), [], []],
+    jobs: jobs_of(:twist, [brace]),
   })
 
   expect mark_shown(tab, brace) == some(:red)
   tab.click("Bamboo")
   tab.resize(width, 800)
   wait(600ms)
-  center = pixel_of(tab, visits.label_point(tab, 16, 7))
+  center = pixel_of(tab, label_point(tab, 16, 7))
   for pixel in geometry.sample(8, turn => center + geometry.polar(turn * math.tau, rim)) {
     color = tab.color_at(gorge(), pixel.x, pixel.y)
     expect (color.r, color.g, color.b) == (27, 51, 40)

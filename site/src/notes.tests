@@ -2,11 +2,12 @@ import test_tabs { BrowserTab, css, wait }
 import ./picture/geometry { at }
 import ./picture/layout { gap_middle }
 import ./rules/diary { Diary }
-import ./rules/helpers { between, deck, grown, network_of }
+import ./rules/games
+import ./rules/helpers { deck, grown, network_of }
 import ./rules/lattice { Spot }
-import ./rules/storms { d }
+import ./rules/places { between, d, jobs_of }
 import ./rules/weather { Weather }
-import ./visits { click_gap, color_at, deck_years, label_point, open_game, point_to }
+import ./visits { click_gap, color_at, job, label_point, open_game, point_to }
 
 test "a root's note accounts for its rot and its triangles" {
   (gap, root) = grown(9, 10, wood: 100)
@@ -31,22 +32,22 @@ fn note_in(diary: Diary, gap: Gap) -> Note {
 }
 
 test "a note's pulls include the flood, and its holds the growth and decay that come first" {
-  expect note_in(storms.late_start(10, [d(1)]), d(1)).figures == [
+  expect note_in(games.late_start(10, [d(1)]), d(1)).figures == [
     "This monsoon pulls 22 kg, and it will hold 59.",
     "The next pulls 56 kg, and it will hold 47.",
   ]
   keel = between(17, 18)
-  expect note_in(storms.late_start(10, [keel]), keel).figures == [
+  expect note_in(games.late_start(10, [keel]), keel).figures == [
     "This monsoon pulls 27 kg, and it will hold 59.",
     "The next pulls 80 kg, and it will hold 47.",
   ]
-  expect note_in(storms.late_start(11, [keel]), keel).figures
+  expect note_in(games.late_start(11, [keel]), keel).figures
     == ["This monsoon pulls 80 kg, and it will hold 59."]
 }
 
 test "a note names next year's danger, and counts the rot that will spread by then" {
   brace = between(9, 1)
-  expect note_in(storms.loose_brace(jobs: storms.jobs_of(:twist, [brace])), brace).warning
+  expect note_in(games.loose_brace(jobs: jobs_of(:twist, [brace])), brace).warning
     == "Its twist will work loose next year."
   (gap, root) = grown(9, 10, wood: 100)
   bridge = network_of([(gap, Root { ..root, rot: 2 }), grown(10, 11, wood: 100)])
@@ -71,7 +72,7 @@ test "a quiet year has no report" {
 }
 
 test "a report tells of new rot in a root whose twist came loose that same autumn" {
-  expect report_of(visits.rotting_handrail().game().year_ahead(), 7)
+  expect report_of(games.rotting_handrail().game().year_ahead(), 7)
     == "Year 7: 1 root rotted through, 1 twist worked loose, 1 root began to rot."
 }
 
@@ -87,7 +88,7 @@ fn shows_warning(tab: BrowserTab, a: Spot, b: Spot) -> Bool {
 }
 
 test "pointing at a root says how it's doing" with test_tabs {
-  tab = open_game(deck_years(5))
+  tab = open_game(games.deck_years(5))
   expect note_at(tab, 12, 13) == [
     "Deck root, bears 18 kg",
     "It fuses in 2 seasons. It has 18 kg of wood. It's thickening slowly. Its bamboo lasts 4 more seasons.",
@@ -100,7 +101,7 @@ test "pointing at a root says how it's doing" with test_tabs {
 
 test "a note gives both monsoons' figures, with no hint of the spores that will land on D6"
     with test_tabs {
-  tab = open_game(storms.year_six())
+  tab = open_game(games.year_six())
   expect note_at(tab, 11, 12)[2..] == [
     "This monsoon pulls 22 kg, and it will hold 28. The next pulls 40 kg, and it will hold 37.",
     "Next year's monsoon will snap it.",
@@ -119,7 +120,7 @@ test "a note gives both monsoons' figures, with no hint of the spores that will 
 // rotting.
 test "a warning marks each root that the monsoon will snap, and bamboo lifts it" with test_tabs {
   set_time_limit(120s)
-  tab = open_game(deck_years(6))
+  tab = open_game(games.deck_years(6))
   expect List.filled_by(7, i => shows_warning(tab, 9 + i, 10 + i))
     == [false, false, true, true, true, true, false]
   expect note_at(tab, 12, 13).last() == "This monsoon will snap it."
@@ -138,10 +139,8 @@ test "a warning marks each root that the monsoon will snap, and bamboo lifts it"
 
 test "the tags tell the roots that could carry the next party from those that couldn't"
     with test_tabs {
-  var diary = deck_years(6)
-  diary.years.push(
-    [11, 12, 13].map(west => visits.job(:bamboo, west, west + 1)) + [visits.job(:clear, 14, 15)]
-  )
+  var diary = games.deck_years(6)
+  diary.years.push([11, 12, 13].map(west => job(:bamboo, west, west + 1)) + [job(:clear, 14, 15)])
   diary.years.push([])
   tab = open_game(diary)
   is_amber =
@@ -158,7 +157,7 @@ test "the tags tell the roots that could carry the next party from those that co
 }
 
 test "the keyboard can read a root's note once the year's days are spent" with test_tabs {
-  jobs = [visits.job(:lead, 9, 10), visits.job(:lead, 0, 1), visits.job(:lead, 17, 18)]
+  jobs = [job(:lead, 9, 10), job(:lead, 0, 1), job(:lead, 17, 18)]
   tab = open_game(Diary { jobs })
   tab.press("shift+right")
   expect tab.texts(css(".note strong")) == ["Handrail, bears 2 kg"]
@@ -168,8 +167,8 @@ test "the keyboard finds every note that the pointer does, whatever there's left
     with test_tabs {
   set_time_limit(120s)
   (key, spent_days) = each(("shift+right", 0), ("shift+left", 7))
-  props = List.filled_by(spent_days, i => visits.job(:bamboo, 9 + i, 10 + i))
-  tab = open_game(Diary { ..deck_years(6), jobs: props })
+  props = List.filled_by(spent_days, i => job(:bamboo, 9 + i, 10 + i))
+  tab = open_game(Diary { ..games.deck_years(6), jobs: props })
   var pointed_at = List<List<Text>>(), stepped_to = List<List<Text>>()
   for _ in 0..lattice.gap_count {
     tab.press(key)

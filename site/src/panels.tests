@@ -8,13 +8,13 @@ import ./picture/layout { gap_middle }
 import ./rules/diary { Diary }
 import ./rules/forecast { Forecast }
 import ./rules/game { Game }
-import ./rules/helpers { between }
+import ./rules/games
 import ./rules/lattice { Gap, gaps_where }
+import ./rules/places { between, d, h, jobs_of }
 import ./rules/player
-import ./rules/storms { d, h, jobs_of }
 import ./rules/work { Task }
 import ./tools
-import ./visits { click_at, days_left, open_game, pixel_of, saved_jobs, screen, tap_at }
+import ./visits { click_at, days_left, open_game, pixel_of, point_to, saved_jobs, screen, tap_at }
 
 with test_tabs
 
@@ -25,7 +25,7 @@ fn covers(box: BoundingBox, pixel: Point) -> Bool {
 }
 
 test "a tap on a root's note cuts nothing" {
-  tab = open_game(storms.year_seven())
+  tab = open_game(games.year_seven())
   tab.resize(375, 553)
   tab.tap("Bamboo")
   tap_at(tab, pixel_of(tab, gap_middle(d(6))))
@@ -37,7 +37,7 @@ test "a tap on a root's note cuts nothing" {
 }
 
 test "a tap on the almanac cuts nothing" {
-  tab = open_game(storms.finished_game())
+  tab = open_game(games.finished_game())
   tab.resize(667, 375)
   tab.tap("Cut")
   tap_at(tab, at(60.0, 90.0))
@@ -73,7 +73,7 @@ test "no click or tap on any part of a panel tries a job, with any tool and at a
   var dice = random.new(Int(task))
   (width, height) = (320 + dice.below(500), 280 + dice.below(300))
   (across, down) = (dice.below(101), dice.below(101))
-  tab = open_game(storms.finished_game())
+  tab = open_game(games.finished_game())
   tab.resize(width, height)
   tab.press(tools.key_of(task))
   for panel in [".almanac", ".goal", ".note", ".advice"] {
@@ -92,7 +92,7 @@ test "no click or tap on any part of a panel tries a job, with any tool and at a
 }
 
 test "a drag that goes under a panel does no job there" {
-  tab = open_game(storms.finished_game())
+  tab = open_game(games.finished_game())
   tab.resize(568, 280)
   tab.press("4")
   almanac = tab.bounding_box(css(".almanac"))
@@ -105,9 +105,9 @@ test "a drag that goes under a panel does no job there" {
 }
 
 test "a note stays while the mouse is on it, so that a click can't land behind it" {
-  tab = open_game(storms.year_seven())
+  tab = open_game(games.year_seven())
   tab.resize(667, 375)
-  visits.point_to(tab, gap_middle(d(4)))
+  point_to(tab, gap_middle(d(4)))
   click_at(tab, point_in(tab.bounding_box(css(".note")), 50, 0))
   expect tab.count(css(".note")) == 1 and not has_tried_a_job(tab)
   tab.hover("Undo")
@@ -144,7 +144,7 @@ const common_sizes: List<(Int, Int)> = [
 
 test "whichever place is chosen, its note is whole, and no panel covers a place" {
   set_time_limit(120s)
-  diary = each(storms.year_seven(), storms.finished_game())
+  diary = each(games.year_seven(), games.finished_game())
   (width, height) = each(common_sizes)
   (tab, game) = (open_game(diary, has_touch_screen: width < 800), diary.game())
   tab.resize(width, height)
@@ -158,14 +158,14 @@ test "whichever place is chosen, its note is whole, and no panel covers a place"
 fn longest_note() -> (Diary, Gap) {
   brace = between(9, 18)
   (
-    Diary { ..player.play(4, 24), jobs: jobs_of(:bamboo, [brace]) + jobs_of(:stone, [brace]) },
+    Diary { ..player.first_years(24), jobs: jobs_of(:bamboo, [brace]) + jobs_of(:stone, [brace]) },
     brace,
   )
 }
 
 // The party with the longest name is waiting, and the goal has its warning.
 fn tallest_goal() -> (Diary, Gap) {
-  var diary = player.play(5, 11, builds_braces: false)
+  var diary = player.first_years(11, seed: 5, builds_braces: false)
   for _ in 0..2 { diary.end_year() }
   (diary, d(4))
 }
@@ -208,7 +208,7 @@ test "the wordiest panels are whole and clear of the places, in any window that'
 test "the year's report and the news of a new keeper cover no place" {
   set_time_limit(120s)
   (width, height) = each(common_sizes)
-  var diary = player.play(4, 24)
+  var diary = player.first_years(24)
   diary.jobs = diary.years.pop() else []
   tab = open_game(diary, has_touch_screen: width < 800)
   tab.resize(width, height)
@@ -221,7 +221,7 @@ test "the year's report and the news of a new keeper cover no place" {
 }
 
 test "a note that comes and goes under a resting mouse leaves the keys' choice alone" {
-  tab = open_game(storms.year_seven())
+  tab = open_game(games.year_seven())
   tab.press("shift+right")
   corner = point_in(tab.bounding_box(css(".note")), 10, 10)
   tab.point_at(screen(), corner.x, corner.y)

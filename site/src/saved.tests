@@ -1,6 +1,7 @@
 import json
 import test_tabs { BrowserTab, css, wait }
-import ./visits { click_gap, deck_years, job, open_game }
+import ./rules/games
+import ./visits { click_gap, job, open_game, saved_jobs }
 
 with test_tabs
 
@@ -10,18 +11,18 @@ fn save_unheard(tab: BrowserTab, diary: Diary) {
 }
 
 test "a tab that still shows year 3 doesn't let year 7's monsoon take the bridge" {
-  tab = open_game(deck_years(2))
-  save_unheard(tab, deck_years(6))
+  tab = open_game(games.deck_years(2))
+  save_unheard(tab, games.deck_years(6))
   tab.click("Let the year pass")
   wait(500ms)
   expect tab.texts(css(".date, .bearing")) == ["Year 7 Dry season", "The bridge bears 26 kg"]
 }
 
 test "a double click in a tab that's behind doesn't pass the year that it has just caught up with" {
-  tab = open_game(deck_years(2))
-  save_unheard(tab, deck_years(6))
+  tab = open_game(games.deck_years(2))
+  save_unheard(tab, games.deck_years(6))
   tab.double_click(css(".move-on"))
-  expect tab.stored(:local, "diary") == json.encode(deck_years(6))
+  expect tab.stored(:local, "diary") == json.encode(games.deck_years(6))
 }
 
 // Every way that a player can change the saved game.
@@ -40,10 +41,10 @@ fn carry_out(tab: BrowserTab, deed: Deed) {
 
 test "a tab changes only the game that it shows, and otherwise catches up" {
   set_time_limit(120s)
-  shown = Diary { ..deck_years(2), jobs: [job(:lead, 0, 1)] }
+  shown = Diary { ..games.deck_years(2), jobs: [job(:lead, 0, 1)] }
   (newer, date, days) = each(
     (Diary { ..shown, jobs: shown.jobs + [job(:lead, 7, 8)] }, "Year 3", "2 days left"),
-    (Diary { ..deck_years(3), jobs: shown.jobs }, "Year 4", "4 days left"),
+    (Diary { ..games.deck_years(3), jobs: shown.jobs }, "Year 4", "4 days left"),
     (Diary { ..shown, seed: 5 }, "Year 3", "4 days left"),
   )
 
@@ -61,7 +62,7 @@ test "a tab changes only the game that it shows, and otherwise catches up" {
 const unreadable_words = "Your saved bridge couldn't be read. Any work here will take its place."
 
 test "a player whose save can't be read is told so" {
-  tab = open_game(deck_years(6))
+  tab = open_game(games.deck_years(6))
   tab.store(:local, "diary", `{"seed":4,"years":[[{"task":"lead","gap":51}]]}`)
   tab.reload()
   expect tab.texts(css(".refusal")) == [unreadable_words]
@@ -69,8 +70,8 @@ test "a player whose save can't be read is told so" {
 
 test "however a save is damaged, the page says so, and keeps its text even after new work" {
   set_time_limit(120s)
-  sound = json.encode(deck_years(6))
-  tab = open_game(deck_years(6))
+  sound = json.encode(games.deck_years(6))
+  tab = open_game(games.deck_years(6))
   for damaged in [
     sound.first_bytes(sound.size / 2),
     sound.replace("twist", "graft"),
@@ -84,7 +85,7 @@ test "however a save is damaged, the page says so, and keeps its text even after
     expect tab.texts(css(".refusal")) == [unreadable_words]
     expect tab.stored(:local, "diary") == damaged
     click_gap(tab, 9, 10)
-    expect visits.saved_jobs(tab) == [job(:lead, 9, 10)]
+    expect saved_jobs(tab) == [job(:lead, 9, 10)]
     expect tab.stored(:local, "diary.unread") == damaged
 
     // Otherwise the next would be kept under "diary.unread.2".
@@ -94,20 +95,20 @@ test "however a save is damaged, the page says so, and keeps its text even after
 
 test "a save that's damaged while the game is open is mended by the next job" {
   is_heard = each(true, false)
-  tab = open_game(deck_years(6))
+  tab = open_game(games.deck_years(6))
   tab.store(:local, "diary", "null", is_heard: is_heard)
   click_gap(tab, 0, 1)
   expect tab.stored(:local, "diary")
-    == json.encode(Diary { ..deck_years(6), jobs: [job(:lead, 0, 1)] })
+    == json.encode(Diary { ..games.deck_years(6), jobs: [job(:lead, 0, 1)] })
   expect tab.count(css(".refusal")) == 0
 }
 
 test "work that couldn't be saved is kept, and is saved once there's room" {
-  tab = open_game(deck_years(6))
+  tab = open_game(games.deck_years(6))
   tab.set_storage_full(true)
   click_gap(tab, 0, 1)
   click_gap(tab, 7, 8)
   tab.set_storage_full(false)
   click_gap(tab, 9, 1)
-  expect visits.saved_jobs(tab) == [job(:lead, 0, 1), job(:lead, 7, 8), job(:lead, 9, 1)]
+  expect saved_jobs(tab) == [job(:lead, 0, 1), job(:lead, 7, 8), job(:lead, 9, 1)]
 }

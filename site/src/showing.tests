@@ -1,13 +1,13 @@
 import test_tabs { css, wait }
 import ./picture/geometry { at }
-import ./rules/diary { Diary }
+import ./rules/games
 import ./rules/player
-import ./visits { click_gap, color_at, days_left, open_game, saved_jobs, shows_wood }
+import ./visits { click_gap, color_at, days_left, job, open_game, saved_jobs, shows_wood }
 
 with test_tabs
 
 test "a year plays its four seasons, and the root that was led grows across its gap" {
-  tab = open_game(Diary {})
+  tab = open_game(games.new_game())
   click_gap(tab, 9, 10)
   expect not shows_wood(tab, 9, 10, along: 0.8)
   clear_sky = color_at(tab, at(0.0, -300.0))
@@ -23,7 +23,7 @@ test "a year plays its four seasons, and the root that was led grows across its 
 }
 
 test "no work is done while the year passes, and a second press only skips ahead" {
-  tab = open_game(Diary {})
+  tab = open_game(games.new_game())
   tab.press("n")
   click_gap(tab, 9, 10)
   tab.click("Skip ahead")
@@ -32,7 +32,7 @@ test "no work is done while the year passes, and a second press only skips ahead
 }
 
 test "holding the key down passes one year" {
-  tab = open_game(Diary {})
+  tab = open_game(games.new_game())
   tab.key_down("n")
   for _ in 0..12 {
     wait(500ms)
@@ -43,19 +43,19 @@ test "holding the key down passes one year" {
 }
 
 test "a reload in the middle of a year comes back to its end" {
-  tab = open_game(Diary {})
+  tab = open_game(games.new_game())
   tab.click("Let the year pass")
   tab.reload()
   expect tab.texts(css(".date")) == ["Year 2 Dry season"]
 }
 
 test "the almanac foretells two monsoons" {
-  tab = open_game(player.play(4, 5))
+  tab = open_game(player.first_years(5))
   expect tab.texts(css(".forecast")) == ["This monsoon steady", "The next heavy 5 at risk"]
 }
 
 test "the time-lapse runs from the first year to this one, and changes nothing" {
-  tab = open_game(visits.deck_years(6))
+  tab = open_game(games.deck_years(6))
   click_gap(tab, 0, 1)
   tab.click("Album")
   tab.click("Watch it grow")
@@ -65,11 +65,11 @@ test "the time-lapse runs from the first year to this one, and changes nothing" 
   expect tab.texts(css(".date")) == ["Year 2 Looking back"] and not shows_wood(tab, 12, 13)
   wait(4s)
   expect tab.texts(css(".date")) == ["Year 7 Dry season"] and shows_wood(tab, 12, 13)
-  expect saved_jobs(tab) == [visits.job(:lead, 0, 1)]
+  expect saved_jobs(tab) == [job(:lead, 0, 1)]
 }
 
 test "a double click on Skip ahead doesn't pass the next year too" {
-  tab = open_game(Diary {})
+  tab = open_game(games.new_game())
   tab.click("Let the year pass")
   tab.click(css(".move-on"))
   wait(260ms)
@@ -82,7 +82,7 @@ test "a double click on Skip ahead doesn't pass the next year too" {
 test "a press that just misses any film passes no year, and one after a look at the bridge does" {
   set_time_limit(120s)
   (is_time_lapse, is_skipped) = (each(false, true), each(false, true))
-  tab = open_game(visits.deck_years(2))
+  tab = open_game(games.deck_years(2))
   for button in if is_time_lapse { ["Album", "Watch it grow"][..] } else { ["Let the year pass"] } {
     tab.click(button)
   }

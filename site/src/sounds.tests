@@ -1,8 +1,9 @@
 import test_tabs { wait }
-import ./visits { click_gap, deck_years, open_game }
+import ./rules/games
+import ./visits { click_gap, open_game }
 
 test "sound is off at first, stays on once it's chosen, and plays through a year" with test_tabs {
-  tab = open_game(deck_years(5))
+  tab = open_game(games.deck_years(5))
   expect tab.attribute("Sound", "aria-pressed") == "false"
   tab.click("Sound")
   tab.reload()

@@ -3,22 +3,22 @@ import test_tabs { BrowserTab, css, wait }
 import ./picture/geometry { at, polar }
 import ./picture/layout
 import ./rules/diary { Diary }
-import ./rules/helpers { between }
+import ./rules/games
 import ./rules/lattice
+import ./rules/places { between }
 import ./rules/player
-import ./rules/storms
-import ./visits { click_gap, color_at, deck_years, open_game, pixel_of, shows_wood }
+import ./visits { click_gap, color_at, job, label_point, open_game, pixel_of, shows_wood }
 
 with test_tabs
 
 test "the river runs below the sky" {
-  tab = open_game(player.play(4, 0))
+  tab = open_game(games.new_game())
   (sky, river) = (color_at(tab, at(0.0, -370.0)), color_at(tab, at(0.0, 400.0)))
   expect sky.b > 180 and river.r < 80 and river.g > 100
 }
 
 test "a root is drawn in each gap that has one, and in no other" {
-  tab = open_game(player.play(4, 3))
+  tab = open_game(player.first_years(3))
 
   // This puts away the golden line that marks where a root could be led.
   tab.click("Clear rot")
@@ -32,7 +32,7 @@ test "on a phone, held either way, nothing spills over or covers the span" {
   set_time_limit(120s)
 
   // The first has many days to show, and the second has every warning.
-  tab = open_game(each(player.play(4, 21), storms.year_seven()))
+  tab = open_game(each(player.first_years(21), games.year_seven()))
   for (width, height) in [(375, 667), (390, 800), (667, 375), (844, 390)] {
     tab.resize(width, height)
     corner = pixel_of(tab, at(-400.0, -95.0))
@@ -45,7 +45,7 @@ test "on a phone, held either way, nothing spills over or covers the span" {
 }
 
 test "the gorge keeps still for someone who has asked for less motion" {
-  tab = open_game(player.play(4, 0))
+  tab = open_game(games.new_game())
   mist = List.filled_by(5, i => at(-200.0 + F64(i) * 100.0, 75.0))
   for is_reduced in [false, true] {
     tab.set_reduced_motion(is_reduced)
@@ -57,7 +57,7 @@ test "the gorge keeps still for someone who has asked for less motion" {
 }
 
 test "a root is drawn as soon as it's led, and goes when that's undone" {
-  tab = open_game(player.play(4, 0))
+  tab = open_game(games.new_game())
   click_gap(tab, 9, 1)
   tab.click("Clear rot")
   wait(300ms)
@@ -82,8 +82,8 @@ fn deck_shows(
 
 test "a stone, rot and new bamboo are each drawn on their own root" {
   set_time_limit(120s)
-  jobs = [visits.job(:stone, 9, 10), visits.job(:bamboo, 10, 11)]
-  tab = open_game(Diary { ..deck_years(6), jobs })
+  jobs = [job(:stone, 9, 10), job(:bamboo, 10, 11)]
+  tab = open_game(Diary { ..games.deck_years(6), jobs })
   roots = [9, 10, 14]
   expect roots.map(west => deck_shows(tab, west, 8.0, it => (it.r, it.g, it.b) == (169, 178, 176)))
     == [true, false, false]
@@ -94,8 +94,8 @@ test "a stone, rot and new bamboo are each drawn on their own root" {
 }
 
 test "a twist's dial is two thirds full after four seasons" {
-  tab = open_game(deck_years(5))
-  center = visits.label_point(tab, 12, 13)
+  tab = open_game(games.deck_years(5))
+  center = label_point(tab, 12, 13)
   is_filled = [0.1, 0.55, 0.85].map(
     turn => color_at(tab, center + polar((turn - 0.25) * math.tau, 9.0)).r > 180
   )

@@ -1,6 +1,6 @@
 import test_tabs { BrowserTab, css, wait }
-import ./rules/helpers { between }
-import ./rules/storms { d, h, jobs_of }
+import ./rules/games
+import ./rules/places { between, d, h, jobs_of }
 import ./visits { click_gap, days_left, mark_shown, open_game, saved_jobs }
 
 with test_tabs
@@ -9,7 +9,7 @@ fn at_risk(tab: BrowserTab) -> List<Text> { tab.texts(css(".at-risk")) }
 
 test "P props the amber roots in turn, leaves Lead in hand, and can be undone" {
   set_time_limit(120s)
-  tab = open_game(storms.year_six())
+  tab = open_game(games.year_six())
   for _ in 0..2 { tab.press("p") }
   expect saved_jobs(tab) == jobs_of(:bamboo, [d(3), d(5)])
   expect days_left(tab) == "4 days left" and at_risk(tab) == ["6 at risk"]
@@ -31,7 +31,7 @@ test "P props the amber roots in turn, leaves Lead in hand, and can be undone" {
 
 test "the fourth press saves the way across, and a reload changes nothing" {
   set_time_limit(120s)
-  tab = open_game(storms.year_seven())
+  tab = open_game(games.year_seven())
   for presses in 0..8 {
     expect tab.is_visible("This year will break the way across.") == (presses < 4)
     tab.press("p")
@@ -47,7 +47,7 @@ test "the fourth press saves the way across, and a reload changes nothing" {
 }
 
 test "a new twist on old bamboo turns amber, and P clears it" {
-  (tab, brace) = (open_game(storms.loose_brace()), between(9, 1))
+  (tab, brace) = (open_game(games.loose_brace()), between(9, 1))
   expect at_risk(tab).is_empty() and tab.is_disabled("Prop up")
   tab.click("Twist")
   click_gap(tab, 9, 1)
@@ -62,7 +62,7 @@ test "a new twist on old bamboo turns amber, and P clears it" {
 
 test "holding P, or Enter on the button, does one job" {
   key = each("p", "enter")
-  tab = open_game(storms.year_six())
+  tab = open_game(games.year_six())
   if key == "enter" { tab.focus("Prop up") }
   tab.key_down(key)
   for _ in 0..4 { tab.key_repeat(key) }
@@ -70,7 +70,7 @@ test "holding P, or Enter on the button, does one job" {
 }
 
 test "nothing is propped while either film plays" {
-  tab = open_game(storms.year_six())
+  tab = open_game(games.year_six())
   for button in each(["Album", "Watch it grow"][..], ["Let the year pass"][..]) {
     tab.click(button)
   }
@@ -80,14 +80,14 @@ test "nothing is propped while either film plays" {
 }
 
 test "two tabs that take turns prop different roots" {
-  tabs = [open_game(storms.year_six()), test_tabs.open_tab("/")]
+  tabs = [open_game(games.year_six()), test_tabs.open_tab("/")]
   for turn in 0..3 { tabs[turn % 2].press("p") }
   expect saved_jobs(tabs[1]) == jobs_of(:bamboo, [d(3), d(5), d(4)])
 }
 
 test "P passes over a root that would be cut off, until the one that feeds it can be saved" {
   set_time_limit(120s)
-  tab = open_game(storms.neglected_handrail(each(10, 11)))
+  tab = open_game(games.neglected_handrail(each(10, 11)))
   expect at_risk(tab) == ["3 at risk"]
   for _ in 0..2 { tab.press("p") }
   expect saved_jobs(tab) == jobs_of(:bamboo, [h(1)]) and tab.is_disabled("Prop up")

@@ -10,7 +10,7 @@ test "each label is whole and inside its own button, and the bar is inside the w
   set_time_limit(120s)
 
   // A finished game has the most days to show.
-  tab = open_game(player.play(4, 60))
+  tab = open_game(player.whole_game())
   expect tab.texts(css(".tool span"))
     == ["Lead", "Twist", "Stone", "Bamboo", "Clear rot", "Cut", "Prop up"]
 

@@ -9,8 +9,8 @@ import ./picture/layout
 import ./picture/sizes { Sizes }
 import ./rules/diary { Diary }
 import ./rules/forecast { Mark }
-import ./rules/helpers { between }
 import ./rules/lattice { Gap, Spot }
+import ./rules/places { between }
 import ./rules/work { Job, Task }
 
 // Few frames are drawn, since each takes a while without a graphics card.
@@ -100,35 +100,3 @@ fn saved_diary(tab: BrowserTab) -> Diary {
 pub fn saved_jobs(tab: BrowserTab) -> List<Job> { saved_diary(tab).jobs }
 
 pub fn job(task: Task, a: Spot, b: Spot) -> Job { Job { task, gap: between(a, b) } }
-
-// The first years of a game in which nothing is grown but the deck. Its halves meet in the fourth
-// year, are twisted in the fifth, and fuse in the sixth.
-pub fn deck_years(count: Size) -> Diary {
-  jobs: List<List<Job>> = [
-    [job(:lead, 9, 10), job(:lead, 15, 16)],
-    [job(:lead, 10, 11), job(:lead, 14, 15)],
-    [job(:lead, 11, 12), job(:lead, 13, 14)],
-    [job(:lead, 12, 13)],
-    [job(:twist, 12, 13)],
-  ]
-
-  Diary { years: List.filled_by(count, year => jobs.get(year) else []) }
-}
-
-// Year 7, with a day left. The first handrail will rot through in the autumn. Of the two tips that
-// lie against it, one will take its place, and the other will lose its twist and catch the rot.
-pub fn rotting_handrail() -> Diary {
-  gaps: List<(Spot, Spot)> = [(0, 1), (9, 1), (10, 1)]
-  Diary {
-    seed: 56,
-    years: [
-      [job(:lead, 9, 10)],
-      gaps.map(((a, b)) => job(:lead, a, b)),
-      [],
-      [],
-      [],
-      [job(:bamboo, 0, 1)],
-    ],
-    jobs: gaps.map(((a, b)) => job(:bamboo, a, b)) + [job(:clear, 9, 1), job(:twist, 9, 1)],
-  }
-}

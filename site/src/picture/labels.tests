@@ -1,6 +1,6 @@
 import ../outlook
+import ../rules/games
 import ../rules/helpers { deck, grown, network_of }
-import ../rules/storms { YearsPlayed }
 import ../rules/weather { Seed }
 import ./camera { Camera }
 
@@ -39,11 +39,11 @@ fn expect_room(bridge: Network, tags: [Tag]) {
 
 test "in any game, each label is in view and clear of every mark, marker and other label" (
   seed: Seed,
-  years: YearsPlayed,
+  years: games.YearsPlayed,
   picks: [u8; 6],
 ) {
   set_time_limit(120s)
-  game = storms.wanderings(seed, years, picks)[5]
+  game = games.wanderings(seed, years, picks)[5]
   expect_room(game.bridge, outlook.tags_for(game))
 }
 

@@ -1,4 +1,4 @@
-import ../rules/helpers { between }
+import ../rules/places { between }
 import ../rules/root
 import ./layout { spot_point }
 

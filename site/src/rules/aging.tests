@@ -1,4 +1,5 @@
-import ./helpers { between, grown, network_of }
+import ./helpers { grown, network_of }
+import ./places { between }
 import ./weather { Monsoon }
 
 fn in_season(season: Season, monsoon: Monsoon = :gentle, spores: [Gap] = []) -> Conditions {

@@ -1,4 +1,4 @@
-import ./helpers { between, deck, grown, network_of }
+import ./helpers { deck, grown, network_of }
 import ./root { Root }
 
 test "nobody crosses until the middle has fused, however thick the roots are" {

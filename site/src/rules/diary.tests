@@ -1,10 +1,10 @@
 import ./crossing
-import ./storms
+import ./games
 
 // A save is a replay, so a change to the rules, the weather or the gaps' numbers would give players
 // another bridge than the one that they left. The figures are the first release's.
 test "an old save still grows the same bridge" {
-  expect storms.finished_game().game().album.map(photo => figures_of(photo))
+  expect games.finished_game().game().album.map(photo => figures_of(photo))
     == [(6, 25, 487), (10, 77, 1150), (16, 173, 2164), (21, 460, 2975), (26, 630, 3759)]
 }
 

@@ -1,34 +1,33 @@
 import ./diary { Diary }
-import ./helpers { between, deck, grown, network_of }
+import ./games
+import ./helpers { deck, grown, network_of }
+import ./places { between, d, h, jobs_of }
 import ./root { Root }
-import ./storms {
-  YearsPlayed, d, h, jobs_of, late_start, loose_brace, wanderings, year_seven, year_six,
-}
 import ./weather { Seed }
 
 fn marked_in(diary: Diary, mark: Mark) -> List<Gap> { Forecast.of(diary.game()).marked(mark) }
 
 test "eight roots are amber in year 6, and then red, with a ninth where spores landed" {
   eight: List<Gap> = [d(3), d(4), d(5), h(3), h(4), h(5), h(7), h(8)]
-  expect marked_in(year_six(), :red).is_empty()
-  expect marked_in(year_six(), :amber) == eight.sorted()
-  expect marked_in(year_seven(), :red) == (eight + [d(6)]).sorted()
-  expect marked_in(year_seven(), :amber).is_empty()
+  expect marked_in(games.year_six(), :red).is_empty()
+  expect marked_in(games.year_six(), :amber) == eight.sorted()
+  expect marked_in(games.year_seven(), :red) == (eight + [d(6)]).sorted()
+  expect marked_in(games.year_seven(), :amber).is_empty()
 }
 
 test "a twist whose bamboo won't last is amber, until it gets more" {
   brace = between(9, 1)
   twist = jobs_of(:twist, [brace])
-  expect marked_in(loose_brace(jobs: twist), :amber) == [brace]
+  expect marked_in(games.loose_brace(jobs: twist), :amber) == [brace]
   for mark in Mark.all {
-    expect marked_in(loose_brace(), mark).is_empty()
-    expect marked_in(loose_brace(jobs: twist + jobs_of(:bamboo, [brace])), mark).is_empty()
+    expect marked_in(games.loose_brace(), mark).is_empty()
+    expect marked_in(games.loose_brace(jobs: twist + jobs_of(:bamboo, [brace])), mark).is_empty()
   }
 }
 
 test "a root is marked as soon as it's led" {
-  expect marked_in(late_start(10, [d(1)]), :amber) == [d(1)]
-  expect marked_in(late_start(11, [between(17, 18)]), :red) == [between(17, 18)]
+  expect marked_in(games.late_start(10, [d(1)]), :amber) == [d(1)]
+  expect marked_in(games.late_start(11, [between(17, 18)]), :red) == [between(17, 18)]
 }
 
 test "rot that's already there goes on growing, and turns its root amber" {
@@ -44,11 +43,11 @@ test "rot that's already there goes on growing, and turns its root amber" {
 
 test "this year's dangers come true wherever spores land, and amber turns red if none take hold" (
   seed: Seed,
-  years: YearsPlayed,
+  years: games.YearsPlayed,
   picks: [u8; 8],
 ) {
   set_time_limit(120s)
-  for game in wanderings(seed, years, picks) {
+  for game in games.wanderings(seed, years, picks) {
     var later = copy game
     later.pass_year()
     (before, real, after) = (Forecast.of(game), game.year_ahead(), Forecast.of(later))

@@ -1,4 +1,5 @@
-import ./helpers { between, deck, grown, network_of }
+import ./helpers { deck, grown, network_of }
+import ./places { between }
 import ./weather { Weather }
 
 fn calm(network: Network, seasons: Int, season: Season = :spring) -> Network {

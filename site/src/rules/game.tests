@@ -1,9 +1,10 @@
 import json
 import ./diary { Diary }
-import ./helpers { between, deck, network_of }
+import ./games
+import ./helpers { deck, network_of, root_count }
 import ./lattice { Gap, gap_count }
+import ./places { allowed_jobs, between, h }
 import ./player
-import ./storms
 import ./work { Task }
 
 test "a year has six days of work, and the days that aren't used aren't kept" {
@@ -20,7 +21,7 @@ test "a year has six days of work, and the days that aren't used aren't kept" {
 test "a careful player gets the whole village across in about thirty years" {
   set_time_limit(120s)
   for seed in 1..=6 {
-    game = player.play(u32(seed), 60).game()
+    game = player.whole_game(seed: u32(seed)).game()
     expect game.album.map(photo => photo.crossing.party) == Party.all
     expect 24 <= game.album[4].year <= 36
     expect game.days_a_year() == 11
@@ -28,7 +29,7 @@ test "a careful player gets the whole village across in about thirty years" {
 }
 
 test "a single cable carries the harvest, but never a wedding" {
-  expect player.play(1, 60, builds_braces: false).game().next_party() == some(:wedding)
+  expect player.whole_game(seed: 1, builds_braces: false).game().next_party() == some(:wedding)
 }
 
 test "a sound bridge that bears three parties takes them a year apart, however late it is" {
@@ -53,8 +54,7 @@ test "a diary's refused jobs change nothing" {
 
 // A job's number picks one of the jobs that are allowed, since few random ones would be.
 fn do_some_job(edit game: Game, pick: u8) -> Job? {
-  jobs = Task.all.flat_map(task => lattice.gaps_where(_ => true).map(gap => Job { task, gap }))
-  allowed = jobs.filter(job => game.refusal_of(job) is none)
+  allowed = allowed_jobs(game)
   if allowed.is_empty() { return none }
   job = allowed[Int(pick) % allowed.size]
   game.work(job) catch _ { panic("refused") }
@@ -102,27 +102,27 @@ test "however a game is played, each fusion comes in the sixth season after its 
 
 test "any bridge can be cut right back, a root and a day at a time, and keeps its album" (
   seed: Seed,
-  years: storms.YearsPlayed,
+  years: games.YearsPlayed,
   picks: [u8; 6],
 ) {
   set_time_limit(120s)
-  start = storms.wanderings(seed, years, picks)[5]
+  start = games.wanderings(seed, years, picks)[5]
   var game = copy start
   for left in reverse 0..helpers.root_count(start.bridge) {
     game = Game { ..game, days_left: 1 }
     open = lattice.gaps_where(gap => game.refusal_of(Job { task: :cut, gap }) is none)
     expect not open.is_empty()
     game.work(Job { task: :cut, gap: open[Int(picks[left % 6]) % open.size] })
-    expect helpers.root_count(game.bridge) == left and game.days_left == 0
+    expect root_count(game.bridge) == left and game.days_left == 0
   }
 
   expect game.album == start.album
 }
 
 test "a twist never fuses with a root that was cut, even if its place is led again at once" {
-  (rail, brace) = (storms.h(1), between(9, 1))
+  (rail, brace) = (h(1), between(9, 1))
   var diary =
-    storms.loose_brace(jobs: [Job { task: :twist, gap: brace }, Job { task: :bamboo, gap: brace }])
+    games.loose_brace(jobs: [Job { task: :twist, gap: brace }, Job { task: :bamboo, gap: brace }])
   diary.end_year()
   var game = diary.game()
   expect game.bridge.roots[brace]?.tip == some(:twisted(4))

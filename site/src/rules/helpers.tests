@@ -1,11 +1,8 @@
-// Ways for the rules' tests to name gaps and build networks.
+// Ways for the rules' tests to build a network, with no game behind it.
 import ./lattice { Ends, Gap, Spot, ends_of, gap_count, gaps_where }
 import ./network { Network }
+import ./places { between }
 import ./root { Root, Tip, Wood }
-
-pub fn between(a: Spot, b: Spot) -> Gap {
-  gaps_where(gap => ends_of(gap).has(a) and ends_of(gap).has(b))[0]
-}
 
 // A root that sprouts at `from` and heads for `to`.
 pub fn grown(from: Spot, to: Spot, tip: Tip = :settled, wood: Wood = 50) -> (Gap, Root) {

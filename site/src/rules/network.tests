@@ -1,5 +1,6 @@
-import ./helpers { between, deck, grown, network_of, root_count }
+import ./helpers { deck, grown, network_of, root_count }
 import ./lattice { ends_of }
+import ./places { between }
 
 test "a break kills the roots beyond it, unless they've fused to the other tree's" {
   expect root_count(network_of(deck(:fused)[1..])) == 6

@@ -1,5 +1,5 @@
 // A careful player, for the tests that need a game in its middle or at its end.
-import ./diary { Diary }
+import ./diary { Diary, first_gorge }
 import ./game { Game }
 import ./lattice { Gap, ends_of, gaps_where }
 import ./weather { Seed }
@@ -35,8 +35,16 @@ fn wants_stone(game: Game, gap: Gap) -> Bool {
   game.bridge.roots[gap] is some(root) and not root.has_stone and root.wood >= 20
 }
 
-// Plays until the whole village has crossed, or for this many years.
-pub fn play(seed: Seed, years: Int, builds_braces: Bool = true) -> Diary {
+// The player gives up on a bridge that isn't finished by then.
+const most_years = 60
+
+// Plays until the whole village has crossed.
+pub fn whole_game(seed: Seed = first_gorge, builds_braces: Bool = true) -> Diary {
+  first_years(most_years, seed: seed, builds_braces: builds_braces)
+}
+
+// Plays this many years, or fewer if the whole village has crossed by then.
+pub fn first_years(years: Int, seed: Seed = first_gorge, builds_braces: Bool = true) -> Diary {
   var diary = Diary { seed }, game = Game(seed)
   while diary.years.size < years and game.next_party() is not none {
     while wishes(game, builds_braces).first_where(job => game.refusal_of(job) is none)

@@ -1,8 +1,8 @@
 import ./diary { Diary }
-import ./helpers { between }
+import ./games
 import ./lattice { Spot }
+import ./places { between, d, h, jobs_of }
 import ./player
-import ./storms { d, h, jobs_of }
 
 // The roots that Prop up takes, until it has none.
 fn props_in(diary: Diary) -> List<Gap> {
@@ -16,8 +16,8 @@ fn props_in(diary: Diary) -> List<Gap> {
 }
 
 test "the deck comes first, from the banks inward, until the days run out" {
-  expect props_in(storms.year_six()) == [d(3), d(5), d(4), h(8), h(7), h(3)]
-  expect props_in(storms.year_seven()) == [d(6), d(3), d(5), d(4), h(8), h(7), h(3)]
+  expect props_in(games.year_six()) == [d(3), d(5), d(4), h(8), h(7), h(3)]
+  expect props_in(games.year_seven()) == [d(6), d(3), d(5), d(4), h(8), h(7), h(3)]
 }
 
 test "off the deck, ties go to the western root, and then to the higher" {
@@ -50,13 +50,13 @@ test "red turning amber counts, and a root that would rot through anyway is pass
 }
 
 test "a root whose bamboo is new isn't propped" {
-  expect props_in(storms.late_start(10, [d(1)])).is_empty()
-  expect props_in(storms.late_start(11, [between(17, 18)])).is_empty()
+  expect props_in(games.late_start(10, [d(1)])).is_empty()
+  expect props_in(games.late_start(11, [between(17, 18)])).is_empty()
 }
 
 test "a root that bamboo would hold is passed over while it would be cut off anyway" {
   (year, mark) = each((10, Mark.amber), (11, Mark.red))
-  diary = storms.neglected_handrail(year)
+  diary = games.neglected_handrail(year)
   expect Forecast.of(diary.game()).marked(mark) == [h(1), h(2), h(3)]
   expect props_in(diary) == [h(1)]
   cleared = Diary { ..diary, jobs: jobs_of(:clear, [h(2)]) }
@@ -64,7 +64,7 @@ test "a root that bamboo would hold is passed over while it would be cut off any
 }
 
 test "on a grown bridge that's been left, each root that's propped lives through the real year" {
-  var diary = player.play(4, 19)
+  var diary = player.first_years(19)
   for _ in 0..5 { diary.end_year() }
   props = props_in(diary)
   expect props == [h(1), between(9, 1)]

@@ -1,4 +1,4 @@
-import ./helpers { between }
+import ./places { between }
 
 test "the wind pulls at every root, and the flood at the keel and the lower braces too" {
   for (a, b) in [(3, 4), (12, 4), (12, 13)] {

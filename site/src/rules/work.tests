@@ -1,4 +1,5 @@
-import ./helpers { between, deck, grown, network_of }
+import ./helpers { deck, grown, network_of, root_count }
+import ./places { between }
 
 fn root_after(network: Network, task: Task, a: lattice.Spot, b: lattice.Spot) -> Root? {
   after_job(network, Job { task, gap: between(a, b) }).roots[between(a, b)]
@@ -82,12 +83,12 @@ test "a root can't be cut while it's another's only way to a tree" {
 test "any one root of a joined deck can be cut, and then the rest only from the break outward" {
   for west in 9..16 {
     broken = cut(network_of(deck(:fused)), west, west + 1)
-    expect helpers.root_count(broken) == 6
+    expect root_count(broken) == 6
   }
 
   broken = cut(network_of(deck(:fused)), 12, 13)
   expect cut(broken, 10, 11) fails Refusal.feeds_others
-  expect helpers.root_count(cut(cut(broken, 11, 12), 10, 11)) == 4
+  expect root_count(cut(cut(broken, 11, 12), 10, 11)) == 4
 }
 
 test "a tip that lay against a cut root stays as it is, and can't be twisted" {

@@ -1,4 +1,5 @@
-import ./helpers { between, deck, grown, network_of }
+import ./helpers { deck, grown, network_of }
+import ./places { between }
 import ./root { Root }
 
 test "a year tells the root that snapped from those that withered with it" {
