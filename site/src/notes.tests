@@ -5,14 +5,17 @@ import ./rules/diary { Diary }
 import ./rules/games
 import ./rules/helpers { deck, grown, network_of }
 import ./rules/lattice { Spot }
-import ./rules/places { between, d, jobs_of }
+import ./rules/places { between, d, h, jobs_of, upper_brace }
 import ./rules/weather { Weather }
 import ./visits { click_gap, color_at, job, label_point, open_game, point_to }
 
 test "a root's note accounts for its rot and its triangles" {
-  (gap, root) = grown(9, 10, wood: 100)
-  bridge =
-    network_of([(gap, Root { ..root, rot: 1, bamboo: 0 }), grown(0, 1), grown(9, 1, tip: :fused)])
+  (gap, root) = grown(d(1), wood: 100)
+  bridge = network_of([
+    (gap, Root { ..root, rot: 1, bamboo: 0 }),
+    grown(h(1)),
+    grown(upper_brace(1), tip: :fused),
+  ])
   expect note_on(bridge, gap, Forecast(bridge, :gentle, :fierce)) == Note {
     title: "Deck root, bears 90 kg",
     facts: [
@@ -49,8 +52,8 @@ test "a note names next year's danger, and counts the rot that will spread by th
   brace = between(9, 1)
   expect note_in(games.loose_brace(jobs: jobs_of(:twist, [brace])), brace).warning
     == "Its twist will work loose next year."
-  (gap, root) = grown(9, 10, wood: 100)
-  bridge = network_of([(gap, Root { ..root, rot: 2 }), grown(10, 11, wood: 100)])
+  (gap, root) = grown(d(1), wood: 100)
+  bridge = network_of([(gap, Root { ..root, rot: 2 }), grown(d(2), wood: 100)])
   ahead = Forecast(bridge, :gentle, :gentle)
   expect note_on(bridge, d(1), ahead).warning == "It will rot through next year."
 
@@ -60,8 +63,8 @@ test "a note names next year's danger, and counts the rot that will spread by th
 }
 
 test "a root that holds, but will be cut off, has no figures for the next monsoon" {
-  (gap, root) = grown(9, 10)
-  bridge = network_of([(gap, Root { ..root, rot: 3 }), grown(10, 11)])
+  (gap, root) = grown(d(1))
+  bridge = network_of([(gap, Root { ..root, rot: 3 }), grown(d(2))])
   note = note_on(bridge, d(2), Forecast(bridge, :gentle, :gentle))
   expect note.figures == ["This monsoon pulls 10 kg, and it will hold 105."]
   expect note.warning == "It will be cut off from the trees this year, and die."

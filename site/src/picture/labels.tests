@@ -1,6 +1,7 @@
 import ../outlook
 import ../rules/games
 import ../rules/helpers { deck, grown, network_of }
+import ../rules/places { deck_places, h, upper_brace }
 import ../rules/weather { Seed }
 import ./camera { Camera }
 
@@ -49,20 +50,18 @@ test "in any game, each label is in view and clear of every mark, marker and oth
 
 test "there's room even when every brace is twisted, and the way across zigzags" {
   var roots = deck(:fused)
-  for gap in gaps_where(gap => not lattice.ends_of(gap).is_along(:deck)) {
-    ends = lattice.ends_of(gap)
-    roots.push(
-      grown(ends.west, ends.east, tip: if ends.has_row(:deck) { :twisted(0) } else { :fused })
-    )
+  for gap in gaps_where(gap => not deck_places.has(gap)) {
+    is_brace = lattice.ends_of(gap).has_row(:deck)
+    roots.push(grown(gap, tip: if is_brace { :twisted(0) } else { :fused }))
   }
 
-  zigzag =
-    gaps_where(gap => lattice.ends_of(gap).has_row(:deck) and lattice.ends_of(gap).has_row(:rail))
+  zigzag = List.filled_by(14, i => upper_brace(i + 1)).sorted()
   expect_room(network_of(roots), zigzag.map(gap => Tag { gap, load: 50, is_enough: true }))
 }
 
 test "a twist has no dial once the wood that it met has been cut" {
-  (sizes, twisted) = (Sizes.of(Camera.fitting(1280.0, 800.0)), grown(9, 1, tip: :twisted(4)))
-  expect place(network_of([twisted, grown(0, 1)]), [], sizes).map(it => it.face) == [Face.dial(4)]
+  (sizes, twisted) =
+    (Sizes.of(Camera.fitting(1280.0, 800.0)), grown(upper_brace(1), tip: :twisted(4)))
+  expect place(network_of([twisted, grown(h(1))]), [], sizes).map(it => it.face) == [Face.dial(4)]
   expect place(network_of([twisted]), [], sizes).is_empty()
 }

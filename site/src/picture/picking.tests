@@ -1,6 +1,5 @@
-import ../rules/places { between }
+import ../rules/places { d }
 import ../rules/root
-import ./layout { spot_point }
 
 test "a tap on a gap's middle picks it, even when all the others are targets" {
   for gap in 0..lattice.gap_count {
@@ -9,8 +8,8 @@ test "a tap on a gap's middle picks it, even when all the others are targets" {
 }
 
 test "a tap on a loose tip picks the root that can be twisted" {
-  expect gap_near(spot_point(13), [between(12, 13)]) == between(12, 13)
-  expect gap_near(geometry.at(0.0, -300.0), [between(12, 13)]) is none
+  expect gap_near(gap_curve(d(4)).to, [d(4)]) == d(4)
+  expect gap_near(geometry.at(0.0, -300.0), [d(4)]) is none
 }
 
 test "a point anywhere along a gap's line is nearest to that gap" {
@@ -36,8 +35,7 @@ test "no gap is nearer than the nearest, and a point on any wood has one" (x: Ac
 }
 
 test "a drag along the deck passes none of the braces" {
-  expect gaps_passed(spot_point(13), spot_point(11)).map(it => it.gap)
-    == [between(12, 13), between(11, 12)]
+  expect gaps_passed(gap_curve(d(4)).to, gap_curve(d(3)).from).map(it => it.gap) == [d(4), d(3)]
 }
 
 test "an arrow key visits every target in turn" {

@@ -1,22 +1,17 @@
 import ./helpers { grown, network_of }
-import ./places { between }
+import ./places { d, lower_brace, upper_brace }
 import ./weather { Monsoon }
 
 fn in_season(season: Season, monsoon: Monsoon = :gentle, spores: [Gap] = []) -> Conditions {
   Conditions { season, weather: Weather { monsoon, spores } }
 }
 
-fn alone(
-  root: Root,
-  conditions: Conditions,
-  from: lattice.Spot = 9,
-  to: lattice.Spot = 10,
-) -> Root? {
-  aged(network_of([(between(from, to), root)]), between(from, to), conditions)
+fn alone(root: Root, conditions: Conditions, gap: Gap = d(1)) -> Root? {
+  aged(network_of([(gap, root)]), gap, conditions)
 }
 
 fn wood_after_spring(wood: root.Wood, has_stone: Bool = false, is_trodden: Bool = false) -> Int? {
-  trodden: List<Gap> = if is_trodden { [between(9, 10)] } else { [] }
+  trodden: List<Gap> = if is_trodden { [d(1)] } else { [] }
   root = Root { heading: :east, tip: :settled, wood, has_stone }
   alone(root, Conditions { ..in_season(:spring), trodden })?.wood
 }
@@ -46,24 +41,24 @@ test "a monsoon snaps a root that can't hold its force, even with its bamboo" {
 
 test "the flood reaches only the roots below the deck" {
   root = Root { heading: :east, tip: :settled, wood: 49, bamboo: 0 }
-  expect alone(root, in_season(:monsoon, :heavy), from: 9, to: 1) is not none
-  expect alone(root, in_season(:monsoon, :heavy), from: 9, to: 18) is none
+  expect alone(root, in_season(:monsoon, :heavy), gap: upper_brace(1)) is not none
+  expect alone(root, in_season(:monsoon, :heavy), gap: lower_brace(1)) is none
 }
 
 test "rot starts in autumn, worsens each year, stops growth, and at last eats through" {
   root = Root { heading: :east, tip: :settled, wood: 30 }
   expect alone(root, in_season(:autumn))?.rot == 0
-  expect alone(root, in_season(:spring, spores: [between(9, 10)]))?.rot == 0
-  expect alone(root, in_season(:autumn, spores: [between(9, 10)]))?.rot == 1
+  expect alone(root, in_season(:spring, spores: [d(1)]))?.rot == 0
+  expect alone(root, in_season(:autumn, spores: [d(1)]))?.rot == 1
   expect alone(Root { ..root, rot: 1 }, in_season(:autumn)) == Root { ..root, rot: 2, bamboo: 11 }
   expect alone(Root { ..root, rot: 3 }, in_season(:autumn)) is none
 }
 
 test "rot spreads to the next root once it's in its second year" {
   for (rot, spread) in [(1, 0), (2, 1)] {
-    (gap, root) = grown(9, 10)
-    network = network_of([(gap, Root { ..root, rot }), grown(10, 11), grown(11, 12)])
-    expect aged(network, between(10, 11), in_season(:autumn))?.rot == spread
-    expect aged(network, between(11, 12), in_season(:autumn))?.rot == 0
+    (gap, root) = grown(d(1))
+    network = network_of([(gap, Root { ..root, rot }), grown(d(2)), grown(d(3))])
+    expect aged(network, d(2), in_season(:autumn))?.rot == spread
+    expect aged(network, d(3), in_season(:autumn))?.rot == 0
   }
 }

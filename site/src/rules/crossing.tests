@@ -1,4 +1,5 @@
 import ./helpers { deck, grown, network_of }
+import ./places { d, deck_places, upper_brace }
 import ./root { Root }
 
 test "nobody crosses until the middle has fused, however thick the roots are" {
@@ -14,7 +15,7 @@ test "a party crosses a bridge that bears just its load, and not one that bears 
 }
 
 test "a stone and rot each take from what a root can carry" {
-  (gap, root) = grown(10, 11, wood: 80)
+  (gap, root) = grown(d(2), wood: 80)
   with_stone = network_of(deck(:fused, wood: 100) + [(gap, Root { ..root, has_stone: true })])
   expect judge(with_stone)?.load == 70
   with_rot = network_of(deck(:fused, wood: 100) + [(gap, Root { ..root, rot: 1 })])
@@ -22,19 +23,20 @@ test "a stone and rot each take from what a root can carry" {
 }
 
 test "a bridge whose root can't bear its own stone is joined, but bears nothing" {
-  (gap, root) = grown(10, 11, wood: 4)
+  (gap, root) = grown(d(2), wood: 4)
   expect judge(network_of(deck(:fused) + [(gap, Root { ..root, has_stone: true })]))?.load == 0
 }
 
 test "a child takes the short way, and a basket goes round the thin root" {
   detour = [
-    grown(12, 13, tip: :fused, wood: 30),
-    grown(12, 4, wood: 90),
-    grown(13, 4, tip: :fused, wood: 90),
+    grown(d(4), tip: :fused, wood: 30),
+    grown(upper_brace(7), wood: 90),
+    grown(upper_brace(8), heading: :west, tip: :fused, wood: 90),
   ]
   bridge = network_of(deck(:fused, wood: 100) + detour)
-  expect Crossing.find(bridge, :child)?.trail.spots == some([9, 10, 11, 12, 13, 14, 15, 16])
-  expect Crossing.find(bridge, :basket)?.trail.spots == some([9, 10, 11, 12, 4, 13, 14, 15, 16])
+  expect Crossing.find(bridge, :child)?.trail.gaps == deck_places
+  expect Crossing.find(bridge, :basket)?.trail.gaps
+    == some([d(1), d(2), d(3), upper_brace(7), upper_brace(8), d(5), d(6), d(7)])
   expect judge(bridge)?.load == 100
 }
 

@@ -1,7 +1,7 @@
 import ./diary { Diary }
 import ./games
 import ./helpers { deck, grown, network_of }
-import ./places { between, d, h, jobs_of }
+import ./places { d, h, jobs_of, keel, upper_brace }
 import ./root { Root }
 import ./weather { Seed }
 
@@ -16,7 +16,7 @@ test "eight roots are amber in year 6, and then red, with a ninth where spores l
 }
 
 test "a twist whose bamboo won't last is amber, until it gets more" {
-  brace = between(9, 1)
+  brace = upper_brace(1)
   twist = jobs_of(:twist, [brace])
   expect marked_in(games.loose_brace(jobs: twist), :amber) == [brace]
   for mark in Mark.all {
@@ -27,7 +27,7 @@ test "a twist whose bamboo won't last is amber, until it gets more" {
 
 test "a root is marked as soon as it's led" {
   expect marked_in(games.late_start(10, [d(1)]), :amber) == [d(1)]
-  expect marked_in(games.late_start(11, [between(17, 18)]), :red) == [between(17, 18)]
+  expect marked_in(games.late_start(11, [keel(1)]), :red) == [keel(1)]
 }
 
 test "rot that's already there goes on growing, and turns its root amber" {
@@ -64,11 +64,14 @@ test "this year's dangers come true wherever spores land, and amber turns red if
 }
 
 test "a deck root that snaps breaks the way only if there's no way round it" {
-  (gap, root) = grown(12, 13, tip: :fused, wood: 5)
+  (gap, root) = grown(d(4), tip: :fused, wood: 5)
   frail = deck(:fused) + [(gap, Root { ..root, bamboo: 0 })]
   expect Forecast(network_of(frail), :heavy, :gentle).breaks_the_way()
   expect not Forecast(network_of(deck(:fused, wood: 5)), :gentle, :fierce).breaks_the_way()
-  with_detour =
-    Forecast(network_of(frail + [grown(12, 4), grown(13, 4, tip: :fused)]), :heavy, :gentle)
+  with_detour = Forecast(
+    network_of(frail + [grown(upper_brace(7)), grown(upper_brace(8), heading: :west, tip: :fused)]),
+    :heavy,
+    :gentle,
+  )
   expect with_detour.marked(:red) == [gap] and not with_detour.breaks_the_way()
 }

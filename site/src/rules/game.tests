@@ -3,19 +3,19 @@ import ./diary { Diary }
 import ./games
 import ./helpers { deck, network_of, root_count }
 import ./lattice { Gap, gap_count }
-import ./places { allowed_jobs, between, h }
+import ./places { allowed_jobs, d, h, jobs_of, upper_brace }
 import ./player
 import ./work { Task }
 
 test "a year has six days of work, and the days that aren't used aren't kept" {
   var game = Game(1)
-  game.work(Job { task: :lead, gap: between(9, 10) })
-  game.work(Job { task: :lead, gap: between(15, 16) })
+  game.work(Job { task: :lead, gap: d(1) })
+  game.work(Job { task: :lead, gap: d(7) })
   expect game.days_left == 2
   game.pass_year()
   expect (game.year, game.days_left) == (2, 6)
-  for (a, b) in [(10, 11), (14, 15), (0, 1)] { game.work(Job { task: :lead, gap: between(a, b) }) }
-  expect game.work(Job { task: :bamboo, gap: between(9, 10) }) fails Refusal.no_days
+  for job in jobs_of(:lead, [d(2), d(6), h(1)]) { game.work(job) }
+  expect game.work(Job { task: :bamboo, gap: d(1) }) fails Refusal.no_days
 }
 
 test "a careful player gets the whole village across in about thirty years" {
@@ -48,7 +48,7 @@ test "a sound bridge that bears three parties takes them a year apart, however l
 }
 
 test "a diary's refused jobs change nothing" {
-  stray = Job { task: :lead, gap: between(12, 13) }
+  stray = Job { task: :lead, gap: d(4) }
   expect Diary { seed: 1, jobs: [stray] }.game() == Game(1)
 }
 
@@ -120,7 +120,7 @@ test "any bridge can be cut right back, a root and a day at a time, and keeps it
 }
 
 test "a twist never fuses with a root that was cut, even if its place is led again at once" {
-  (rail, brace) = (h(1), between(9, 1))
+  (rail, brace) = (h(1), upper_brace(1))
   var diary =
     games.loose_brace(jobs: [Job { task: :twist, gap: brace }, Job { task: :bamboo, gap: brace }])
   diary.end_year()

@@ -1,13 +1,12 @@
 // Ways for the rules' tests to build a network, with no game behind it.
-import ./lattice { Ends, Gap, Spot, ends_of, gap_count, gaps_where }
+import ./lattice { Gap, Side, gap_count }
 import ./network { Network }
-import ./places { between }
+import ./places { d }
 import ./root { Root, Tip, Wood }
 
-// A root that sprouts at `from` and heads for `to`.
-pub fn grown(from: Spot, to: Spot, tip: Tip = :settled, wood: Wood = 50) -> (Gap, Root) {
-  gap = between(from, to)
-  (gap, Root { heading: if ends_of(gap).west == from { :east } else { :west }, tip, wood })
+// A root in this place, which sprouted at its west end unless it's heading west.
+pub fn grown(gap: Gap, heading: Side = :east, tip: Tip = :settled, wood: Wood = 50) -> (Gap, Root) {
+  (gap, Root { heading, tip, wood })
 }
 
 pub fn network_of(placed: [(Gap, Root)]) -> Network {
@@ -16,10 +15,11 @@ pub fn network_of(placed: [(Gap, Root)]) -> Network {
   Network.of(roots)
 }
 
-// Three roots from each bank, and one more from the west that meets the east's.
+// Three roots from each bank, and D4, which comes from the west to meet D5.
 pub fn deck(middle: Tip, wood: Wood = 50) -> List<(Gap, Root)> {
-  halves: List<(Spot, Spot)> = [(9, 10), (10, 11), (11, 12), (16, 15), (15, 14), (14, 13)]
-  halves.map(((from, to)) => grown(from, to, wood: wood)) + [grown(12, 13, tip: middle, wood: wood)]
+  [d(1), d(2), d(3)].map(gap => grown(gap, wood: wood))
+    + [d(7), d(6), d(5)].map(gap => grown(gap, heading: :west, wood: wood))
+    + [grown(d(4), tip: middle, wood: wood)]
 }
 
 pub fn root_count(network: Network) -> Int { network.roots.count(root => root is not none) }

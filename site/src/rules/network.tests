@@ -1,6 +1,6 @@
 import ./helpers { deck, grown, network_of, root_count }
 import ./lattice { ends_of }
-import ./places { between }
+import ./places { d, h, upper_brace }
 
 test "a break kills the roots beyond it, unless they've fused to the other tree's" {
   expect root_count(network_of(deck(:fused)[1..])) == 6
@@ -9,26 +9,36 @@ test "a break kills the roots beyond it, unless they've fused to the other tree'
 }
 
 test "a ring of fused roots can't keep itself alive" {
-  ring = [grown(12, 13), grown(13, 4), grown(4, 12, tip: :fused)]
+  ring = [
+    grown(d(4)),
+    grown(upper_brace(8), heading: :west),
+    grown(upper_brace(7), heading: :west, tip: :fused),
+  ]
   expect root_count(network_of(ring)) == 0
 }
 
 test "a closed triangle adds a fifth to each joined root that it touches" {
-  braces = [grown(12, 4), grown(13, 4, tip: :fused), grown(12, 3, tip: :reaching(1))]
+  braces = [
+    grown(upper_brace(7)),
+    grown(upper_brace(8), heading: :west, tip: :fused),
+    grown(upper_brace(6), heading: :west, tip: :reaching(1)),
+  ]
   network = network_of(deck(:fused) + braces)
-  strengths = [10, 11, 12, 13, 14].map(west => network.strength(between(west, west + 1)))
+  strengths = [d(2), d(3), d(4), d(5), d(6)].map(gap => network.strength(gap))
   expect strengths == [50, 60, 60, 60, 50]
-  expect network.strength(between(12, 3)) == 50
+  expect network.strength(upper_brace(6)) == 50
 }
 
 test "a triangle isn't closed until its last side has fused" {
-  network = network_of(deck(:fused) + [grown(12, 4), grown(13, 4, tip: :twisted(5))])
-  expect network.strength(between(12, 13)) == 50
+  network = network_of(
+    deck(:fused) + [grown(upper_brace(7)), grown(upper_brace(8), heading: :west, tip: :twisted(5))]
+  )
+  expect network.strength(d(4)) == 50
 }
 
 test "a tree closes the triangle beside it" {
-  network = network_of([grown(9, 10), grown(0, 1), grown(9, 1, tip: :fused)])
-  expect network.strength(between(9, 10)) == 60
+  network = network_of([grown(d(1)), grown(h(1)), grown(upper_brace(1), tip: :fused)])
+  expect network.strength(d(1)) == 60
 }
 
 test "the roots that live are those that a plain flood from the trees gets to" (

@@ -1,7 +1,7 @@
 import ./diary { Diary }
 import ./games
 import ./lattice { Spot }
-import ./places { between, d, h, jobs_of }
+import ./places { d, h, jobs_of, keel, lower_brace, upper_brace }
 import ./player
 
 // The roots that Prop up takes, until it has none.
@@ -23,20 +23,19 @@ test "the deck comes first, from the banks inward, until the days run out" {
 test "off the deck, ties go to the western root, and then to the higher" {
   in_order = lattice.gaps_where(_ => true).sorted_by(gap => Prop { gap, mark: :amber }.rank())
   expect in_order[..7] == [d(1), d(7), d(2), d(6), d(3), d(5), d(4)]
-  next: List<(Spot, Spot)> = [
-    (0, 1), (17, 18), (7, 8), (24, 25), (9, 1), (9, 18), (16, 7), (16, 24), (1, 10),
-  ]
-  expect in_order[7..16] == next.map(((a, b)) => between(a, b))
+  expect in_order[7..11] == [h(1), keel(1), h(8), keel(8)]
+  expect in_order[11..16]
+    == [upper_brace(1), lower_brace(1), upper_brace(14), lower_brace(14), upper_brace(2)]
 }
 
 test "a red brace comes before an amber deck root" {
   diary = Diary {
-    years: [jobs_of(:lead, [h(1), between(9, 1)]), [], jobs_of(:lead, [d(1)]), [], []],
-    jobs: jobs_of(:twist, [between(9, 1)]),
+    years: [jobs_of(:lead, [h(1), upper_brace(1)]), [], jobs_of(:lead, [d(1)]), [], []],
+    jobs: jobs_of(:twist, [upper_brace(1)]),
   }
 
   expect Forecast.of(diary.game()).marked(:amber) == [d(1)]
-  expect props_in(diary) == [between(9, 1), d(1)]
+  expect props_in(diary) == [upper_brace(1), d(1)]
 }
 
 test "red turning amber counts, and a root that would rot through anyway is passed over" {
@@ -51,7 +50,7 @@ test "red turning amber counts, and a root that would rot through anyway is pass
 
 test "a root whose bamboo is new isn't propped" {
   expect props_in(games.late_start(10, [d(1)])).is_empty()
-  expect props_in(games.late_start(11, [between(17, 18)])).is_empty()
+  expect props_in(games.late_start(11, [keel(1)])).is_empty()
 }
 
 test "a root that bamboo would hold is passed over while it would be cut off anyway" {
@@ -67,7 +66,7 @@ test "on a grown bridge that's been left, each root that's propped lives through
   var diary = player.first_years(19)
   for _ in 0..5 { diary.end_year() }
   props = props_in(diary)
-  expect props == [h(1), between(9, 1)]
+  expect props == [h(1), upper_brace(1)]
   diary.jobs = jobs_of(:bamboo, props)
   diary.end_year()
   expect props.all(gap => diary.game().bridge.roots[gap] is not none)

@@ -1,12 +1,12 @@
-import ./places { between }
+import ./places { d, h, keel, lower_brace, upper_brace }
 
 test "the wind pulls at every root, and the flood at the keel and the lower braces too" {
-  for (a, b) in [(3, 4), (12, 4), (12, 13)] {
-    expect Monsoon.all.map(monsoon => monsoon.force_on(between(a, b))) == [10, 22, 40, 56]
+  for gap in [h(4), upper_brace(7), d(4)] {
+    expect Monsoon.all.map(monsoon => monsoon.force_on(gap)) == [10, 22, 40, 56]
   }
 
-  for (a, b) in [(12, 21), (21, 13), (20, 21)] {
-    expect Monsoon.all.map(monsoon => monsoon.force_on(between(a, b))) == [10, 27, 50, 80]
+  for gap in [lower_brace(7), lower_brace(8), keel(4)] {
+    expect Monsoon.all.map(monsoon => monsoon.force_on(gap)) == [10, 27, 50, 80]
   }
 }
 
