@@ -3,11 +3,11 @@ import ./picture/geometry { at }
 import ./picture/layout { gap_middle }
 import ./rules/diary { Diary }
 import ./rules/games
-import ./rules/places { allowed_jobs, between, d, h, jobs_of }
+import ./rules/places { allowed_jobs, d, deck_places, h, jobs_of, keel, lower_brace, upper_brace }
 import ./rules/player
 import ./rules/weather
 import ./rules/year { Event }
-import ./visits { click_gap, color_at, days_left, job, open_game }
+import ./visits { click_gap, color_at, days_left, open_game }
 
 fn advice_in(game: Game) -> Advice {
   advice_for(game, Forecast.of(game), propping.next_prop(game))
@@ -23,26 +23,26 @@ test "the keeper talks a new player through the first bridge" {
 }
 
 test "once the storm is provided for, the keeper turns to rot, and then to stones" {
-  props = [11, 12, 13, 14].map(west => job(:bamboo, west, west + 1))
+  props = jobs_of(:bamboo, [d(3), d(4), d(5), d(6)])
   expect advice_after(games.deck_years(6), jobs: props) == :clear_rot
-  expect advice_after(games.deck_years(6), jobs: props + [job(:clear, 14, 15)]) == :lay_stones
+  expect advice_after(games.deck_years(6), jobs: props + jobs_of(:clear, [d(6)])) == :lay_stones
 }
 
 test "the keeper notices a stone that's too heavy, and a twist that will work loose" {
-  expect advice_after(games.deck_years(1), jobs: [job(:stone, 9, 10)]) == :lift_stone
-  left_loose = Diary { years: [[job(:lead, 0, 1), job(:lead, 9, 1)], [], []] }
-  expect advice_after(left_loose, jobs: [job(:twist, 9, 1)]) == :hold_twist
+  expect advice_after(games.deck_years(1), jobs: jobs_of(:stone, [d(1)])) == :lift_stone
+  left_loose = Diary { years: [jobs_of(:lead, [h(1), upper_brace(1)]), [], []] }
+  expect advice_after(left_loose, jobs: jobs_of(:twist, [upper_brace(1)])) == :hold_twist
 }
 
 test "the keeper doesn't suggest bamboo for a root that it couldn't save" {
   before_fierce_monsoon = Diary { years: List.filled(20, []) }
-  expect advice_after(before_fierce_monsoon, jobs: [job(:lead, 9, 18)]) == :lead_on
+  expect advice_after(before_fierce_monsoon, jobs: jobs_of(:lead, [lower_brace(1)])) == :lead_on
 }
 
 test "she says that a root is beyond saving only with a day left, and no job to ask for" {
   var diary = games.late_start(10, [d(1)])
   diary.end_year()
-  jobs = jobs_of(:bamboo, [d(1)]) + jobs_of(:lead, [between(17, 18), d(2)])
+  jobs = jobs_of(:bamboo, [d(1)]) + jobs_of(:lead, [keel(1), d(2)])
   expect advice_after(diary, jobs: jobs[..2]) == :lead_on
   expect advice_after(diary, jobs: jobs) == :beyond_saving
   expect advice_after(diary, jobs: jobs + jobs_of(:stone, [d(1)])) == :rest
@@ -76,10 +76,10 @@ test "over a bare gorge she asks for the deck, though the village once crossed" 
   tab = open_game(games.neglected_bridge(9))
   expect tab.texts(css(".date")) == ["Year 36 Dry season"]
   expect tab.has_text(css(".advice"), "Lead the deck on from both banks")
-  click_gap(tab, 9, 10)
+  click_gap(tab, d(1))
   expect tab.has_text(css(".advice"), "Lead the deck on from both banks")
   expect days_left(tab) == "9 days left"
-  click_gap(tab, 15, 16)
+  click_gap(tab, d(7))
   expect tab.has_text(css(".advice"), "The deck needs time now")
   expect days_left(tab) == "7 days left"
   expect tab.has_text(css(".goal"), "Everyone has crossed")
@@ -154,7 +154,7 @@ test "she names the year, and her root is picked out just while she asks for bam
 test "a marked root on new bamboo doesn't hide her other advice" with test_tabs {
   (year, gap, this_year, next_year) = each(
     (10, d(1), "This monsoon steady", "The next fierce 1 at risk"),
-    (11, between(17, 18), "This monsoon fierce 1 at risk", "The next heavy"),
+    (11, keel(1), "This monsoon fierce 1 at risk", "The next heavy"),
   )
 
   tab = open_game(games.late_start(year, [gap]))
@@ -169,13 +169,13 @@ test "the keeper doesn't suggest bamboo for a twist that rot will undo" {
 }
 
 test "the keeper doesn't suggest leading a root, which takes two days, with one day left" {
-  jobs = [job(:lead, 10, 11), job(:lead, 0, 1), job(:bamboo, 9, 10)]
+  jobs = jobs_of(:lead, [d(2), h(1)]) + jobs_of(:bamboo, [d(1)])
   expect advice_after(games.deck_years(1), jobs: jobs) == :rest
 }
 
 test "the keeper's words follow the work, and the bridge is handed down" with test_tabs {
   tab = open_game(Diary { years: List.filled(11, []) })
-  for (a, b) in [(9, 10), (15, 16), (0, 1)] { click_gap(tab, a, b) }
+  for gap in [d(1), d(7), h(1)] { click_gap(tab, gap) }
   expect tab.texts(css(".advice")) == ["Iba {Advice.rest.words}"]
   for _ in 0..2 { tab.press("n") }
   wait(500ms)
@@ -194,8 +194,8 @@ fn follows(advice: Advice, game: Game, job: Job) -> Bool {
     (:prop_ahead, :bamboo) => Forecast.of(game).mark_at(job.gap) == some(:amber)
       and Forecast.of(after).mark_at(job.gap) is none
     (:lift_stone, :stone) => had_stone
-    (:lay_stones, :stone) => not had_stone and ends_of(job.gap).is_along(:deck)
-    (:begin | :lead_on, :lead) => ends_of(job.gap).is_along(:deck)
+    (:lay_stones, :stone) => not had_stone and deck_places.has(job.gap)
+    (:begin | :lead_on, :lead) => deck_places.has(job.gap)
     (:clear_rot, :clear) | (:twist, :twist) | (:let_grow | :brace, :lead) => true
     else => false
   }

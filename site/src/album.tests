@@ -2,9 +2,9 @@ import test_tabs { css, role, wait }
 import ./picture/geometry
 import ./picture/layout
 import ./rules/games
-import ./rules/places { d, jobs_of }
+import ./rules/places { d, h, jobs_of }
 import ./rules/player
-import ./visits { click_gap, days_left, open_game, saved_jobs }
+import ./visits { click_gap, days_left, east_end, open_game, saved_jobs }
 
 with test_tabs
 
@@ -48,17 +48,17 @@ test "a photo shows the bridge as it was that day" {
 test "a photo still shows a root that has since been cut" {
   tab = open_game(games.year_seven())
   tab.click("Cut")
-  click_gap(tab, 12, 13)
+  click_gap(tab, d(4))
   expect saved_jobs(tab) == jobs_of(:cut, [d(4)])
   tab.click("Album")
-  expect shows_wood(tab, :child, layout.gap_curve(d(4)).point(0.2))
+  expect photo_shows_wood(tab, :child, layout.gap_curve(d(4)).point(0.2))
 }
 
 fn shows_handrail(tab: test_tabs.BrowserTab, party: Party) -> Bool {
-  shows_wood(tab, party, layout.spot_point(5))
+  photo_shows_wood(tab, party, east_end(h(5)))
 }
 
-fn shows_wood(tab: test_tabs.BrowserTab, party: Party, point: geometry.Point) -> Bool {
+fn photo_shows_wood(tab: test_tabs.BrowserTab, party: Party, point: geometry.Point) -> Bool {
   photo = role(:img, "{story.title_of(party)} on the bridge")
   camera = camera_for(party)
   pixel = camera.to_pixel(point) * (tab.bounding_box(photo).width / camera.width)

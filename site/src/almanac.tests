@@ -1,5 +1,6 @@
 import test_tabs { BrowserTab, css, wait }
 import ./rules/games
+import ./rules/places { d }
 import ./visits { click_gap, open_game }
 
 with test_tabs
@@ -10,7 +11,7 @@ test "the count of amber roots follows each job and undo" {
   tab = open_game(games.year_six())
   expect forecasts(tab) == ["This monsoon steady", "The next heavy 8 at risk"]
   tab.click("Bamboo")
-  click_gap(tab, 11, 12)
+  click_gap(tab, d(3))
   expect forecasts(tab) == ["This monsoon steady", "The next heavy 7 at risk"]
   tab.click("Undo")
   expect forecasts(tab) == ["This monsoon steady", "The next heavy 8 at risk"]

@@ -3,16 +3,16 @@ import random
 import test_tabs { BrowserTab, css, wait }
 import ./notes
 import ./picture/geometry
-import ./picture/layout { gap_middle, spot_point }
+import ./picture/layout { gap_middle }
 import ./rules/diary { Diary }
 import ./rules/forecast { Forecast }
 import ./rules/games
 import ./rules/lattice
-import ./rules/places { between, d, h, jobs_of }
+import ./rules/places { d, h, jobs_of, upper_brace }
 import ./rules/player
 import ./visits {
-  click_at, click_gap, color_at, days_left, gorge, mark_shown, open_game, pixel_of, point_to,
-  saved_jobs, shows_wood,
+  click_at, click_gap, color_at, days_left, east_end, gorge, mark_shown, open_game, pixel_of,
+  point_to, saved_jobs, shows_wood, west_end,
 }
 
 with test_tabs
@@ -20,18 +20,18 @@ with test_tabs
 test "a root that's cut is gone, and its place can be led again that year" {
   set_time_limit(120s)
   tab = open_game(games.new_game())
-  click_gap(tab, 9, 10)
+  click_gap(tab, d(1))
   tab.press("6")
   wait(300ms)
-  expect shows_wood(tab, 9, 10, along: 0.15)
-  click_gap(tab, 9, 10)
+  expect shows_wood(tab, d(1), along: 0.15)
+  click_gap(tab, d(1))
   expect tab.texts(css(".note strong")) == ["Deck root, not yet grown"]
-  click_gap(tab, 12, 13)
+  click_gap(tab, d(4))
   wait(300ms)
   expect tab.texts(css(".refusal")) == ["There's no root there yet."]
-  expect not shows_wood(tab, 9, 10, along: 0.15) and days_left(tab) == "3 days left"
+  expect not shows_wood(tab, d(1), along: 0.15) and days_left(tab) == "3 days left"
   tab.press("1")
-  click_gap(tab, 9, 10)
+  click_gap(tab, d(1))
   for _ in 0..2 {
     point_to(tab, gap_middle(d(1)))
     expect tab.texts(css(".note strong")) == ["Deck root, bears 2 kg"]
@@ -45,7 +45,7 @@ test "a cut needs a day, and Enter cuts where a drag doesn't" {
   led = jobs_of(:lead, [d(1), d(7), h(1)])
   tab = open_game(Diary { jobs: led })
   tab.click("Cut")
-  click_gap(tab, 9, 10)
+  click_gap(tab, d(1))
   expect tab.texts(css(".refusal")) == ["There aren't enough days left this year."]
   expect saved_jobs(tab) == led
   for _ in 0..2 { tab.press("n") }
@@ -53,8 +53,8 @@ test "a cut needs a day, and Enter cuts where a drag doesn't" {
 
   // The second drag ends where it began, on the root's middle.
   for path in [
-    [spot_point(9), spot_point(10)][..],
-    [gap_middle(d(1)), spot_point(10), gap_middle(d(1))],
+    [west_end(d(1)), east_end(d(1))][..],
+    [gap_middle(d(1)), east_end(d(1)), gap_middle(d(1))],
   ] {
     point_to(tab, path[0])
     tab.pointer_down()
@@ -70,7 +70,7 @@ test "a cut needs a day, and Enter cuts where a drag doesn't" {
 test "a tap cuts, and a finger's drag doesn't" {
   tab = open_game(games.deck_years(1))
   tab.click("Cut")
-  (middle, tip) = (pixel_of(tab, gap_middle(d(1))), pixel_of(tab, spot_point(10)))
+  (middle, tip) = (pixel_of(tab, gap_middle(d(1))), pixel_of(tab, east_end(d(1))))
   tab.finger_down(gorge(), middle.x, middle.y)
   tab.finger_move(gorge(), tip.x, tip.y)
   tab.finger_up()
@@ -95,19 +95,19 @@ test "a root that others live by has no marker, and says why, until they've been
   tab.set_reduced_motion(true)
   tab.click("Cut")
   expect ringed(tab) == [2, 6]
-  click_gap(tab, 9, 10)
+  click_gap(tab, d(1))
   expect tab.texts(css(".refusal"))
     == ["Other roots live by that one, and would die without it. Cut them first."]
   expect days_left(tab) == "6 days left"
-  click_gap(tab, 10, 11)
+  click_gap(tab, d(2))
   expect ringed(tab) == [1, 6]
-  click_gap(tab, 9, 10)
+  click_gap(tab, d(1))
   expect saved_jobs(tab) == jobs_of(:cut, [d(2), d(1)])
 }
 
 test "a click near the end of a root that can't be cut leaves the brace beside it" {
   set_time_limit(120s)
-  brace = between(1, 10)
+  brace = upper_brace(2)
   tab = open_game(Diary {
     years: [jobs_of(:lead, [d(1), h(1)]), jobs_of(:lead, [d(2), brace]), []],
   })
@@ -117,7 +117,7 @@ test "a click near the end of a root that can't be cut leaves the brace beside i
   click_at(tab, geometry.at(351.0, 397.0))
   expect tab.has_text(css(".game"), "Other roots live by that one")
   expect days_left(tab) == "6 days left"
-  click_gap(tab, 1, 10)
+  click_gap(tab, brace)
   expect saved_jobs(tab) == jobs_of(:cut, [brace]) and days_left(tab) == "5 days left"
 }
 
@@ -172,13 +172,13 @@ fn note_at(tab: BrowserTab, gap: lattice.Gap) -> Text {
 
 test "the keeper stops asking to twist a root that's cut, and Undo brings it back" {
   set_time_limit(120s)
-  (tab, brace) = (open_game(games.loose_brace()), between(9, 1))
+  (tab, brace) = (open_game(games.loose_brace()), upper_brace(1))
   before = note_at(tab, brace)
   expect before.contains("Its tip is loose") and before.contains("It has 18 kg of wood")
   expect tab.has_text(css(".advice"), "Twist them together")
   expect tab.texts(css(".tool-twist .waiting")) == ["1"]
   tab.click("Cut")
-  click_gap(tab, 9, 1)
+  click_gap(tab, brace)
   expect days_left(tab) == "5 days left" and tab.count(css(".tool-twist .waiting")) == 0
   expect tab.has_text(css(".advice"), "Lead the deck on from both banks")
   tab.click("Undo")
@@ -187,10 +187,10 @@ test "the keeper stops asking to twist a root that's cut, and Undo brings it bac
 
 test "nothing asks for a twist, or promises a fusion, where the wood has been cut away" {
   set_time_limit(120s)
-  brace = between(9, 1)
+  brace = upper_brace(1)
   tab = open_game(games.loose_brace(jobs: jobs_of(:twist, List.filled(each(0, 1), brace))))
   tab.click("Cut")
-  click_gap(tab, 0, 1)
+  click_gap(tab, h(1))
   expect note_at(tab, brace).contains("18 kg The wood that its tip met has been cut away. It has")
   expect tab.count(css(".tool-twist .waiting, .at-risk")) == 0
   expect tab.has_text(css(".advice"), "Lead the deck on from both banks")
@@ -198,17 +198,17 @@ test "nothing asks for a twist, or promises a fusion, where the wood has been cu
 
 test "a cut takes the root's stone, and opens its triangle" {
   set_time_limit(120s)
-  brace = between(9, 1)
+  brace = upper_brace(1)
   var diary = games.loose_brace(jobs: jobs_of(:twist, [brace]) + jobs_of(:bamboo, [brace]))
   for _ in 0..2 { diary.end_year() }
   tab = open_game(diary)
   expect note_at(tab, h(1)).starts_with("Handrail, bears 40 kg")
   expect tab.has_text(css(".note"), "from 1 triangle")
   tab.click("Stone")
-  click_gap(tab, 9, 1)
+  click_gap(tab, brace)
   expect tab.has_text(css(".note"), "for its stone")
   tab.click("Cut")
-  click_gap(tab, 9, 1)
+  click_gap(tab, brace)
   expect tab.texts(css(".note strong")) == ["Upper brace, not yet grown"]
   expect note_at(tab, h(1)).starts_with("Handrail, bears 34 kg It has 34 kg of wood.")
   expect days_left(tab) == "4 days left"
@@ -218,7 +218,7 @@ test "the almanac and the marks drop an amber root that's cut" {
   tab = open_game(games.year_six())
   expect tab.texts(css(".forecast")) == ["This monsoon steady", "The next heavy 8 at risk"]
   tab.click("Cut")
-  click_gap(tab, 4, 5)
+  click_gap(tab, h(5))
   wait(300ms)
   expect tab.texts(css(".forecast")) == ["This monsoon steady", "The next heavy 7 at risk"]
   expect [h(4), h(5)].map(gap => mark_shown(tab, gap)) == [:amber, none]
@@ -231,7 +231,7 @@ test "cutting the deck parts the banks, until that's undone after a reload" {
   panels = css(".at-risk, .bearing, .days")
   expect tab.texts(panels) == ["9 at risk", "The bridge bears 26 kg", "7 days left"]
   tab.click("Cut")
-  click_gap(tab, 12, 13)
+  click_gap(tab, d(4))
   expect tab.texts(panels) == ["8 at risk", "The banks aren't joined", "6 days left"]
   tab.reload()
   tab.click("Undo")
@@ -240,7 +240,7 @@ test "cutting the deck parts the banks, until that's undone after a reload" {
 
 test "the year's report doesn't count a cut" {
   // Left alone, this brace fuses in year 4, and nothing else happens.
-  brace = between(9, 1)
+  brace = upper_brace(1)
   var diary = games.loose_brace(jobs: jobs_of(:twist, [brace]) + jobs_of(:bamboo, [brace]))
   diary.end_year()
   (cuts, reports) = each((0, 1), (1, 0))

@@ -5,8 +5,9 @@ import ./picture/geometry { Point, at }
 import ./picture/lettering { Lettering }
 import ./rules/diary { Diary }
 import ./rules/games
+import ./rules/places { d, h, jobs_of, upper_brace }
 import ./rules/player
-import ./visits { click_gap, color_at, job, label_point, open_game }
+import ./visits { click_gap, color_at, label_point, open_game }
 
 data UnseenLettering {}
 
@@ -29,7 +30,7 @@ fn figures() -> List<(Text, Point)> {
 }
 
 fn deck_tags(tab: BrowserTab, loads: [Int; 7]) -> List<(Text, Point)> {
-  List.filled_by(7, i => ("{loads[i]} kg", label_point(tab, 9 + i, 10 + i)))
+  List.filled_by(7, i => ("{loads[i]} kg", label_point(tab, d(i + 1))))
 }
 
 // Each root sprouted with 2 kg of wood, and has put on 8 a year. The sixth had 40 when it began to
@@ -40,7 +41,7 @@ test "each tag says what its own root could carry, less its rot and its stone"
   tab = open_game(games.deck_years(6))
   expect figures() == deck_tags(tab, [50, 42, 34, 26, 34, 30, 50])
   tab.click("Stone")
-  click_gap(tab, 10, 11)
+  click_gap(tab, d(2))
   expect figures() == deck_tags(tab, [50, 32, 34, 26, 34, 30, 50])
   tab.click("Undo")
   expect figures() == deck_tags(tab, [50, 42, 34, 26, 34, 30, 50])
@@ -60,16 +61,16 @@ test "each dial counts down its own twist's seasons, and goes when it fuses"
   set_time_limit(120s)
   tab = open_game(Diary {
     years: [
-      [job(:lead, 0, 1), job(:lead, 9, 1), job(:lead, 7, 8)],
-      [job(:twist, 9, 1), job(:lead, 16, 7)],
+      jobs_of(:lead, [h(1), upper_brace(1), h(8)]),
+      jobs_of(:twist, [upper_brace(1)]) + jobs_of(:lead, [upper_brace(14)]),
     ],
   })
 
-  older = label_point(tab, 9, 1)
+  older = label_point(tab, upper_brace(1))
   expect figures() == [("2", older)]
   tab.click("Twist")
-  click_gap(tab, 16, 7)
-  newer = label_point(tab, 16, 7)
+  click_gap(tab, upper_brace(14))
+  newer = label_point(tab, upper_brace(14))
   expect figures() == [("6", newer), ("2", older)]
   for _ in 0..2 { tab.press("n") }
   expect figures() == [("2", newer)]
@@ -78,7 +79,7 @@ test "each dial counts down its own twist's seasons, and goes when it fuses"
 // Which pixels of a small patch on the deck's dial have the cream that its figure is in.
 fn dial_ink(tab: BrowserTab) -> List<Bool> {
   wait(300ms)
-  center = label_point(tab, 12, 13)
+  center = label_point(tab, d(4))
   List.filled_by(49, i => color_at(tab, center + at(F64(i % 7 - 3), F64(i / 7 - 3) * 1.4)).b > 140)
 }
 
@@ -86,7 +87,7 @@ fn dial_ink(tab: BrowserTab) -> List<Bool> {
 // depend on the machine's fonts.
 test "a figure's ink reaches the canvas, and is different for another figure" with test_tabs {
   set_time_limit(120s)
-  six = dial_ink(open_game(Diary { ..games.deck_years(4), jobs: [job(:twist, 12, 13)] }))
+  six = dial_ink(open_game(Diary { ..games.deck_years(4), jobs: jobs_of(:twist, [d(4)]) }))
   two = dial_ink(open_game(games.deck_years(5)))
   expect six != two
   for patch in [six, two] { expect patch.has(true) and patch.has(false) }
@@ -96,7 +97,7 @@ test "a tag's figure stands out from its paper, whether that's amber or green" w
   set_time_limit(120s)
   for (diary, is_amber) in [(games.deck_years(6), true), (player.first_years(9), false)] {
     tab = open_game(diary)
-    center = label_point(tab, 9, 10)
+    center = label_point(tab, d(1))
     expect (color_at(tab, center + at(-21.0, 0.0)).r > 200) == is_amber
     across = List.filled_by(25, i => color_at(tab, center + at(F64(i - 12), 0.0)))
     expect across.any(it => it.r < 100) and across.any(it => it.r > 180)

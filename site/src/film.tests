@@ -1,13 +1,12 @@
 import ./rules/diary { after_years }
 import ./rules/games
-import ./rules/places { d }
+import ./rules/places { d, jobs_of }
 import ./rules/player
-import ./visits { job }
 
 test "a child who has crossed before stays off a bridge that's no longer strong enough" {
   expect regulars(games.deck_years(6).game()).map(regular => regular.party)
     == [crossing.Party.child]
-  weighed_down = Diary { ..games.deck_years(6), jobs: [job(:stone, 12, 13)] }.game()
+  weighed_down = Diary { ..games.deck_years(6), jobs: jobs_of(:stone, [d(4)]) }.game()
   expect everyday_scene(weighed_down, regulars(weighed_down), 11.0).procession is none
 }
 
@@ -23,7 +22,7 @@ test "each shot of a time-lapse ends with the bridge that the saved game had aft
 }
 
 test "a time-lapse shows a root until the year of its cut" {
-  diary = Diary { years: [[job(:lead, 9, 10)], [], [job(:cut, 9, 10)], []] }
+  diary = Diary { years: [jobs_of(:lead, [d(1)]), [], jobs_of(:cut, [d(1)]), []] }
   shots = time_lapse(diary)
   expect shots.map(shot => shot.before.roots[d(1)] is not none) == [true, true, false, false]
   expect shots.map(shot => shot.after.roots[d(1)] is not none) == [true, true, false, false]

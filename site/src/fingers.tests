@@ -4,7 +4,7 @@ import test_tabs { BrowserTab, css }
 import ./picture/geometry { Point, at }
 import ./picture/layout { gap_middle }
 import ./rules/games
-import ./rules/lattice { gap_count }
+import ./rules/lattice { Gap, gap_count }
 import ./rules/places { d, jobs_of }
 import ./rules/work { Task }
 import ./tools
@@ -69,8 +69,8 @@ test "from a second finger's landing to the last one's lifting, nothing tries a 
   expect saved_jobs(tab) == jobs_of(:bamboo, [d(6)])
 }
 
-fn drag_to(tab: BrowserTab, place: Int) {
-  pixel = pixel_of(tab, gap_middle(d(place)))
+fn drag_to(tab: BrowserTab, gap: Gap) {
+  pixel = pixel_of(tab, gap_middle(gap))
   tab.finger_move(screen(), pixel.x, pixel.y)
 }
 
@@ -82,10 +82,10 @@ test "what a drag did before a pinch stays done, and the next drag works however
   for first in [1, 5] {
     start = pixel_of(tab, gap_middle(d(first)))
     tab.finger_down(screen(), start.x, start.y)
-    drag_to(tab, first + 1)
+    drag_to(tab, d(first + 1))
     tab.finger_down(screen(), 60.0, 60.0, finger: 2)
     tab.finger_up(finger: 2)
-    drag_to(tab, first + 2)
+    drag_to(tab, d(first + 2))
     if is_interrupted { tab.cancel_touch() } else { tab.finger_up() }
   }
 

@@ -39,7 +39,7 @@ test "the child waits until the middle has fused, and then crosses" {
 test "a stone's weight comes off what the bridge bears" {
   tab = open_game(games.deck_years(6))
   tab.click("Stone")
-  click_gap(tab, 12, 13)
+  click_gap(tab, d(4))
   expect tab.texts(css(".bearing")) == ["The bridge bears 16 kg"]
   expect tab.texts(css(".note strong")) == ["Deck root, bears 26 kg, less 10 for its stone"]
 }

@@ -2,7 +2,8 @@ import json
 import test_tabs { css, role, wait }
 import ./rules/diary { Diary }
 import ./rules/games
-import ./visits { job, open_game, saved_jobs }
+import ./rules/places { h, jobs_of }
+import ./visits { open_game, saved_jobs }
 
 with test_tabs
 
@@ -81,7 +82,11 @@ test "whatever's on show goes when another tab leaves the gorge, and stays if it
   }
 
   wait(500ms)
-  tab.store(:local, "diary", json.encode(Diary { ..games.deck_years(6), jobs: [job(:lead, 0, 1)] }))
+  tab.store(:local, "diary", json.encode(Diary {
+    ..games.deck_years(6),
+    jobs: jobs_of(:lead, [h(1)]),
+  }))
+
   expect tab.is_visible(if sight == :new_photo { "The first child" } else { "Skip ahead" })
   tab.store(:local, "diary", json.encode(Diary { seed: 5 }))
   expect tab.count(role(:dialog)) == 0 and tab.texts(css(".date")) == ["Year 1 Dry season"]

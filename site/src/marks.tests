@@ -6,7 +6,7 @@ import ./picture/layout { gap_middle }
 import ./rules/diary { Diary }
 import ./rules/games
 import ./rules/lattice { Gap, gaps_where }
-import ./rules/places { between, d, h, jobs_of }
+import ./rules/places { d, h, jobs_of, upper_brace }
 import ./rules/work { Job }
 import ./visits { color_at, gorge, is_amber, is_red, label_point, mark_shown, open_game, pixel_of }
 
@@ -51,7 +51,7 @@ test "each red mark and each of Lead's markers shows 12 px wide, clear of the ta
 test "a twist's dial shows whole beside its mark and its ring" {
   set_time_limit(120s)
   (width, rim) = each((390, 4.5), (1280, 8.5))
-  brace = between(16, 7)
+  brace = upper_brace(14)
   tab = open_game(Diary {
     years: [jobs_of(:lead, [h(8)]), jobs_of(:lead, [brace]), [], []],
     jobs: jobs_of(:twist, [brace]),
@@ -61,7 +61,7 @@ test "a twist's dial shows whole beside its mark and its ring" {
   tab.click("Bamboo")
   tab.resize(width, 800)
   wait(600ms)
-  center = pixel_of(tab, label_point(tab, 16, 7))
+  center = pixel_of(tab, label_point(tab, brace))
   for pixel in geometry.sample(8, turn => center + geometry.polar(turn * math.tau, rim)) {
     color = tab.color_at(gorge(), pixel.x, pixel.y)
     expect (color.r, color.g, color.b) == (27, 51, 40)

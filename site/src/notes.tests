@@ -4,10 +4,9 @@ import ./picture/layout { gap_middle }
 import ./rules/diary { Diary }
 import ./rules/games
 import ./rules/helpers { deck, grown, network_of }
-import ./rules/lattice { Spot }
-import ./rules/places { between, d, h, jobs_of, upper_brace }
+import ./rules/places { d, deck_places, h, jobs_of, keel, lower_brace, upper_brace }
 import ./rules/weather { Weather }
-import ./visits { click_gap, color_at, job, label_point, open_game, point_to }
+import ./visits { click_gap, color_at, label_point, open_game, point_to }
 
 test "a root's note accounts for its rot and its triangles" {
   (gap, root) = grown(d(1), wood: 100)
@@ -39,7 +38,7 @@ test "a note's pulls include the flood, and its holds the growth and decay that 
     "This monsoon pulls 22 kg, and it will hold 59.",
     "The next pulls 56 kg, and it will hold 47.",
   ]
-  keel = between(17, 18)
+  keel = keel(1)
   expect note_in(games.late_start(10, [keel]), keel).figures == [
     "This monsoon pulls 27 kg, and it will hold 59.",
     "The next pulls 80 kg, and it will hold 47.",
@@ -49,7 +48,7 @@ test "a note's pulls include the flood, and its holds the growth and decay that 
 }
 
 test "a note names next year's danger, and counts the rot that will spread by then" {
-  brace = between(9, 1)
+  brace = upper_brace(1)
   expect note_in(games.loose_brace(jobs: jobs_of(:twist, [brace])), brace).warning
     == "Its twist will work loose next year."
   (gap, root) = grown(d(1), wood: 100)
@@ -79,42 +78,42 @@ test "a report tells of new rot in a root whose twist came loose that same autum
     == "Year 7: 1 root rotted through, 1 twist worked loose, 1 root began to rot."
 }
 
-fn note_at(tab: BrowserTab, a: Spot, b: Spot) -> List<Text> {
-  point_to(tab, gap_middle(between(a, b)))
+fn note_at(tab: BrowserTab, gap: Gap) -> List<Text> {
+  point_to(tab, gap_middle(gap))
   tab.texts(css(".note > *"))
 }
 
-fn shows_warning(tab: BrowserTab, a: Spot, b: Spot) -> Bool {
+fn shows_warning(tab: BrowserTab, gap: Gap) -> Bool {
   wait(300ms)
-  color = color_at(tab, gap_middle(between(a, b)) + at(5.0, 4.0))
+  color = color_at(tab, gap_middle(gap) + at(5.0, 4.0))
   color.r > 200 and color.g < 80
 }
 
 test "pointing at a root says how it's doing" with test_tabs {
   tab = open_game(games.deck_years(5))
-  expect note_at(tab, 12, 13) == [
+  expect note_at(tab, d(4)) == [
     "Deck root, bears 18 kg",
     "It fuses in 2 seasons. It has 18 kg of wood. It's thickening slowly. Its bamboo lasts 4 more seasons.",
     "This monsoon pulls 22 kg, and it will hold 35. The next pulls 40 kg, and it will hold 29.",
     "Next year's monsoon will snap it.",
   ]
-  expect note_at(tab, 12, 21)
+  expect note_at(tab, lower_brace(7))
     == ["Lower brace, not yet grown", "It could close a triangle, but floods reach it."]
 }
 
 test "a note gives both monsoons' figures, with no hint of the spores that will land on D6"
     with test_tabs {
   tab = open_game(games.year_six())
-  expect note_at(tab, 11, 12)[2..] == [
+  expect note_at(tab, d(3))[2..] == [
     "This monsoon pulls 22 kg, and it will hold 28. The next pulls 40 kg, and it will hold 37.",
     "Next year's monsoon will snap it.",
   ]
-  expect note_at(tab, 14, 15)[2..]
+  expect note_at(tab, d(6))[2..]
     == ["This monsoon pulls 22 kg, and it will hold 36. The next pulls 40 kg, and it will hold 45."]
   for _ in 0..2 { tab.press("n") }
   wait(500ms)
   tab.press("escape")
-  expect note_at(tab, 14, 15)[2..]
+  expect note_at(tab, d(6))[2..]
     == ["This monsoon pulls 40 kg, and it will hold 30.", "This monsoon will snap it."]
 }
 
@@ -124,16 +123,15 @@ test "a note gives both monsoons' figures, with no hint of the spores that will 
 test "a warning marks each root that the monsoon will snap, and bamboo lifts it" with test_tabs {
   set_time_limit(120s)
   tab = open_game(games.deck_years(6))
-  expect List.filled_by(7, i => shows_warning(tab, 9 + i, 10 + i))
+  expect deck_places.map(gap => shows_warning(tab, gap))
     == [false, false, true, true, true, true, false]
-  expect note_at(tab, 12, 13).last() == "This monsoon will snap it."
+  expect note_at(tab, d(4)).last() == "This monsoon will snap it."
   tab.click("Clear rot")
-  click_gap(tab, 14, 15)
+  click_gap(tab, d(6))
   tab.click("Bamboo")
-  click_gap(tab, 11, 12)
-  click_gap(tab, 12, 13)
-  expect [11, 12, 13, 14].map(west => shows_warning(tab, west, west + 1))
-    == [false, false, true, false]
+  click_gap(tab, d(3))
+  click_gap(tab, d(4))
+  expect [d(3), d(4), d(5), d(6)].map(gap => shows_warning(tab, gap)) == [false, false, true, false]
   for _ in 0..2 { tab.press("n") }
   wait(500ms)
   expect tab.has_text(css(".toast"), "Year 7: 1 root snapped")
@@ -143,24 +141,23 @@ test "a warning marks each root that the monsoon will snap, and bamboo lifts it"
 test "the tags tell the roots that could carry the next party from those that couldn't"
     with test_tabs {
   var diary = games.deck_years(6)
-  diary.years.push([11, 12, 13].map(west => job(:bamboo, west, west + 1)) + [job(:clear, 14, 15)])
+  diary.years.push(jobs_of(:bamboo, [d(3), d(4), d(5)]) + jobs_of(:clear, [d(6)]))
   diary.years.push([])
   tab = open_game(diary)
-  is_amber =
-    List.filled_by(7, i => color_at(tab, label_point(tab, 9 + i, 10 + i) + at(-20.0, 0.0)).r > 200)
+  is_amber = deck_places.map(gap => color_at(tab, label_point(tab, gap) + at(-20.0, 0.0)).r > 200)
 
   // Two years of footsteps have brought the end roots to 74 kg, and no other past 66.
   expect is_amber == [false, true, true, true, true, true, false]
 
   // A stone takes 10 kg from that.
   tab.click("Stone")
-  click_gap(tab, 9, 10)
+  click_gap(tab, d(1))
   wait(300ms)
-  expect color_at(tab, label_point(tab, 9, 10) + at(-20.0, 0.0)).r > 200
+  expect color_at(tab, label_point(tab, d(1)) + at(-20.0, 0.0)).r > 200
 }
 
 test "the keyboard can read a root's note once the year's days are spent" with test_tabs {
-  jobs = [job(:lead, 9, 10), job(:lead, 0, 1), job(:lead, 17, 18)]
+  jobs = jobs_of(:lead, [d(1), h(1), keel(1)])
   tab = open_game(Diary { jobs })
   tab.press("shift+right")
   expect tab.texts(css(".note strong")) == ["Handrail, bears 2 kg"]
@@ -170,7 +167,7 @@ test "the keyboard finds every note that the pointer does, whatever there's left
     with test_tabs {
   set_time_limit(120s)
   (key, spent_days) = each(("shift+right", 0), ("shift+left", 7))
-  props = List.filled_by(spent_days, i => job(:bamboo, 9 + i, 10 + i))
+  props = jobs_of(:bamboo, deck_places[..spent_days])
   tab = open_game(Diary { ..games.deck_years(6), jobs: props })
   var pointed_at = List<List<Text>>(), stepped_to = List<List<Text>>()
   for _ in 0..lattice.gap_count {
@@ -178,9 +175,7 @@ test "the keyboard finds every note that the pointer does, whatever there's left
     stepped_to.push(tab.texts(css(".note > *")))
   }
 
-  for gap in 0..lattice.gap_count {
-    pointed_at.push(note_at(tab, ends_of(gap).west, ends_of(gap).east))
-  }
+  for gap in 0..lattice.gap_count { pointed_at.push(note_at(tab, gap)) }
 
   expect stepped_to.sorted() == pointed_at.sorted() and not pointed_at.has([])
 }

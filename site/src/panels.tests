@@ -10,7 +10,7 @@ import ./rules/forecast { Forecast }
 import ./rules/game { Game }
 import ./rules/games
 import ./rules/lattice { Gap, gaps_where }
-import ./rules/places { between, d, h, jobs_of }
+import ./rules/places { d, h, jobs_of, lower_brace }
 import ./rules/player
 import ./rules/work { Task }
 import ./tools
@@ -156,7 +156,7 @@ test "whichever place is chosen, its note is whole, and no panel covers a place"
 
 // No note that a search of the first gorge found was longer than this brace's.
 fn longest_note() -> (Diary, Gap) {
-  brace = between(9, 18)
+  brace = lower_brace(1)
   (
     Diary { ..player.first_years(24), jobs: jobs_of(:bamboo, [brace]) + jobs_of(:stone, [brace]) },
     brace,

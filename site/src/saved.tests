@@ -1,7 +1,8 @@
 import json
 import test_tabs { BrowserTab, css, wait }
 import ./rules/games
-import ./visits { click_gap, job, open_game, saved_jobs }
+import ./rules/places { d, h, jobs_of, upper_brace }
+import ./visits { click_gap, open_game, saved_jobs }
 
 with test_tabs
 
@@ -30,7 +31,7 @@ type Deed = work | undo | pass_year | start_over
 
 fn carry_out(tab: BrowserTab, deed: Deed) {
   match deed {
-    :work => click_gap(tab, 11, 12)
+    :work => click_gap(tab, d(3))
     :undo => tab.click("Undo")
     :pass_year => tab.click("Let the year pass")
     :start_over => for button in ["Help", "Start in a new gorge", "Start again"] {
@@ -41,9 +42,9 @@ fn carry_out(tab: BrowserTab, deed: Deed) {
 
 test "a tab changes only the game that it shows, and otherwise catches up" {
   set_time_limit(120s)
-  shown = Diary { ..games.deck_years(2), jobs: [job(:lead, 0, 1)] }
+  shown = Diary { ..games.deck_years(2), jobs: jobs_of(:lead, [h(1)]) }
   (newer, date, days) = each(
-    (Diary { ..shown, jobs: shown.jobs + [job(:lead, 7, 8)] }, "Year 3", "2 days left"),
+    (Diary { ..shown, jobs: shown.jobs + jobs_of(:lead, [h(8)]) }, "Year 3", "2 days left"),
     (Diary { ..games.deck_years(3), jobs: shown.jobs }, "Year 4", "4 days left"),
     (Diary { ..shown, seed: 5 }, "Year 3", "4 days left"),
   )
@@ -84,8 +85,8 @@ test "however a save is damaged, the page says so, and keeps its text even after
     tab.reload()
     expect tab.texts(css(".refusal")) == [unreadable_words]
     expect tab.stored(:local, "diary") == damaged
-    click_gap(tab, 9, 10)
-    expect saved_jobs(tab) == [job(:lead, 9, 10)]
+    click_gap(tab, d(1))
+    expect saved_jobs(tab) == jobs_of(:lead, [d(1)])
     expect tab.stored(:local, "diary.unread") == damaged
 
     // Otherwise the next would be kept under "diary.unread.2".
@@ -97,18 +98,18 @@ test "a save that's damaged while the game is open is mended by the next job" {
   is_heard = each(true, false)
   tab = open_game(games.deck_years(6))
   tab.store(:local, "diary", "null", is_heard: is_heard)
-  click_gap(tab, 0, 1)
+  click_gap(tab, h(1))
   expect tab.stored(:local, "diary")
-    == json.encode(Diary { ..games.deck_years(6), jobs: [job(:lead, 0, 1)] })
+    == json.encode(Diary { ..games.deck_years(6), jobs: jobs_of(:lead, [h(1)]) })
   expect tab.count(css(".refusal")) == 0
 }
 
 test "work that couldn't be saved is kept, and is saved once there's room" {
   tab = open_game(games.deck_years(6))
   tab.set_storage_full(true)
-  click_gap(tab, 0, 1)
-  click_gap(tab, 7, 8)
+  click_gap(tab, h(1))
+  click_gap(tab, h(8))
   tab.set_storage_full(false)
-  click_gap(tab, 9, 1)
-  expect saved_jobs(tab) == [job(:lead, 0, 1), job(:lead, 7, 8), job(:lead, 9, 1)]
+  click_gap(tab, upper_brace(1))
+  expect saved_jobs(tab) == jobs_of(:lead, [h(1), h(8), upper_brace(1)])
 }

@@ -1,15 +1,16 @@
 import test_tabs { css, wait }
 import ./picture/geometry { at }
 import ./rules/games
+import ./rules/places { d, h, jobs_of }
 import ./rules/player
-import ./visits { click_gap, color_at, days_left, job, open_game, saved_jobs, shows_wood }
+import ./visits { click_gap, color_at, days_left, open_game, saved_jobs, shows_wood }
 
 with test_tabs
 
 test "a year plays its four seasons, and the root that was led grows across its gap" {
   tab = open_game(games.new_game())
-  click_gap(tab, 9, 10)
-  expect not shows_wood(tab, 9, 10, along: 0.8)
+  click_gap(tab, d(1))
+  expect not shows_wood(tab, d(1), along: 0.8)
   clear_sky = color_at(tab, at(0.0, -300.0))
   tab.click("Let the year pass")
   expect tab.texts(css(".date")) == ["Year 1 Spring"]
@@ -19,13 +20,13 @@ test "a year plays its four seasons, and the root that was led grows across its 
   wait(3s)
   expect tab.texts(css(".date")) == ["Year 2 Dry season"]
   expect days_left(tab) == "6 days left" and tab.is_disabled("Undo")
-  expect shows_wood(tab, 9, 10, along: 0.8)
+  expect shows_wood(tab, d(1), along: 0.8)
 }
 
 test "no work is done while the year passes, and a second press only skips ahead" {
   tab = open_game(games.new_game())
   tab.press("n")
-  click_gap(tab, 9, 10)
+  click_gap(tab, d(1))
   tab.click("Skip ahead")
   wait(500ms)
   expect tab.texts(css(".date")) == ["Year 2 Dry season"] and saved_jobs(tab).is_empty()
@@ -56,16 +57,16 @@ test "the almanac foretells two monsoons" {
 
 test "the time-lapse runs from the first year to this one, and changes nothing" {
   tab = open_game(games.deck_years(6))
-  click_gap(tab, 0, 1)
+  click_gap(tab, h(1))
   tab.click("Album")
   tab.click("Watch it grow")
   expect tab.texts(css(".date")) == ["Year 1 Looking back"]
   tab.press("ctrl+z")
   wait(750ms)
-  expect tab.texts(css(".date")) == ["Year 2 Looking back"] and not shows_wood(tab, 12, 13)
+  expect tab.texts(css(".date")) == ["Year 2 Looking back"] and not shows_wood(tab, d(4))
   wait(4s)
-  expect tab.texts(css(".date")) == ["Year 7 Dry season"] and shows_wood(tab, 12, 13)
-  expect saved_jobs(tab) == [job(:lead, 0, 1)]
+  expect tab.texts(css(".date")) == ["Year 7 Dry season"] and shows_wood(tab, d(4))
+  expect saved_jobs(tab) == jobs_of(:lead, [h(1)])
 }
 
 test "a double click on Skip ahead doesn't pass the next year too" {

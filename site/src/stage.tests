@@ -5,9 +5,9 @@ import ./picture/layout
 import ./rules/diary { Diary }
 import ./rules/games
 import ./rules/lattice
-import ./rules/places { between }
+import ./rules/places { d, deck_places, h, jobs_of, keel, upper_brace }
 import ./rules/player
-import ./visits { click_gap, color_at, job, label_point, open_game, pixel_of, shows_wood }
+import ./visits { click_gap, color_at, label_point, open_game, pixel_of, shows_wood }
 
 with test_tabs
 
@@ -23,9 +23,9 @@ test "a root is drawn in each gap that has one, and in no other" {
   // This puts away the golden line that marks where a root could be led.
   tab.click("Clear rot")
   wait(300ms)
-  deck = List.filled_by(7, i => shows_wood(tab, 9 + i, 10 + i))
+  deck = deck_places.map(gap => shows_wood(tab, gap))
   expect deck == [true, true, true, false, true, true, true]
-  expect shows_wood(tab, 0, 1) and not shows_wood(tab, 7, 8) and not shows_wood(tab, 18, 19)
+  expect shows_wood(tab, h(1)) and not shows_wood(tab, h(8)) and not shows_wood(tab, keel(2))
 }
 
 test "on a phone, held either way, nothing spills over or covers the span" {
@@ -58,23 +58,23 @@ test "the gorge keeps still for someone who has asked for less motion" {
 
 test "a root is drawn as soon as it's led, and goes when that's undone" {
   tab = open_game(games.new_game())
-  click_gap(tab, 9, 1)
+  click_gap(tab, upper_brace(1))
   tab.click("Clear rot")
   wait(300ms)
-  expect shows_wood(tab, 9, 1, along: 0.15)
+  expect shows_wood(tab, upper_brace(1), along: 0.15)
   tab.click("Undo")
   wait(300ms)
-  expect not shows_wood(tab, 9, 1, along: 0.15)
+  expect not shows_wood(tab, upper_brace(1), along: 0.15)
 }
 
 // Whether the color is anywhere along the middle of a deck root, at this height above its line.
 fn deck_shows(
   tab: BrowserTab,
-  west: lattice.Spot,
+  gap: lattice.Gap,
   height: F64,
   is_it: fn(test_tabs.TestColor) -> Bool,
 ) -> Bool {
-  curve = layout.gap_curve(between(west, west + 1))
+  curve = layout.gap_curve(gap)
   geometry
     .sample(8, t => curve.point(0.2 + t * 0.6) - at(0.0, height))
     .any(point => is_it(color_at(tab, point)))
@@ -82,20 +82,20 @@ fn deck_shows(
 
 test "a stone, rot and new bamboo are each drawn on their own root" {
   set_time_limit(120s)
-  jobs = [job(:stone, 9, 10), job(:bamboo, 10, 11)]
+  jobs = jobs_of(:stone, [d(1)]) + jobs_of(:bamboo, [d(2)])
   tab = open_game(Diary { ..games.deck_years(6), jobs })
-  roots = [9, 10, 14]
-  expect roots.map(west => deck_shows(tab, west, 8.0, it => (it.r, it.g, it.b) == (169, 178, 176)))
+  roots = [d(1), d(2), d(6)]
+  expect roots.map(gap => deck_shows(tab, gap, 8.0, it => (it.r, it.g, it.b) == (169, 178, 176)))
     == [true, false, false]
-  expect roots.map(west => deck_shows(tab, west, -6.5, it => (it.r, it.g, it.b) == (176, 208, 84)))
+  expect roots.map(gap => deck_shows(tab, gap, -6.5, it => (it.r, it.g, it.b) == (176, 208, 84)))
     == [false, true, false]
-  expect roots.map(west => deck_shows(tab, west, 0.0, it => it.r < 80 and it.g < it.b < 100))
+  expect roots.map(gap => deck_shows(tab, gap, 0.0, it => it.r < 80 and it.g < it.b < 100))
     == [false, false, true]
 }
 
 test "a twist's dial is two thirds full after four seasons" {
   tab = open_game(games.deck_years(5))
-  center = label_point(tab, 12, 13)
+  center = label_point(tab, d(4))
   is_filled = [0.1, 0.55, 0.85].map(
     turn => color_at(tab, center + polar((turn - 0.25) * math.tau, 9.0)).r > 180
   )

@@ -1,6 +1,6 @@
 import test_tabs { BrowserTab, css, wait }
 import ./rules/games
-import ./rules/places { between, d, h, jobs_of }
+import ./rules/places { d, h, jobs_of, upper_brace }
 import ./visits { click_gap, days_left, mark_shown, open_game, saved_jobs }
 
 with test_tabs
@@ -47,10 +47,10 @@ test "the fourth press saves the way across, and a reload changes nothing" {
 }
 
 test "a new twist on old bamboo turns amber, and P clears it" {
-  (tab, brace) = (open_game(games.loose_brace()), between(9, 1))
+  (tab, brace) = (open_game(games.loose_brace()), upper_brace(1))
   expect at_risk(tab).is_empty() and tab.is_disabled("Prop up")
   tab.click("Twist")
-  click_gap(tab, 9, 1)
+  click_gap(tab, brace)
   wait(300ms)
   expect mark_shown(tab, brace) == some(:amber)
   expect tab.texts(css(".danger-ahead")) == ["Its twist will work loose next year."]
@@ -93,7 +93,7 @@ test "P passes over a root that would be cut off, until the one that feeds it ca
   expect saved_jobs(tab) == jobs_of(:bamboo, [h(1)]) and tab.is_disabled("Prop up")
   expect at_risk(tab) == ["2 at risk"] and tab.has_text(css(".advice"), "There's rot in the wood")
   tab.click("Clear rot")
-  click_gap(tab, 1, 2)
+  click_gap(tab, h(2))
   for _ in 0..2 { tab.press("p") }
   expect saved_jobs(tab)[2..] == jobs_of(:bamboo, [h(2), h(3)])
   expect at_risk(tab).is_empty() and days_left(tab) == "2 days left"

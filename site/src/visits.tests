@@ -1,4 +1,4 @@
-// Ways for page tests to open a game and to point at its gaps.
+// Ways for page tests to open a game and to point at its places, and read back what it shows.
 import json
 import test_tabs { BrowserTab, TestColor, css, open_blank_tab }
 import ./outlook
@@ -9,9 +9,8 @@ import ./picture/layout
 import ./picture/sizes { Sizes }
 import ./rules/diary { Diary }
 import ./rules/forecast { Mark }
-import ./rules/lattice { Gap, Spot }
-import ./rules/places { between }
-import ./rules/work { Job, Task }
+import ./rules/lattice { Gap }
+import ./rules/work { Job }
 
 // Few frames are drawn, since each takes a while without a graphics card.
 pub fn open_game(diary: Diary, has_touch_screen: Bool = false) -> BrowserTab {
@@ -25,6 +24,10 @@ pub fn open_game(diary: Diary, has_touch_screen: Bool = false) -> BrowserTab {
 
 pub fn gorge() -> Text { css("#gorge") }
 
+pub fn west_end(gap: Gap) -> Point { layout.gap_curve(gap).from }
+
+pub fn east_end(gap: Gap) -> Point { layout.gap_curve(gap).to }
+
 pub fn pixel_of(tab: BrowserTab, point: Point) -> Point {
   box = tab.bounding_box(gorge())
   Camera.fitting(box.width, box.height).to_pixel(point)
@@ -37,8 +40,8 @@ pub fn color_at(tab: BrowserTab, point: Point) -> TestColor {
 
 // Wood is redder than it's green, and the hills behind it are the other way round. By default this
 // looks a third of the way along the gap, clear of any stone or marker.
-pub fn shows_wood(tab: BrowserTab, a: Spot, b: Spot, along: F64 = 0.3) -> Bool {
-  curve = layout.gap_curve(between(a, b))
+pub fn shows_wood(tab: BrowserTab, gap: Gap, along: F64 = 0.3) -> Bool {
+  curve = layout.gap_curve(gap)
   [-2.0, 0.0, 2.0]
     .map(offset => color_at(tab, curve.beside(along, offset)))
     .any(it => it.r > it.g + 8)
@@ -55,10 +58,10 @@ pub fn mark_shown(tab: BrowserTab, gap: Gap) -> Mark? {
 }
 
 // Where the tag or the dial is that's tied to this root.
-pub fn label_point(tab: BrowserTab, a: Spot, b: Spot) -> Point {
+pub fn label_point(tab: BrowserTab, gap: Gap) -> Point {
   (game, box) = (saved_diary(tab).game(), tab.bounding_box(gorge()))
   sizes = Sizes.of(Camera.fitting(box.width, box.height))
-  along = layout.gap_curve(between(a, b)).points()
+  along = layout.gap_curve(gap).points()
   labels.place(game.bridge, outlook.tags_for(game), sizes)
       .first_where(label => along.any(point => (point - label.knot).length() < 0.1))
       .map(label => label.patch.center)
@@ -70,8 +73,8 @@ pub fn point_to(tab: BrowserTab, point: Point) {
   tab.point_at(gorge(), pixel.x, pixel.y)
 }
 
-pub fn click_gap(tab: BrowserTab, a: Spot, b: Spot) {
-  point_to(tab, layout.gap_middle(between(a, b)))
+pub fn click_gap(tab: BrowserTab, gap: Gap) {
+  point_to(tab, layout.gap_middle(gap))
   tab.pointer_down()
   tab.pointer_up()
 }
@@ -98,5 +101,3 @@ fn saved_diary(tab: BrowserTab) -> Diary {
 
 // This year's jobs, as they've been saved.
 pub fn saved_jobs(tab: BrowserTab) -> List<Job> { saved_diary(tab).jobs }
-
-pub fn job(task: Task, a: Spot, b: Spot) -> Job { Job { task, gap: between(a, b) } }

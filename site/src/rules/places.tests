@@ -23,7 +23,7 @@ pub fn upper_brace(number: Int) -> Gap { between(9 + number / 2, (number + 1) / 
 
 pub fn lower_brace(number: Int) -> Gap { between(9 + number / 2, 17 + (number + 1) / 2) }
 
-pub fn between(a: Spot, b: Spot) -> Gap {
+fn between(a: Spot, b: Spot) -> Gap {
   gaps_where(gap => ends_of(gap).has(a) and ends_of(gap).has(b))[0]
 }
 

@@ -2,6 +2,7 @@
 import ./diary { Diary, first_gorge }
 import ./game { Game }
 import ./lattice { Gap, ends_of, gaps_where }
+import ./places { deck_places }
 import ./weather { Seed }
 import ./work { Job, Task }
 
@@ -15,8 +16,8 @@ fn wishes(game: Game, builds_braces: Bool) -> List<Job> {
   var jobs = jobs_where(:bamboo, gap => ahead.events_at(gap).any(it => it is :snapped | :loosened))
   jobs += jobs_where(:clear, _ => true)
   jobs += jobs_where(:twist, _ => true)
-  jobs += jobs_where(:lead, gap => ends_of(gap).is_along(:deck))
-  jobs += jobs_where(:stone, gap => ends_of(gap).is_along(:deck) and wants_stone(game, gap))
+  jobs += jobs_where(:lead, gap => deck_places.has(gap))
+  jobs += jobs_where(:stone, gap => deck_places.has(gap) and wants_stone(game, gap))
   if builds_braces {
     jobs += jobs_where(:lead, gap => ends_of(gap).has_row(:rail))
     jobs += jobs_where(:lead, _ => true).sorted_by(job => weakest_deck_beside(game, job.gap))
@@ -26,8 +27,7 @@ fn wishes(game: Game, builds_braces: Bool) -> List<Job> {
 }
 
 fn weakest_deck_beside(game: Game, gap: Gap) -> Int {
-  beside =
-    gaps_where(other => ends_of(other).is_along(:deck) and ends_of(other).meets(ends_of(gap)))
+  beside = gaps_where(other => deck_places.has(other) and ends_of(other).meets(ends_of(gap)))
   beside.map(other => game.bridge.strength(other)).min() else Int.max_value()
 }
 
