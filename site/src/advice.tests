@@ -1,13 +1,11 @@
-import test_tabs { BrowserTab, css, wait }
-import ./picture/geometry { at }
-import ./picture/layout { gap_middle }
+import test_tabs { css }
 import ./rules/diary { Diary }
 import ./rules/games
 import ./rules/places { allowed_jobs, d, deck_places, h, jobs_of, keel, lower_brace, upper_brace }
 import ./rules/player
 import ./rules/weather
 import ./rules/year { Event }
-import ./visits { click_gap, color_at, days_left, open_game }
+import ./visits { click_gap, days_left, deck_lit_in_blue, open_game, pass_year_without_film }
 
 fn advice_in(game: Game) -> Advice {
   advice_for(game, Forecast.of(game), propping.next_prop(game))
@@ -127,28 +125,22 @@ test "after the last crossing, she asks for building just while the village coul
   }
 }
 
-// The deck's places that are lit in blue.
-fn picked_out(tab: BrowserTab) -> List<Int> {
-  wait(300ms)
-  [1, 2, 3, 4, 5, 6, 7].filter(place => {
-    color = color_at(tab, gap_middle(d(place)) + at(10.0, -10.0))
-    color.r < 40 and color.b > 240
-  })
-}
-
 test "she names the year, and her root is picked out just while she asks for bamboo"
     with test_tabs {
   set_time_limit(120s)
   tab = open_game(games.year_six())
-  expect tab.has_text(css(".advice"), "next year. Put fresh Bamboo") and picked_out(tab) == [3]
+  expect tab.has_text(css(".advice"), "next year. Put fresh Bamboo")
+    and deck_lit_in_blue(tab) == [d(3)]
   for _ in 0..2 { tab.press("p") }
-  expect tab.has_text(css(".advice"), "The deck needs time now") and picked_out(tab).is_empty()
+  expect tab.has_text(css(".advice"), "The deck needs time now")
+    and deck_lit_in_blue(tab).is_empty()
   tab.click("Undo")
-  expect tab.has_text(css(".advice"), "next year. Put fresh Bamboo") and picked_out(tab) == [5]
+  expect tab.has_text(css(".advice"), "next year. Put fresh Bamboo")
+    and deck_lit_in_blue(tab) == [d(5)]
   tab.click("Undo")
   tab.press("n")
   tab.reload()
-  expect tab.has_text(css(".advice"), "Bamboo this year") and picked_out(tab) == [6]
+  expect tab.has_text(css(".advice"), "Bamboo this year") and deck_lit_in_blue(tab) == [d(6)]
 }
 
 test "a marked root on new bamboo doesn't hide her other advice" with test_tabs {
@@ -177,8 +169,7 @@ test "the keeper's words follow the work, and the bridge is handed down" with te
   tab = open_game(Diary { years: List.filled(11, []) })
   for gap in [d(1), d(7), h(1)] { click_gap(tab, gap) }
   expect tab.texts(css(".advice")) == ["Iba {Advice.rest.words}"]
-  for _ in 0..2 { tab.press("n") }
-  wait(500ms)
+  pass_year_without_film(tab)
   expect tab.is_visible("Iba hands the bridge down to her daughter Daphi.")
   expect tab.texts(css(".advice b")) == ["Daphi"]
 }

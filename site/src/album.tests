@@ -4,7 +4,7 @@ import ./picture/layout
 import ./rules/games
 import ./rules/places { d, h, jobs_of }
 import ./rules/player
-import ./visits { click_gap, days_left, east_end, open_game, saved_jobs }
+import ./visits { click_gap, days_left, east_end, open_game, pass_year_without_film, saved_jobs }
 
 with test_tabs
 
@@ -25,8 +25,7 @@ test "a first crossing gets its photo once, even if its film is skipped, and bri
     == ["The first child", "Year 6, when Iba kept the bridge"]
   tab.click("Keep growing")
   expect days_left(tab) == "7 days left"
-  for _ in 0..2 { tab.press("n") }
-  wait(500ms)
+  pass_year_without_film(tab)
   expect tab.count(role(:dialog)) == 0 and tab.texts(css(".date")) == ["Year 8 Dry season"]
   tab.reload()
   tab.click("Album")
@@ -70,8 +69,7 @@ test "the last crossing says how long the bridge took" {
   var diary = player.whole_game()
   diary.jobs = diary.years.pop() else []
   tab = open_game(diary)
-  for _ in 0..2 { tab.press("n") }
-  wait(500ms)
+  pass_year_without_film(tab)
   expect tab.texts(css(".outcome"))
     == ["You grew a bridge for the whole village in 26 years, over 3 generations."]
 }

@@ -1,6 +1,6 @@
 // The Cut tool, as a player uses it.
 import random
-import test_tabs { BrowserTab, css, wait }
+import test_tabs { css }
 import ./notes
 import ./picture/geometry
 import ./picture/layout { gap_middle }
@@ -11,8 +11,9 @@ import ./rules/lattice
 import ./rules/places { d, h, jobs_of, upper_brace }
 import ./rules/player
 import ./visits {
-  click_at, click_gap, color_at, days_left, east_end, gorge, mark_shown, open_game, pixel_of,
-  point_to, saved_jobs, shows_wood, west_end,
+  click_at, click_gap, days_left, deck_ringed, east_end, gorge, mark_shown, note_at, note_shown,
+  open_game, pass_year_without_film, pixel_of, point_to, saved_jobs, shows_wood, wait_for_a_frame,
+  west_end,
 }
 
 with test_tabs
@@ -22,12 +23,12 @@ test "a root that's cut is gone, and its place can be led again that year" {
   tab = open_game(games.new_game())
   click_gap(tab, d(1))
   tab.press("6")
-  wait(300ms)
+  wait_for_a_frame()
   expect shows_wood(tab, d(1), along: 0.15)
   click_gap(tab, d(1))
   expect tab.texts(css(".note strong")) == ["Deck root, not yet grown"]
   click_gap(tab, d(4))
-  wait(300ms)
+  wait_for_a_frame()
   expect tab.texts(css(".refusal")) == ["There's no root there yet."]
   expect not shows_wood(tab, d(1), along: 0.15) and days_left(tab) == "3 days left"
   tab.press("1")
@@ -48,8 +49,7 @@ test "a cut needs a day, and Enter cuts where a drag doesn't" {
   click_gap(tab, d(1))
   expect tab.texts(css(".refusal")) == ["There aren't enough days left this year."]
   expect saved_jobs(tab) == led
-  for _ in 0..2 { tab.press("n") }
-  wait(500ms)
+  pass_year_without_film(tab)
 
   // The second drag ends where it began, on the root's middle.
   for path in [
@@ -80,27 +80,18 @@ test "a tap cuts, and a finger's drag doesn't" {
   expect saved_jobs(tab) == jobs_of(:cut, [d(1)])
 }
 
-// The deck's places that have a tool's ring, whether it's cream or gold.
-fn ringed(tab: BrowserTab) -> List<Int> {
-  wait(300ms)
-  [1, 2, 3, 4, 5, 6, 7].filter(place => {
-    color = color_at(tab, gap_middle(d(place)) + geometry.at(0.0, -13.0))
-    color.r > 240 and color.g > 200
-  })
-}
-
 test "a root that others live by has no marker, and says why, until they've been cut" {
   set_time_limit(120s)
   tab = open_game(games.deck_years(2))
   tab.set_reduced_motion(true)
   tab.click("Cut")
-  expect ringed(tab) == [2, 6]
+  expect deck_ringed(tab) == [d(2), d(6)]
   click_gap(tab, d(1))
   expect tab.texts(css(".refusal"))
     == ["Other roots live by that one, and would die without it. Cut them first."]
   expect days_left(tab) == "6 days left"
   click_gap(tab, d(2))
-  expect ringed(tab) == [1, 6]
+  expect deck_ringed(tab) == [d(1), d(6)]
   click_gap(tab, d(1))
   expect saved_jobs(tab) == jobs_of(:cut, [d(2), d(1)])
 }
@@ -147,7 +138,7 @@ test "a click anywhere along a place cuts that root or none, as its note showed 
     point_to(tab, layout.gap_curve(gap).point(along))
     tab.press("6")
     note = notes.note_on(game.bridge, gap, Forecast.of(game))
-    expect tab.texts(css(".note > *"))[..2] == [note.title, note.facts.join(" ")]
+    expect note_shown(tab)[..2] == [note.title, note.facts.join(" ")]
     for _ in 0..2 {
       tab.pointer_down()
       tab.pointer_up()
@@ -165,16 +156,11 @@ test "taking up Cut keeps a place that the keys chose, wherever the pointer rest
   expect saved_jobs(tab) == jobs_of(:cut, [d(1)])
 }
 
-fn note_at(tab: BrowserTab, gap: lattice.Gap) -> Text {
-  point_to(tab, gap_middle(gap))
-  tab.texts(css(".note > *")).join(" ")
-}
-
 test "the keeper stops asking to twist a root that's cut, and Undo brings it back" {
   set_time_limit(120s)
   (tab, brace) = (open_game(games.loose_brace()), upper_brace(1))
   before = note_at(tab, brace)
-  expect before.contains("Its tip is loose") and before.contains("It has 18 kg of wood")
+  expect before[1].contains("Its tip is loose") and before[1].contains("It has 18 kg of wood")
   expect tab.has_text(css(".advice"), "Twist them together")
   expect tab.texts(css(".tool-twist .waiting")) == ["1"]
   tab.click("Cut")
@@ -191,7 +177,9 @@ test "nothing asks for a twist, or promises a fusion, where the wood has been cu
   tab = open_game(games.loose_brace(jobs: jobs_of(:twist, List.filled(each(0, 1), brace))))
   tab.click("Cut")
   click_gap(tab, h(1))
-  expect note_at(tab, brace).contains("18 kg The wood that its tip met has been cut away. It has")
+  note = note_at(tab, brace)
+  expect note[0].ends_with("18 kg")
+  expect note[1].starts_with("The wood that its tip met has been cut away. It has")
   expect tab.count(css(".tool-twist .waiting, .at-risk")) == 0
   expect tab.has_text(css(".advice"), "Lead the deck on from both banks")
 }
@@ -202,7 +190,7 @@ test "a cut takes the root's stone, and opens its triangle" {
   var diary = games.loose_brace(jobs: jobs_of(:twist, [brace]) + jobs_of(:bamboo, [brace]))
   for _ in 0..2 { diary.end_year() }
   tab = open_game(diary)
-  expect note_at(tab, h(1)).starts_with("Handrail, bears 40 kg")
+  expect note_at(tab, h(1))[0] == "Handrail, bears 40 kg"
   expect tab.has_text(css(".note"), "from 1 triangle")
   tab.click("Stone")
   click_gap(tab, brace)
@@ -210,7 +198,8 @@ test "a cut takes the root's stone, and opens its triangle" {
   tab.click("Cut")
   click_gap(tab, brace)
   expect tab.texts(css(".note strong")) == ["Upper brace, not yet grown"]
-  expect note_at(tab, h(1)).starts_with("Handrail, bears 34 kg It has 34 kg of wood.")
+  note = note_at(tab, h(1))
+  expect note[0] == "Handrail, bears 34 kg" and note[1].starts_with("It has 34 kg of wood.")
   expect days_left(tab) == "4 days left"
 }
 
@@ -219,7 +208,7 @@ test "the almanac and the marks drop an amber root that's cut" {
   expect tab.texts(css(".forecast")) == ["This monsoon steady", "The next heavy 8 at risk"]
   tab.click("Cut")
   click_gap(tab, h(5))
-  wait(300ms)
+  wait_for_a_frame()
   expect tab.texts(css(".forecast")) == ["This monsoon steady", "The next heavy 7 at risk"]
   expect [h(4), h(5)].map(gap => mark_shown(tab, gap)) == [:amber, none]
   expect days_left(tab) == "5 days left"
@@ -245,7 +234,6 @@ test "the year's report doesn't count a cut" {
   diary.end_year()
   (cuts, reports) = each((0, 1), (1, 0))
   tab = open_game(Diary { ..diary, jobs: jobs_of(:cut, List.filled(cuts, brace)) })
-  for _ in 0..2 { tab.press("n") }
-  wait(500ms)
+  pass_year_without_film(tab)
   expect tab.texts(css(".date")) == ["Year 5 Dry season"] and tab.count(css(".toast")) == reports
 }

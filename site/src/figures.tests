@@ -7,7 +7,9 @@ import ./rules/diary { Diary }
 import ./rules/games
 import ./rules/places { d, h, jobs_of, upper_brace }
 import ./rules/player
-import ./visits { click_gap, color_at, label_point, open_game }
+import ./visits {
+  click_gap, color_at, label_point, open_game, pass_year_without_film, wait_for_a_frame,
+}
 
 data UnseenLettering {}
 
@@ -17,7 +19,7 @@ UnseenLettering is Lettering {
 
 // Each different thing that the next frames write, and where, apart from the warnings.
 fn figures() -> List<(Text, Point)> {
-  wait(300ms)
+  wait_for_a_frame()
   earlier = Lettering.write.calls.size
   wait(500ms)
   var written = List<(Text, Point)>()
@@ -72,13 +74,13 @@ test "each dial counts down its own twist's seasons, and goes when it fuses"
   click_gap(tab, upper_brace(14))
   newer = label_point(tab, upper_brace(14))
   expect figures() == [("6", newer), ("2", older)]
-  for _ in 0..2 { tab.press("n") }
+  pass_year_without_film(tab)
   expect figures() == [("2", newer)]
 }
 
 // Which pixels of a small patch on the deck's dial have the cream that its figure is in.
 fn dial_ink(tab: BrowserTab) -> List<Bool> {
-  wait(300ms)
+  wait_for_a_frame()
   center = label_point(tab, d(4))
   List.filled_by(49, i => color_at(tab, center + at(F64(i % 7 - 3), F64(i / 7 - 3) * 1.4)).b > 140)
 }

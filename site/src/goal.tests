@@ -3,7 +3,7 @@ import ./picture/geometry { at }
 import ./rules/forecast { Forecast }
 import ./rules/games
 import ./rules/places { d }
-import ./visits { click_gap, color_at, open_game }
+import ./visits { click_gap, color_at, open_game, pass_year_without_film }
 
 with test_tabs
 
@@ -50,8 +50,7 @@ test "the goal warns of a break only while the banks are joined, and won't stay 
   expect not tab.is_visible(break_warning)
   tab.reload()
   expect tab.is_visible(break_warning)
-  for _ in 0..2 { tab.press("n") }
-  wait(500ms)
+  pass_year_without_film(tab)
   expect goal(tab) == ["Waiting to cross", "A full basket 70 kg", "The banks aren't joined"]
 }
 

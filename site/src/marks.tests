@@ -5,10 +5,12 @@ import ./picture/geometry { Point, at }
 import ./picture/layout { gap_middle }
 import ./rules/diary { Diary }
 import ./rules/games
-import ./rules/lattice { Gap, gaps_where }
+import ./rules/lattice { gaps_where }
 import ./rules/places { d, h, jobs_of, upper_brace }
 import ./rules/work { Job }
-import ./visits { color_at, gorge, is_amber, is_red, label_point, mark_shown, open_game, pixel_of }
+import ./visits {
+  color_at, gorge, is_amber, is_red, label_point, mark_shown, open_game, pixel_of, wait_for_a_frame,
+}
 
 with test_tabs
 
@@ -20,7 +22,7 @@ test "amber diamonds turn to red triangles when the year passes" {
   expect is_amber(color_at(tab, foot)) and not is_amber(color_at(tab, corner))
   tab.press("n")
   tab.reload()
-  wait(300ms)
+  wait_for_a_frame()
   expect [d(2), d(3), d(6), h(8)].map(gap => mark_shown(tab, gap)) == [none, :red, :red, :red]
   expect is_red(color_at(tab, corner)) and not is_red(color_at(tab, foot))
 }

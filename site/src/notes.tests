@@ -1,12 +1,14 @@
-import test_tabs { BrowserTab, css, wait }
+import test_tabs { css }
 import ./picture/geometry { at }
-import ./picture/layout { gap_middle }
 import ./rules/diary { Diary }
 import ./rules/games
 import ./rules/helpers { deck, grown, network_of }
 import ./rules/places { d, deck_places, h, jobs_of, keel, lower_brace, upper_brace }
 import ./rules/weather { Weather }
-import ./visits { click_gap, color_at, label_point, open_game, point_to }
+import ./visits {
+  click_gap, color_at, label_point, mark_shown, note_at, note_shown, open_game,
+  pass_year_without_film, wait_for_a_frame,
+}
 
 test "a root's note accounts for its rot and its triangles" {
   (gap, root) = grown(d(1), wood: 100)
@@ -78,17 +80,6 @@ test "a report tells of new rot in a root whose twist came loose that same autum
     == "Year 7: 1 root rotted through, 1 twist worked loose, 1 root began to rot."
 }
 
-fn note_at(tab: BrowserTab, gap: Gap) -> List<Text> {
-  point_to(tab, gap_middle(gap))
-  tab.texts(css(".note > *"))
-}
-
-fn shows_warning(tab: BrowserTab, gap: Gap) -> Bool {
-  wait(300ms)
-  color = color_at(tab, gap_middle(gap) + at(5.0, 4.0))
-  color.r > 200 and color.g < 80
-}
-
 test "pointing at a root says how it's doing" with test_tabs {
   tab = open_game(games.deck_years(5))
   expect note_at(tab, d(4)) == [
@@ -110,8 +101,7 @@ test "a note gives both monsoons' figures, with no hint of the spores that will 
   ]
   expect note_at(tab, d(6))[2..]
     == ["This monsoon pulls 22 kg, and it will hold 36. The next pulls 40 kg, and it will hold 45."]
-  for _ in 0..2 { tab.press("n") }
-  wait(500ms)
+  pass_year_without_film(tab)
   tab.press("escape")
   expect note_at(tab, d(6))[2..]
     == ["This monsoon pulls 40 kg, and it will hold 30.", "This monsoon will snap it."]
@@ -123,17 +113,17 @@ test "a note gives both monsoons' figures, with no hint of the spores that will 
 test "a warning marks each root that the monsoon will snap, and bamboo lifts it" with test_tabs {
   set_time_limit(120s)
   tab = open_game(games.deck_years(6))
-  expect deck_places.map(gap => shows_warning(tab, gap))
-    == [false, false, true, true, true, true, false]
+  wait_for_a_frame()
+  expect deck_places.filter(gap => mark_shown(tab, gap) == some(:red)) == [d(3), d(4), d(5), d(6)]
   expect note_at(tab, d(4)).last() == "This monsoon will snap it."
   tab.click("Clear rot")
   click_gap(tab, d(6))
   tab.click("Bamboo")
   click_gap(tab, d(3))
   click_gap(tab, d(4))
-  expect [d(3), d(4), d(5), d(6)].map(gap => shows_warning(tab, gap)) == [false, false, true, false]
-  for _ in 0..2 { tab.press("n") }
-  wait(500ms)
+  wait_for_a_frame()
+  expect deck_places.filter(gap => mark_shown(tab, gap) == some(:red)) == [d(5)]
+  pass_year_without_film(tab)
   expect tab.has_text(css(".toast"), "Year 7: 1 root snapped")
   expect tab.texts(css(".bearing")) == ["The banks aren't joined"]
 }
@@ -152,7 +142,7 @@ test "the tags tell the roots that could carry the next party from those that co
   // A stone takes 10 kg from that.
   tab.click("Stone")
   click_gap(tab, d(1))
-  wait(300ms)
+  wait_for_a_frame()
   expect color_at(tab, label_point(tab, d(1)) + at(-20.0, 0.0)).r > 200
 }
 
@@ -172,7 +162,7 @@ test "the keyboard finds every note that the pointer does, whatever there's left
   var pointed_at = List<List<Text>>(), stepped_to = List<List<Text>>()
   for _ in 0..lattice.gap_count {
     tab.press(key)
-    stepped_to.push(tab.texts(css(".note > *")))
+    stepped_to.push(note_shown(tab))
   }
 
   for gap in 0..lattice.gap_count { pointed_at.push(note_at(tab, gap)) }

@@ -14,7 +14,10 @@ import ./rules/places { d, h, jobs_of, lower_brace }
 import ./rules/player
 import ./rules/work { Task }
 import ./tools
-import ./visits { click_at, days_left, open_game, pixel_of, point_to, saved_jobs, screen, tap_at }
+import ./visits {
+  click_at, days_left, note_shown, open_game, pass_year_without_film, pixel_of, point_to,
+  saved_jobs, screen, tap_at,
+}
 
 with test_tabs
 
@@ -128,7 +131,7 @@ fn faults(tab: BrowserTab, game: Game, chosen: Gap) -> List<Text> {
 
   note = notes.note_on(game.bridge, chosen, Forecast.of(game))
   words = [note.title] + note.facts + note.figures + [note.warning else ""]
-  shown = tab.texts(css(".note > *")).join(" ")
+  shown = note_shown(tab).join(" ")
   if shown != words.join(" ").trim() { found.push("the note says only: {shown}") }
   found
 }
@@ -212,8 +215,8 @@ test "the year's report and the news of a new keeper cover no place" {
   diary.jobs = diary.years.pop() else []
   tab = open_game(diary, has_touch_screen: width < 800)
   tab.resize(width, height)
-  for _ in 0..2 { tab.press("n") }
-  wait(1s)
+  pass_year_without_film(tab)
+  wait(500ms)
   toasts = tab.bounding_boxes(css(".toast"))
   expect toasts.size == 2 and toasts.all(box => is_within(box, tab.bounding_box(screen())))
   camera = Camera.fitting(F64(width), F64(height))

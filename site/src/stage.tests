@@ -7,7 +7,9 @@ import ./rules/games
 import ./rules/lattice
 import ./rules/places { d, deck_places, h, jobs_of, keel, upper_brace }
 import ./rules/player
-import ./visits { click_gap, color_at, label_point, open_game, pixel_of, shows_wood }
+import ./visits {
+  click_gap, color_at, label_point, open_game, pixel_of, shows_wood, wait_for_a_frame,
+}
 
 with test_tabs
 
@@ -22,7 +24,7 @@ test "a root is drawn in each gap that has one, and in no other" {
 
   // This puts away the golden line that marks where a root could be led.
   tab.click("Clear rot")
-  wait(300ms)
+  wait_for_a_frame()
   deck = deck_places.map(gap => shows_wood(tab, gap))
   expect deck == [true, true, true, false, true, true, true]
   expect shows_wood(tab, h(1)) and not shows_wood(tab, h(8)) and not shows_wood(tab, keel(2))
@@ -60,10 +62,10 @@ test "a root is drawn as soon as it's led, and goes when that's undone" {
   tab = open_game(games.new_game())
   click_gap(tab, upper_brace(1))
   tab.click("Clear rot")
-  wait(300ms)
+  wait_for_a_frame()
   expect shows_wood(tab, upper_brace(1), along: 0.15)
   tab.click("Undo")
-  wait(300ms)
+  wait_for_a_frame()
   expect not shows_wood(tab, upper_brace(1), along: 0.15)
 }
 

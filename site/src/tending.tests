@@ -1,7 +1,7 @@
-import test_tabs { BrowserTab, css, wait }
+import test_tabs { BrowserTab, css }
 import ./rules/games
 import ./rules/places { d, h, jobs_of, upper_brace }
-import ./visits { click_gap, days_left, mark_shown, open_game, saved_jobs }
+import ./visits { click_gap, days_left, mark_shown, open_game, saved_jobs, wait_for_a_frame }
 
 with test_tabs
 
@@ -15,11 +15,11 @@ test "P props the amber roots in turn, leaves Lead in hand, and can be undone" {
   expect days_left(tab) == "4 days left" and at_risk(tab) == ["6 at risk"]
   expect tab.attribute("Lead", "aria-pressed") == "true"
   tab.click("Undo")
-  wait(300ms)
+  wait_for_a_frame()
   expect days_left(tab) == "5 days left" and at_risk(tab) == ["7 at risk"]
   expect [d(3), d(5)].map(gap => mark_shown(tab, gap)) == [none, :amber]
   for _ in 0..5 { tab.click("Prop up") }
-  wait(300ms)
+  wait_for_a_frame()
   expect saved_jobs(tab) == jobs_of(:bamboo, [d(3), d(5), d(4), h(8), h(7), h(3)])
   expect [h(3), h(4), h(5)].map(gap => mark_shown(tab, gap)) == [none, :amber, :amber]
   expect tab.is_disabled("Prop up")
@@ -38,7 +38,7 @@ test "the fourth press saves the way across, and a reload changes nothing" {
   }
 
   for _ in 0..2 {
-    wait(300ms)
+    wait_for_a_frame()
     expect saved_jobs(tab) == jobs_of(:bamboo, [d(6), d(3), d(5), d(4), h(8), h(7), h(3)])
     expect [h(3), h(4), h(5)].map(gap => mark_shown(tab, gap)) == [none, :red, :red]
     expect at_risk(tab) == ["2 at risk"] and tab.count(css(".refusal, .breaking")) == 0
@@ -51,11 +51,11 @@ test "a new twist on old bamboo turns amber, and P clears it" {
   expect at_risk(tab).is_empty() and tab.is_disabled("Prop up")
   tab.click("Twist")
   click_gap(tab, brace)
-  wait(300ms)
+  wait_for_a_frame()
   expect mark_shown(tab, brace) == some(:amber)
   expect tab.texts(css(".danger-ahead")) == ["Its twist will work loose next year."]
   tab.press("p")
-  wait(300ms)
+  wait_for_a_frame()
   expect saved_jobs(tab) == jobs_of(:twist, [brace]) + jobs_of(:bamboo, [brace])
   expect mark_shown(tab, brace) is none and tab.count(css(".danger-ahead")) == 0
 }

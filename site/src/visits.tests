@@ -1,6 +1,6 @@
 // Ways for page tests to open a game and to point at its places, and read back what it shows.
 import json
-import test_tabs { BrowserTab, TestColor, css, open_blank_tab }
+import test_tabs { BrowserTab, TestColor, css, open_blank_tab, wait }
 import ./outlook
 import ./picture/camera { Camera }
 import ./picture/geometry { Point, at }
@@ -10,6 +10,7 @@ import ./picture/sizes { Sizes }
 import ./rules/diary { Diary }
 import ./rules/forecast { Mark }
 import ./rules/lattice { Gap }
+import ./rules/places { deck_places }
 import ./rules/work { Job }
 
 // Few frames are drawn, since each takes a while without a graphics card.
@@ -20,6 +21,15 @@ pub fn open_game(diary: Diary, has_touch_screen: Bool = false) -> BrowserTab {
   tab.set_frame_rate(4)
   tab.visit("/")
   tab
+}
+
+// The canvas shows a change only at its next frame.
+pub fn wait_for_a_frame() { wait(300ms) }
+
+// The first N passes the year, and the second skips its film.
+pub fn pass_year_without_film(tab: BrowserTab) {
+  for _ in 0..2 { tab.press("n") }
+  wait(500ms)
 }
 
 pub fn gorge() -> Text { css("#gorge") }
@@ -57,6 +67,21 @@ pub fn mark_shown(tab: BrowserTab, gap: Gap) -> Mark? {
   if is_red(color) { :red } else if is_amber(color) { :amber } else { none }
 }
 
+// The deck's places that show this color, at this offset from their middles.
+fn deck_showing(tab: BrowserTab, offset: Point, is_it: fn(TestColor) -> Bool) -> List<Gap> {
+  wait_for_a_frame()
+  deck_places.filter(gap => is_it(color_at(tab, layout.gap_middle(gap) + offset)))
+}
+
+pub fn deck_lit_in_blue(tab: BrowserTab) -> List<Gap> {
+  deck_showing(tab, at(10.0, -10.0), it => it.r < 40 and it.b > 240)
+}
+
+// A tool's ring is either cream or gold.
+pub fn deck_ringed(tab: BrowserTab) -> List<Gap> {
+  deck_showing(tab, at(0.0, -13.0), it => it.r > 240 and it.g > 200)
+}
+
 // Where the tag or the dial is that's tied to this root.
 pub fn label_point(tab: BrowserTab, gap: Gap) -> Point {
   (game, box) = (saved_diary(tab).game(), tab.bounding_box(gorge()))
@@ -71,6 +96,14 @@ pub fn label_point(tab: BrowserTab, gap: Gap) -> Point {
 pub fn point_to(tab: BrowserTab, point: Point) {
   pixel = pixel_of(tab, point)
   tab.point_at(gorge(), pixel.x, pixel.y)
+}
+
+// The title and the paragraphs of the note that's on show.
+pub fn note_shown(tab: BrowserTab) -> List<Text> { tab.texts(css(".note > *")) }
+
+pub fn note_at(tab: BrowserTab, gap: Gap) -> List<Text> {
+  point_to(tab, layout.gap_middle(gap))
+  note_shown(tab)
 }
 
 pub fn click_gap(tab: BrowserTab, gap: Gap) {

@@ -2,11 +2,11 @@
 import json
 import ./diary { Diary }
 import ./game { Game }
-import ./lattice { Gap, gaps_where }
+import ./lattice { Gap }
 import ./places { allowed_jobs, d, h, jobs_of, upper_brace }
 import ./player
 import ./weather { Seed }
-import ./work { Job, Task }
+import ./work { Job }
 
 pub fn new_game() -> Diary { Diary {} }
 

@@ -1,6 +1,6 @@
 import ./diary { Diary }
 import ./games
-import ./lattice { Spot }
+import ./lattice
 import ./places { d, h, jobs_of, keel, lower_brace, upper_brace }
 import ./player
 
