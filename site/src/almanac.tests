@@ -1,6 +1,7 @@
 import test_tabs { BrowserTab, css, wait }
 import ./rules/games
 import ./rules/places { d }
+import ./rules/player
 import ./visits { click_gap, open_game }
 
 with test_tabs
@@ -25,4 +26,9 @@ test "the count of red roots waits for the film to end, so as not to give away i
   wait(500ms)
   tab.press("escape")
   expect forecasts(tab) == ["This monsoon heavy 9 at risk", "The next heavy"]
+}
+
+test "the almanac foretells two monsoons" {
+  tab = open_game(player.first_years(5))
+  expect tab.texts(css(".forecast")) == ["This monsoon steady", "The next heavy 5 at risk"]
 }

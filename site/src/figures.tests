@@ -1,11 +1,12 @@
-// The figures that are drawn on the canvas: the tags' loads, and the seasons left on the dials.
+// The kg tags and the twists' dials, as they're drawn on the canvas.
+import math
 import test_tabs { BrowserTab, css, wait }
 import ./picture/brush { Pen }
-import ./picture/geometry { Point, at }
+import ./picture/geometry { Point, at, polar }
 import ./picture/lettering { Lettering }
 import ./rules/diary { Diary }
 import ./rules/games
-import ./rules/places { d, h, jobs_of, upper_brace }
+import ./rules/places { d, deck_places, h, jobs_of, upper_brace }
 import ./rules/player
 import ./visits {
   click_gap, color_at, label_point, open_game, pass_year_without_film, wait_for_a_frame,
@@ -104,4 +105,31 @@ test "a tag's figure stands out from its paper, whether that's amber or green" w
     across = List.filled_by(25, i => color_at(tab, center + at(F64(i - 12), 0.0)))
     expect across.any(it => it.r < 100) and across.any(it => it.r > 180)
   }
+}
+
+test "the tags tell the roots that could carry the next party from those that couldn't"
+    with test_tabs {
+  var diary = games.deck_years(6)
+  diary.years.push(jobs_of(:bamboo, [d(3), d(4), d(5)]) + jobs_of(:clear, [d(6)]))
+  diary.years.push([])
+  tab = open_game(diary)
+  is_amber = deck_places.map(gap => color_at(tab, label_point(tab, gap) + at(-20.0, 0.0)).r > 200)
+
+  // Two years of footsteps have brought the end roots to 74 kg, and no other past 66.
+  expect is_amber == [false, true, true, true, true, true, false]
+
+  // A stone takes 10 kg from that.
+  tab.click("Stone")
+  click_gap(tab, d(1))
+  wait_for_a_frame()
+  expect color_at(tab, label_point(tab, d(1)) + at(-20.0, 0.0)).r > 200
+}
+
+test "a twist's dial is two thirds full after four seasons" with test_tabs {
+  tab = open_game(games.deck_years(5))
+  center = label_point(tab, d(4))
+  is_filled = [0.1, 0.55, 0.85].map(
+    turn => color_at(tab, center + polar((turn - 0.25) * math.tau, 9.0)).r > 180
+  )
+  expect is_filled == [true, true, false]
 }

@@ -1,8 +1,5 @@
-import json
 import test_tabs { css, role, wait }
-import ./rules/diary { Diary }
 import ./rules/games
-import ./rules/places { h, jobs_of }
 import ./visits { open_game, saved_jobs }
 
 with test_tabs
@@ -66,28 +63,5 @@ test "starting again in another tab doesn't bring the old bridge's photo to this
   tab.click("Let the year pass")
   for button in ["Help", "Start in a new gorge", "Start again"] { other.click(button) }
   wait(12s)
-  expect tab.count(role(:dialog)) == 0 and tab.texts(css(".date")) == ["Year 1 Dry season"]
-}
-
-type Sight = year_film | time_lapse | new_photo
-
-test "whatever's on show goes when another tab leaves the gorge, and stays if it only does a job" {
-  set_time_limit(120s)
-  sight = each(Sight.all)
-  tab = open_game(games.deck_years(if sight == :time_lapse { 6 } else { 5 }))
-  match sight {
-    :year_film => tab.click("Let the year pass")
-    :time_lapse => for button in ["Album", "Watch it grow"] { tab.click(button) }
-    :new_photo => for button in ["Let the year pass", "Skip ahead"] { tab.click(button) }
-  }
-
-  wait(500ms)
-  tab.store(:local, "diary", json.encode(Diary {
-    ..games.deck_years(6),
-    jobs: jobs_of(:lead, [h(1)]),
-  }))
-
-  expect tab.is_visible(if sight == :new_photo { "The first child" } else { "Skip ahead" })
-  tab.store(:local, "diary", json.encode(Diary { seed: 5 }))
   expect tab.count(role(:dialog)) == 0 and tab.texts(css(".date")) == ["Year 1 Dry season"]
 }

@@ -1,15 +1,16 @@
 // The marks and markers on the canvas, read back by their pixels.
 import math
-import test_tabs { BrowserTab, TestColor, wait }
+import test_tabs { BrowserTab, TestColor, css, wait }
 import ./picture/geometry { Point, at }
 import ./picture/layout { gap_middle }
 import ./rules/diary { Diary }
 import ./rules/games
 import ./rules/lattice { gaps_where }
-import ./rules/places { d, h, jobs_of, upper_brace }
+import ./rules/places { d, deck_places, h, jobs_of, upper_brace }
 import ./rules/work { Job }
 import ./visits {
-  color_at, gorge, is_amber, is_red, label_point, mark_shown, open_game, pixel_of, wait_for_a_frame,
+  click_gap, color_at, gorge, is_amber, is_red, label_point, mark_shown, note_at, open_game,
+  pass_year_without_film, pixel_of, wait_for_a_frame,
 }
 
 with test_tabs
@@ -68,4 +69,25 @@ test "a twist's dial shows whole beside its mark and its ring" {
     color = tab.color_at(gorge(), pixel.x, pixel.y)
     expect (color.r, color.g, color.b) == (27, 51, 40)
   }
+}
+
+// The seventh monsoon pulls with 40 kg. The middle root has 26 kg of wood and the two beside it
+// have 34, and footsteps add 3 to each in the spring. The next to the east has 40, but it's
+// rotting.
+test "a warning marks each root that the monsoon will snap, and bamboo lifts it" {
+  set_time_limit(120s)
+  tab = open_game(games.deck_years(6))
+  wait_for_a_frame()
+  expect deck_places.filter(gap => mark_shown(tab, gap) == some(:red)) == [d(3), d(4), d(5), d(6)]
+  expect note_at(tab, d(4)).last() == "This monsoon will snap it."
+  tab.click("Clear rot")
+  click_gap(tab, d(6))
+  tab.click("Bamboo")
+  click_gap(tab, d(3))
+  click_gap(tab, d(4))
+  wait_for_a_frame()
+  expect deck_places.filter(gap => mark_shown(tab, gap) == some(:red)) == [d(5)]
+  pass_year_without_film(tab)
+  expect tab.has_text(css(".toast"), "Year 7: 1 root snapped")
+  expect tab.texts(css(".bearing")) == ["The banks aren't joined"]
 }

@@ -1,14 +1,10 @@
 import test_tabs { css }
-import ./picture/geometry { at }
 import ./rules/diary { Diary }
 import ./rules/games
 import ./rules/helpers { deck, grown, network_of }
 import ./rules/places { d, deck_places, h, jobs_of, keel, lower_brace, upper_brace }
 import ./rules/weather { Weather }
-import ./visits {
-  click_gap, color_at, label_point, mark_shown, note_at, note_shown, open_game,
-  pass_year_without_film, wait_for_a_frame,
-}
+import ./visits { note_at, note_shown, open_game, pass_year_without_film }
 
 test "a root's note accounts for its rot and its triangles" {
   (gap, root) = grown(d(1), wood: 100)
@@ -105,45 +101,6 @@ test "a note gives both monsoons' figures, with no hint of the spores that will 
   tab.press("escape")
   expect note_at(tab, d(6))[2..]
     == ["This monsoon pulls 40 kg, and it will hold 30.", "This monsoon will snap it."]
-}
-
-// The seventh monsoon pulls with 40 kg. The middle root has 26 kg of wood and the two beside it
-// have 34, and footsteps add 3 to each in the spring. The next to the east has 40, but it's
-// rotting.
-test "a warning marks each root that the monsoon will snap, and bamboo lifts it" with test_tabs {
-  set_time_limit(120s)
-  tab = open_game(games.deck_years(6))
-  wait_for_a_frame()
-  expect deck_places.filter(gap => mark_shown(tab, gap) == some(:red)) == [d(3), d(4), d(5), d(6)]
-  expect note_at(tab, d(4)).last() == "This monsoon will snap it."
-  tab.click("Clear rot")
-  click_gap(tab, d(6))
-  tab.click("Bamboo")
-  click_gap(tab, d(3))
-  click_gap(tab, d(4))
-  wait_for_a_frame()
-  expect deck_places.filter(gap => mark_shown(tab, gap) == some(:red)) == [d(5)]
-  pass_year_without_film(tab)
-  expect tab.has_text(css(".toast"), "Year 7: 1 root snapped")
-  expect tab.texts(css(".bearing")) == ["The banks aren't joined"]
-}
-
-test "the tags tell the roots that could carry the next party from those that couldn't"
-    with test_tabs {
-  var diary = games.deck_years(6)
-  diary.years.push(jobs_of(:bamboo, [d(3), d(4), d(5)]) + jobs_of(:clear, [d(6)]))
-  diary.years.push([])
-  tab = open_game(diary)
-  is_amber = deck_places.map(gap => color_at(tab, label_point(tab, gap) + at(-20.0, 0.0)).r > 200)
-
-  // Two years of footsteps have brought the end roots to 74 kg, and no other past 66.
-  expect is_amber == [false, true, true, true, true, true, false]
-
-  // A stone takes 10 kg from that.
-  tab.click("Stone")
-  click_gap(tab, d(1))
-  wait_for_a_frame()
-  expect color_at(tab, label_point(tab, d(1)) + at(-20.0, 0.0)).r > 200
 }
 
 test "the keyboard can read a root's note once the year's days are spent" with test_tabs {

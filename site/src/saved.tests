@@ -2,7 +2,7 @@ import json
 import test_tabs { BrowserTab, css, wait }
 import ./rules/games
 import ./rules/places { d, h, jobs_of, upper_brace }
-import ./visits { click_gap, open_game, saved_jobs }
+import ./visits { click_gap, days_left, open_game, saved_jobs }
 
 with test_tabs
 
@@ -112,4 +112,29 @@ test "work that couldn't be saved is kept, and is saved once there's room" {
   tab.set_storage_full(false)
   click_gap(tab, upper_brace(1))
   expect saved_jobs(tab) == jobs_of(:lead, [h(1), h(8), upper_brace(1)])
+}
+
+test "two tabs share one game, and one year's days" {
+  first = open_game(games.new_game())
+  second = test_tabs.open_tab("/")
+  click_gap(first, d(1))
+  click_gap(second, d(1))
+  click_gap(second, d(7))
+  expect days_left(first) == "2 days left" and days_left(second) == "2 days left"
+  expect saved_jobs(first) == jobs_of(:lead, [d(1), d(7)])
+}
+
+test "the game goes on when nothing more can be saved" {
+  tab = open_game(games.new_game())
+  tab.set_storage_full(true)
+  click_gap(tab, d(1))
+  click_gap(tab, d(7))
+  expect days_left(tab) == "2 days left"
+}
+
+test "a save that can't be read starts a new game" {
+  tab = open_game(games.new_game())
+  tab.store(:local, "diary", `{"seed":4,"years":[[{"task":"lead","gap":51}]]}`)
+  tab.reload()
+  expect tab.texts(css(".date")) == ["Year 1 Dry season"]
 }

@@ -1,8 +1,9 @@
-import test_tabs { css, wait }
+import json
+import test_tabs { css, role, wait }
 import ./picture/geometry { at }
+import ./rules/diary { Diary }
 import ./rules/games
 import ./rules/places { d, h, jobs_of }
-import ./rules/player
 import ./visits { click_gap, color_at, days_left, open_game, saved_jobs, shows_wood }
 
 with test_tabs
@@ -50,11 +51,6 @@ test "a reload in the middle of a year comes back to its end" {
   expect tab.texts(css(".date")) == ["Year 2 Dry season"]
 }
 
-test "the almanac foretells two monsoons" {
-  tab = open_game(player.first_years(5))
-  expect tab.texts(css(".forecast")) == ["This monsoon steady", "The next heavy 5 at risk"]
-}
-
 test "the time-lapse runs from the first year to this one, and changes nothing" {
   tab = open_game(games.deck_years(6))
   click_gap(tab, h(1))
@@ -98,4 +94,27 @@ test "a press that just misses any film passes no year, and one after a look at 
   wait(500ms)
   tab.click("Let the year pass")
   expect tab.texts(css(".date")) == ["Year {year} Spring"]
+}
+
+type Sight = year_film | time_lapse | new_photo
+
+test "whatever's on show goes when another tab leaves the gorge, and stays if it only does a job" {
+  set_time_limit(120s)
+  sight = each(Sight.all)
+  tab = open_game(games.deck_years(if sight == :time_lapse { 6 } else { 5 }))
+  match sight {
+    :year_film => tab.click("Let the year pass")
+    :time_lapse => for button in ["Album", "Watch it grow"] { tab.click(button) }
+    :new_photo => for button in ["Let the year pass", "Skip ahead"] { tab.click(button) }
+  }
+
+  wait(500ms)
+  tab.store(:local, "diary", json.encode(Diary {
+    ..games.deck_years(6),
+    jobs: jobs_of(:lead, [h(1)]),
+  }))
+
+  expect tab.is_visible(if sight == :new_photo { "The first child" } else { "Skip ahead" })
+  tab.store(:local, "diary", json.encode(Diary { seed: 5 }))
+  expect tab.count(role(:dialog)) == 0 and tab.texts(css(".date")) == ["Year 1 Dry season"]
 }

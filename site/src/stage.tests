@@ -1,15 +1,12 @@
-import math
 import test_tabs { BrowserTab, css, wait }
-import ./picture/geometry { at, polar }
+import ./picture/geometry { at }
 import ./picture/layout
 import ./rules/diary { Diary }
 import ./rules/games
 import ./rules/lattice
 import ./rules/places { d, deck_places, h, jobs_of, keel, upper_brace }
 import ./rules/player
-import ./visits {
-  click_gap, color_at, label_point, open_game, pixel_of, shows_wood, wait_for_a_frame,
-}
+import ./visits { click_gap, color_at, open_game, pixel_of, shows_wood, wait_for_a_frame }
 
 with test_tabs
 
@@ -93,13 +90,4 @@ test "a stone, rot and new bamboo are each drawn on their own root" {
     == [false, true, false]
   expect roots.map(gap => deck_shows(tab, gap, 0.0, it => it.r < 80 and it.g < it.b < 100))
     == [false, false, true]
-}
-
-test "a twist's dial is two thirds full after four seasons" {
-  tab = open_game(games.deck_years(5))
-  center = label_point(tab, d(4))
-  is_filled = [0.1, 0.55, 0.85].map(
-    turn => color_at(tab, center + polar((turn - 0.25) * math.tau, 9.0)).r > 180
-  )
-  expect is_filled == [true, true, false]
 }
