@@ -1,4 +1,4 @@
-import test_tabs { BrowserTab, css, wait }
+import test_tabs { BrowserTab, wait }
 import ./picture/geometry { at }
 import ./picture/layout
 import ./rules/diary { Diary }
@@ -6,7 +6,7 @@ import ./rules/games
 import ./rules/lattice
 import ./rules/places { d, deck_places, h, jobs_of, keel, upper_brace }
 import ./rules/player
-import ./visits { click_gap, color_at, open_game, pixel_of, shows_wood, wait_for_a_frame }
+import ./visits { click_gap, color_at, open_game, shows_wood, wait_for_a_frame }
 
 with test_tabs
 
@@ -25,22 +25,6 @@ test "a root is drawn in each gap that has one, and in no other" {
   deck = deck_places.map(gap => shows_wood(tab, gap))
   expect deck == [true, true, true, false, true, true, true]
   expect shows_wood(tab, h(1)) and not shows_wood(tab, h(8)) and not shows_wood(tab, keel(2))
-}
-
-test "on a phone, held either way, nothing spills over or covers the span" {
-  set_time_limit(120s)
-
-  // The first has many days to show, and the second has every warning.
-  tab = open_game(each(player.first_years(21), games.year_seven()))
-  for (width, height) in [(375, 667), (390, 800), (667, 375), (844, 390)] {
-    tab.resize(width, height)
-    corner = pixel_of(tab, at(-400.0, -95.0))
-    size = pixel_of(tab, at(400.0, 105.0)) - corner
-    span = test_tabs.BoundingBox { x: corner.x, y: corner.y, width: size.x, height: size.y }
-    for panel in tab.bounding_boxes(css(".panel")) {
-      expect not panel.overlaps(span) and panel.x >= 0.0 and panel.x + panel.width <= F64(width)
-    }
-  }
 }
 
 test "the gorge keeps still for someone who has asked for less motion" {

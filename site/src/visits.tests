@@ -1,6 +1,6 @@
 // Ways for page tests to open a game and to point at its places, and read back what it shows.
 import json
-import test_tabs { BrowserTab, TestColor, css, open_blank_tab, wait }
+import test_tabs { BoundingBox, BrowserTab, TestColor, css, open_blank_tab, wait }
 import ./outlook
 import ./picture/camera { Camera }
 import ./picture/geometry { Point, at }
@@ -114,6 +114,10 @@ pub fn click_gap(tab: BrowserTab, gap: Gap) {
 
 // This is the whole window, for a pointer that's to land on whatever is in front.
 pub fn screen() -> Text { css(".game") }
+
+pub fn covers(box: BoundingBox, pixel: Point) -> Bool {
+  box.x <= pixel.x <= box.x + box.width and box.y <= pixel.y <= box.y + box.height
+}
 
 pub fn tap_at(tab: BrowserTab, pixel: Point) {
   tab.finger_down(screen(), pixel.x, pixel.y)
