@@ -5,7 +5,7 @@ import ./notes
 import ./picture/geometry { Point, at }
 import ./picture/layout { gap_middle }
 import ./rules/games
-import ./rules/places { d, h, jobs_of }
+import ./rules/places { d, h, jobs_of, upper_brace }
 import ./rules/work { Task }
 import ./tools
 import ./visits {
@@ -84,6 +84,20 @@ test "no click or tap on any part of a panel tries a job, with any tool and at a
 }
 
 test "a drag that goes under a panel does no job there" {
+  tab = open_game(games.finished_game())
+  tab.resize(568, 280)
+  tab.press("4")
+  almanac = tab.bounding_box(css(".almanac"))
+  (start, hidden) = (pixel_of(tab, gap_middle(d(1))), pixel_of(tab, gap_middle(h(1))))
+  expect covers(almanac, hidden) and not covers(almanac, start)
+  tab.finger_down(screen(), start.x, start.y)
+  tab.finger_move(screen(), hidden.x, hidden.y)
+  tab.finger_up()
+  expect saved_jobs(tab) == jobs_of(:bamboo, [d(1), upper_brace(1)])
+  expect days_left(tab) == "9 days left"
+}
+
+test "a drag that begins on a panel tries no job" {
   tab = open_game(games.finished_game())
   tab.resize(568, 280)
   tab.press("4")
