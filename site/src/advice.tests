@@ -5,7 +5,9 @@ import ./rules/places { allowed_jobs, d, deck_places, h, jobs_of, keel, lower_br
 import ./rules/player
 import ./rules/weather
 import ./rules/year { Event }
-import ./visits { click_gap, days_left, deck_lit_in_blue, open_game, pass_year_without_film }
+import ./visits {
+  click_gap, days_left, deck_lit_in_blue, note_at, open_game, pass_year_without_film,
+}
 
 fn advice_in(game: Game) -> Advice {
   advice_for(game, Forecast.of(game), propping.next_prop(game))
@@ -153,6 +155,26 @@ test "a marked root on new bamboo doesn't hide her other advice" with test_tabs 
   expect tab.texts(css(".forecast")) == [this_year, next_year]
   expect tab.is_disabled("Prop up") and days_left(tab) == "4 days left"
   expect tab.has_text(css(".advice"), "Lead the deck on from both banks")
+}
+
+test "she and the note both warn of a twist that will work loose this year" with test_tabs {
+  var diary = games.loose_brace()
+  diary.end_year()
+  tab = open_game(diary)
+  tab.click("Twist")
+  click_gap(tab, upper_brace(1))
+  expect note_at(tab, upper_brace(1)).last() == "Its twist will work loose this year."
+  expect tab.texts(css(".advice")) == [
+    "Iba The rains will work a twist loose this year. Put fresh Bamboo under the root lit in blue.",
+  ]
+}
+
+test "once the deck has its stones, she asks for triangles" with test_tabs {
+  tab = open_game(Diary { years: games.finished_game().years[..11] })
+  expect tab.texts(css(".date, .days")) == ["Year 12 Dry season", "8 days left"]
+  expect tab.texts(css(".advice")) == [
+    "Iba Close triangles beside the weakest roots. Each adds a fifth to every root that it touches.",
+  ]
 }
 
 test "the keeper doesn't suggest bamboo for a twist that rot will undo" {

@@ -32,6 +32,13 @@ test "a first crossing gets its photo once, even if its film is skipped, and bri
   expect tab.texts(css("figure h3")) == ["The first child"] and tab.count(css(".blank")) == 4
 }
 
+test "the child's photo says that a neighbor comes to help" {
+  tab = open_game(games.year_six())
+  pass_year_without_film(tab)
+  expect tab.texts(css(".outcome"))
+    == ["Another neighbor comes to help, so each year has one more day of work."]
+}
+
 test "a photo shows the bridge as it was that day" {
   tab = open_game(player.whole_game())
   tab.click("Album")

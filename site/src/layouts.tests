@@ -12,7 +12,6 @@ import ./rules/games
 import ./rules/lattice { Gap, gaps_where }
 import ./rules/places { d, jobs_of, lower_brace }
 import ./rules/player
-import ./tools
 import ./visits { covers, note_shown, open_game, pass_year_without_film, pixel_of, screen }
 
 with test_tabs

@@ -4,7 +4,7 @@ import ./rules/games
 import ./rules/helpers { deck, grown, network_of }
 import ./rules/places { d, deck_places, h, jobs_of, keel, lower_brace, upper_brace }
 import ./rules/weather { Weather }
-import ./visits { note_at, note_shown, open_game, pass_year_without_film }
+import ./visits { click_gap, note_at, note_shown, open_game, pass_year_without_film }
 
 test "a root's note accounts for its rot and its triangles" {
   (gap, root) = grown(d(1), wood: 100)
@@ -101,6 +101,37 @@ test "a note gives both monsoons' figures, with no hint of the spores that will 
   tab.press("escape")
   expect note_at(tab, d(6))[2..]
     == ["This monsoon pulls 40 kg, and it will hold 30.", "This monsoon will snap it."]
+}
+
+test "a note says which loads are thickening its root" with test_tabs {
+  set_time_limit(120s)
+  tab = open_game(games.year_seven())
+  expect note_at(tab, d(1))[1].contains("Footsteps are thickening it.")
+  expect note_at(tab, h(1))[1].contains("It needs a load to thicken any more.")
+  tab.click("Stone")
+  for (gap, growth, hold) in [
+    (d(1), "Its stone and footsteps are thickening it.", 54),
+    (h(1), "Its stone is thickening it.", 53),
+  ] {
+    click_gap(tab, gap)
+    note = note_at(tab, gap)
+    expect note[1].contains(growth)
+    expect note[2].starts_with("This monsoon pulls 40 kg, and it will hold {hold}.")
+  }
+}
+
+test "the report counts the twists that fused, and the roots that began to rot" with test_tabs {
+  tab = open_game(games.year_six())
+  pass_year_without_film(tab)
+  expect tab.is_visible("Year 6: 1 twist fused, 1 root began to rot.")
+}
+
+test "the report counts the propped roots that withered when their neighbors snapped"
+    with test_tabs {
+  tab = open_game(games.year_seven(propped: [d(4), h(4)]))
+  pass_year_without_film(tab)
+  expect tab.is_visible("Year 7: 7 roots snapped, 2 roots withered.")
+  expect tab.texts(css(".bearing")) == ["The banks aren't joined"]
 }
 
 test "the keyboard can read a root's note once the year's days are spent" with test_tabs {

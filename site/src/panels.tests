@@ -1,7 +1,6 @@
 // The panels take the pointer, so no job is done through one.
 import random
 import test_tabs { BoundingBox, BrowserTab, css, wait }
-import ./notes
 import ./picture/geometry { Point, at }
 import ./picture/layout { gap_middle }
 import ./rules/games

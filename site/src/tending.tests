@@ -1,5 +1,5 @@
 // Using a tool, with the mouse, a finger or the keys.
-import test_tabs { css }
+import test_tabs { BrowserTab, css }
 import ./picture/layout { gap_middle }
 import ./rules/games
 import ./rules/places { d, h, jobs_of, upper_brace }
@@ -32,6 +32,31 @@ test "a job that can't be done says why, and costs nothing" {
   for gap in [d(7), h(1), h(8)] { click_gap(tab, gap) }
   expect tab.texts(css(".refusal")) == ["There aren't enough days left this year."]
   expect saved_jobs(tab) == jobs_of(:lead, [d(1), d(7), h(1)])
+}
+
+fn refusal_at(tab: BrowserTab, tool: Str, gap: Gap) -> List<Text> {
+  tab.click(tool)
+  click_gap(tab, gap)
+  tab.texts(css(".refusal"))
+}
+
+test "each tool says why it has nothing to do on a root that was just led" {
+  set_time_limit(120s)
+  tab = open_game(games.new_game())
+  click_gap(tab, d(1))
+  for (tool, reason) in [
+    ("Twist", "That root is still on its way. Give it a year."),
+    ("Stone", "A stone would slip off a loose root. Let it fuse first."),
+    ("Bamboo", "That bamboo is new."),
+    ("Clear rot", "That root is sound."),
+  ] {
+    expect refusal_at(tab, tool, d(1)) == [reason] and days_left(tab) == "4 days left"
+  }
+}
+
+test "a root that has settled has no tip to twist" {
+  tab = open_game(games.year_seven())
+  expect refusal_at(tab, "Twist", d(1)) == ["That root has no loose tip to twist."]
 }
 
 test "a drag from the landing leads a root the way that it goes" {
