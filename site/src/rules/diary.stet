@@ -6,7 +6,7 @@ import ./weather { Seed }
 import ./work { Job }
 
 // Everyone starts in the same gorge, and later ones are picked at random.
-pub const first_gorge: Seed = 4
+const first_gorge: Seed = 4
 
 pub data Diary { seed: Seed = first_gorge, years: List<List<Job>> = [], jobs: List<Job> = [] }
 pub Diary is Json

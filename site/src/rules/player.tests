@@ -1,5 +1,5 @@
 // A careful player, for the tests that need a game in its middle or at its end.
-import ./diary { Diary, first_gorge }
+import ./diary { Diary }
 import ./game { Game }
 import ./lattice { Gap, ends_of, gaps_where }
 import ./places { deck_places }
@@ -34,6 +34,8 @@ fn weakest_deck_beside(game: Game, gap: Gap) -> Int {
 fn wants_stone(game: Game, gap: Gap) -> Bool {
   game.bridge.roots[gap] is some(root) and not root.has_stone and root.wood >= 20
 }
+
+const first_gorge = Diary {}.seed
 
 // The player gives up on a bridge that isn't finished by then.
 const most_years = 60
