@@ -3,7 +3,7 @@ import ./rules/aging { strength_for_stone }
 import ./rules/crossing { Crossing, is_safe }
 import ./rules/forecast { Forecast, danger_at }
 import ./rules/game { Game }
-import ./rules/lattice { Gap, ends_of, gaps_where }
+import ./rules/lattice { Gap, gaps_where, is_deck }
 import ./rules/propping { Prop }
 import ./rules/root { thickest_wood }
 import ./rules/trails { Trail }
@@ -60,11 +60,11 @@ pub fn advice_for(game: Game, ahead: Forecast, prop: Prop?) -> Advice {
   if building_advice(game) is some(advice) { return advice }
   if prop is not none { return :prop_ahead }
   if ahead.this_year.count(:snapped) > 0 { return :beyond_saving }
-  if is_done(game) { :keep } else { :rest }
+  if is_bridge_finished(game) { :keep } else { :rest }
 }
 
-// A bridge that the village once crossed may have weakened since.
-fn is_done(game: Game) -> Bool {
+// The village has crossed, and still could. A bridge may have weakened since it did.
+fn is_bridge_finished(game: Game) -> Bool {
   game.next_party() is none and Crossing.find(game.bridge, :village) is not none
 }
 
@@ -78,7 +78,7 @@ fn mending_advice(game: Game) -> Advice? {
 }
 
 fn building_advice(game: Game) -> Advice? {
-  if is_done(game) { return none }
+  if is_bridge_finished(game) { return none }
   is_joined = crossing.judge(game.bridge) is not none
   is_in_use = is_joined and not game.album.is_empty()
   if is_in_use and open_to(game, :stone).any(gap => is_deck(gap) and wants_stone(game, gap)) {
@@ -96,8 +96,6 @@ fn building_advice(game: Game) -> Advice? {
 fn open_to(game: Game, task: Task) -> List<Gap> {
   gaps_where(gap => game.refusal_of(Job { task, gap }) is none)
 }
-
-fn is_deck(gap: Gap) -> Bool { ends_of(gap).is_along(:deck) }
 
 fn wants_stone(game: Game, gap: Gap) -> Bool {
   root = game.bridge.roots[gap] else return false

@@ -19,12 +19,12 @@ pub view Almanac() {
       </span>
     </p>
     <dl>
-      <Forecast
+      <ComingMonsoon
         label="This monsoon"
         monsoon={showing.game.monsoon_after(0)}
         at_risk={outlook.red.size}
       />
-      <Forecast
+      <ComingMonsoon
         label="The next"
         monsoon={showing.game.monsoon_after(1)}
         at_risk={outlook.amber.size}
@@ -33,7 +33,7 @@ pub view Almanac() {
   </section>
 }
 
-view Forecast(label: Str, monsoon: Monsoon, at_risk: Int) {
+view ComingMonsoon(label: Str, monsoon: Monsoon, at_risk: Int) {
   <div class="forecast {monsoon.name}">
     <dt>{label}</dt>
     <dd>

@@ -1,7 +1,7 @@
 // What the page says about one root, and about a year that has passed.
 import ./rules/aging { slender_wood }
 import ./rules/forecast { Forecast, danger_at, strain_at }
-import ./rules/lattice { Gap, ends_of }
+import ./rules/lattice { Gap, ends_of, is_deck }
 import ./rules/network { Network, brace_percent }
 import ./rules/root { Root, rotted_through, seasons_to_fuse, thickest_wood }
 import ./rules/year { Event, Year }
@@ -9,8 +9,8 @@ import ./rules/year { Event, Year }
 pub data Note { title: Text, facts: List<Text>, figures: List<Text> = [], warning: Text? = none }
 
 fn name_of(gap: Gap) -> Str {
+  if is_deck(gap) { return "Deck root" }
   ends = ends_of(gap)
-  if ends.is_along(:deck) { return "Deck root" }
   if ends.is_along(:rail) { return "Handrail" }
   if ends.has_row(:rail) { "Upper brace" } else { "Lower brace" }
 }
@@ -28,7 +28,7 @@ pub fn note_on(bridge: Network, gap: Gap, ahead: Forecast) -> Note {
 }
 
 fn note_on_empty(gap: Gap) -> Note {
-  use = if ends_of(gap).is_along(:deck) {
+  use = if is_deck(gap) {
     "This is the way that people will walk."
   } else if ends_of(gap).has_row(:keel) {
     "It could close a triangle, but floods reach it."

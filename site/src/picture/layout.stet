@@ -1,5 +1,5 @@
 // Where the lattice's spots and gaps are in the picture.
-import ../rules/lattice { Gap, Spot, column_of, ends_of, row_of, tree_spots }
+import ../rules/lattice { Gap, Spot, column_of, ends_of, is_deck, row_of, tree_spots }
 import ./geometry { Curve, Point, at, scatter }
 
 const column_width = 55.0
@@ -23,7 +23,7 @@ pub fn spot_point(spot: Spot) -> Point {
 pub fn gap_curve(gap: Gap) -> Curve {
   ends = ends_of(gap)
   (from, to) = (spot_point(ends.west), spot_point(ends.east))
-  slack = if ends.is_along(:deck) {
+  slack = if is_deck(gap) {
     at(0.0, 3.0)
   } else {
     at(scatter(gap, 3, low: -11.0, high: 11.0), scatter(gap, 4, low: 3.0, high: 15.0))

@@ -2,7 +2,7 @@
 import browser
 import math { tau }
 import ../rules/forecast { Mark }
-import ../rules/lattice { Gap }
+import ../rules/lattice { Gap, is_deck }
 import ../rules/work { Task }
 import ./brush { Pen, dot, ink, line, outline }
 import ./geometry { Point, at }
@@ -62,8 +62,6 @@ pub fn paint_targets(
     }
   }
 }
-
-fn is_deck(gap: Gap) -> Bool { lattice.ends_of(gap).is_along(:deck) }
 
 // The deck's markers stand out from the rest, since it matters most.
 fn sprout_color(gap: Gap) -> Str {

@@ -1,6 +1,6 @@
 // The whole bridge, partway through a season.
 import browser
-import ../rules/lattice { Triangle, ends_of, gap_count, triangles }
+import ../rules/lattice { Triangle, gap_count, is_deck, triangles }
 import ../rules/network { Network }
 import ./brush { Pen }
 import ./geometry { Curve, at, ease, scatter }
@@ -24,7 +24,7 @@ pub fn paint_span(pen: Pen, before: Network, after: Network, share: F64) {
   }
 
   // The deck is painted last, so that it's in front.
-  living.sort_by(look => ends_of(look.gap).is_along(:deck))
+  living.sort_by(look => is_deck(look.gap))
   for look in living { roots.paint_bamboo(pen, look) }
   for look in living { roots.paint_root(pen, look) }
   for look in living { roots.paint_tip(pen, look) }

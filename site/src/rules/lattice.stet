@@ -61,6 +61,9 @@ pub fn Ends.meets(self, other: Ends) -> Bool {
 
 pub fn ends_of(gap: Gap) -> Ends { all_ends[gap] }
 
+// Whether this gap is part of the way that people will walk.
+pub fn is_deck(gap: Gap) -> Bool { ends_of(gap).is_along(:deck) }
+
 pub fn gaps_where(is_wanted: fn(Gap) -> Bool) -> List<Gap> {
   var found = List<Gap>()
   for gap in 0..gap_count {

@@ -1,3 +1,5 @@
+import ./places { deck_places }
+
 test "the lattice is the one in the drawing" {
   expect all_ends.size == gap_count
   expect all_ends.count(ends => ends.is_along(:deck)) == 7
@@ -42,7 +44,7 @@ test "a tree is the third side of the four triangles beside it" {
 }
 
 test "ten triangles touch a gap in the middle of the deck, and eight touch one at its end" {
-  deck = gaps_where(gap => ends_of(gap).is_along(:deck))
-  touching = deck.map(gap => triangles.count(triangle => triangle.touches(gap)))
+  expect gaps_where(is_deck) == deck_places
+  touching = deck_places.map(gap => triangles.count(triangle => triangle.touches(gap)))
   expect touching == [8, 10, 10, 10, 10, 10, 8]
 }

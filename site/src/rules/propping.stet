@@ -1,7 +1,7 @@
 // Which root most needs fresh bamboo.
 import ./forecast { Forecast, Mark }
 import ./game { Game }
-import ./lattice { Gap, column_of, ends_of, gap_count, last_column, row_of }
+import ./lattice { Gap, column_of, ends_of, gap_count, is_deck, last_column, row_of }
 import ./work { Job }
 
 pub data Prop { gap: Gap, mark: Mark }
@@ -54,7 +54,7 @@ fn Prop.rank(self) -> (Bool, Bool, Int, Int, Int) {
   // These are twice the middle's column and row, so that they're whole.
   column = column_of(ends.west) + column_of(ends.east)
   row = Int(row_of(ends.west)) + Int(row_of(ends.east))
-  (@mark != :red, not ends.is_along(:deck), min(column, last_column * 2 - column), column, row)
+  (@mark != :red, not is_deck(@gap), min(column, last_column * 2 - column), column, row)
 }
 
 // Bamboo has to clear the root's mark, and red turning amber counts. A root that will wither has no
