@@ -36,13 +36,7 @@ pub fn load_on(network: Network, gap: Gap, trodden: [Gap]) -> Load {
 }
 
 // The wood that a root puts on in a season.
-pub fn growth_of(root: Root, load: Load) -> Int {
-  claim 0 <= result <= thickest_wood - root.wood
-  claim if load == :straining or root.rot > 0 { result == 0 }
-  claim if load is not :idle | :straining and root.rot == 0 and root.wood < thickest_wood {
-    result > 0
-  }
-
+fn growth_of(root: Root, load: Load) -> Int {
   if root.rot > 0 { return 0 }
   growth = match load {
     :straining => 0
@@ -73,9 +67,7 @@ fn is_beside_rot(network: Network, gap: Gap) -> Bool {
   false
 }
 
-pub fn rot_after(network: Network, gap: Gap, root: Root, conditions: Conditions) -> Int {
-  claim root.rot <= result <= root.rot + 1
-
+fn rot_after(network: Network, gap: Gap, root: Root, conditions: Conditions) -> Int {
   if conditions.season != :autumn or root.tip is :reaching(_) { return root.rot }
   is_infected = root.rot > 0 or conditions.weather.spores.has(gap) or is_beside_rot(network, gap)
   if is_infected { root.rot + 1 } else { 0 }

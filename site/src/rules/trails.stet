@@ -46,10 +46,7 @@ spec fn is_explored(found: [Trail?], open: [Bool], gap: Gap) -> Bool {
 pub fn explore(starts: [Spot], open: [Bool]) -> List<Trail?> {
   require open.size == gap_count
   claim terminates
-  claim result.size == spot_count
-  claim every spot in 0..spot_count {
-    if result[spot] is some(trail) { trail.end() == spot and is_allowed(trail, starts, open) }
-  }
+  claim is_sound(result, starts, open)
 
   // No spot that can be reached is missed, nor is any spot on the way to it.
   claim every trail: Trail {

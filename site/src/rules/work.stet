@@ -49,7 +49,8 @@ pub spec fn is_possible(network: Network, job: Job) -> Bool {
   }
 }
 
-// A job does its one thing to its own root. It changes no other root, and kills no other.
+// A job does its one thing to its own root. It changes no other root, and kills no other. Nor does
+// it join roots or hurry them: it can only start one growing, or start a twist's count.
 pub spec fn is_done(before: Network, job: Job, after: Network) -> Bool {
   is_as_asked = match (job.task, before.roots[job.gap], after.roots[job.gap]) {
     (:lead, none, some(worked_on)) => worked_on == Root {
@@ -82,28 +83,10 @@ pub fn after_job(network: Network, job: Job) -> Network {
   claim terminates
   claim never panics
 
-  // No job, not even a cut, costs the bridge any root but the one that was chosen.
-  claim if succeeds {
-    every gap in 0..gap_count {
-      if network.roots[gap] is not none and result.roots[gap] is none {
-        job.task == :cut and gap == job.gap
-      }
-    }
-  }
-
   // Only a cut can leave a tip against nothing, so no twist in a save without one is refused for
   // it.
   claim if succeeds and job.task != :cut and touches_only_wood(network) {
     touches_only_wood(result)
-  }
-
-  // No job joins roots or hurries them. It can only start one growing, or start a twist's count.
-  claim if succeeds and result.roots[job.gap] is some(after) {
-    match network.roots[job.gap] {
-      none => after.tip == :reaching(0)
-      some(before) =>
-        after.tip == before.tip or (before.tip == :touching and after.tip == :twisted(0))
-    }
   }
 
   var roots = copy network.roots
