@@ -9,7 +9,23 @@ import ./saved
 import ./showing
 import ./sounds
 
+// How a tool answers the pointer.
+// - One that leans prefers a place where it can be used to one that's slightly nearer.
+// - One that aims at once chooses again as it's taken up, before the pointer has moved.
+// - One that drags works on each place that a drag passes.
+table Handling | leans: Bool | aims_at_once: Bool | drags: Bool {
+  forgiving    | true        | false              | true
+  exact        | false       | true               | false
+}
+
+// A cut must take only the root that's lit, and never stray to a neighbor.
+table handling_of(task: Task) -> Handling {
+  :cut => :exact
+  else => :forgiving
+}
+
 pub var tool = Task.lead
+live handling = handling_of(@tool)
 
 // The gap that's under the pointer, or that the arrow keys have got to.
 pub var chosen: Gap? = none
@@ -25,18 +41,15 @@ pub live targets = gaps_where(gap => saved.game.refusal_of(Job { task: @tool, ga
 pub fn take_up(task: Task) {
   @tool = task
   @refusal = none
-
-  // What's lit has to be what a click would cut, even before the pointer moves.
-  if task == :cut and @pointer is some(point) { point_at(point) }
+  if @handling.aims_at_once and @pointer is some(point) { point_at(point) }
 }
 
-// The other tools lean toward where they can be used, but a cut mustn't stray to a neighbor.
 pub fn point_at(point: Point) {
   @pointer = point
-  @chosen = if @tool == :cut {
-    picking.nearest_gap(point)
+  @chosen = if @handling.leans {
+    picking.pick_leaning(point, @targets)
   } else {
-    picking.gap_near(point, @targets)
+    picking.pick_by_line(point)
   }
 }
 
@@ -74,11 +87,12 @@ fn try_job(job: Job) {
   sounds.pluck(lattice.column_of(lattice.ends_of(job.gap).west) / 2)
 }
 
-// A drag passes over what doesn't need the tool, and never lifts a stone or cuts a root.
+// A drag passes over what doesn't need the tool, and never lifts a stone.
 pub fn drag_over(gap: Gap) {
+  if not @handling.drags { return }
   would_lift = @tool == :stone and saved.game.bridge.roots[gap]?.has_stone == true
   is_needed = work.refusal_of(saved.game.bridge, Job { task: @tool, gap }) is none
-  if is_needed and not would_lift and @tool != :cut { try_job(Job { task: @tool, gap }) }
+  if is_needed and not would_lift { try_job(Job { task: @tool, gap }) }
 }
 
 pub fn forget_refusal() { @refusal = none }

@@ -9,27 +9,34 @@ const drag_reach = 18.0
 // A gap where the tool can be used counts as this much nearer than it is.
 const target_pull = 10.0
 
-// The ends of a gap are left out, since it shares them with its neighbors.
-fn distance_to(gap: Gap, point: Point) -> F64 {
+// Of the gaps within reach, this picks the one whose middle part is nearest, but leans toward those
+// where the tool can be used.
+pub fn pick_leaning(point: Point, targets: [Gap]) -> Gap? {
+  gaps_where(gap => is_in_reach(gap, point)).min_by(gap => {
+    distance_to_middle_part(gap, point) - (if targets.has(gap) { target_pull } else { 0.0 })
+  })
+}
+
+// This picks the gap whose whole line is nearest, whatever is in it, so no job changes its answer.
+// If that gap is out of reach, it picks none.
+pub fn pick_by_line(point: Point) -> Gap? {
+  nearest = try gaps_where(_ => true).min_by(gap => distance_to_whole_line(gap, point))
+  if is_in_reach(nearest, point) { nearest } else { none }
+}
+
+// Both ways of picking measure their reach from a gap's middle part.
+fn is_in_reach(gap: Gap, point: Point) -> Bool { distance_to_middle_part(gap, point) <= tap_reach }
+
+// This leaves out a fifth of the gap at each end, since it shares its ends with its neighbors.
+fn distance_to_middle_part(gap: Gap, point: Point) -> F64 {
   curve = gap_curve(gap)
   geometry.sample(6, t => curve.point(0.2 + t * 0.6)).map(it => (it - point).length()).min()
     else 0.0
 }
 
-pub fn gap_near(point: Point, targets: [Gap]) -> Gap? {
-  gaps_where(gap => distance_to(gap, point) <= tap_reach)
-    .min_by(gap => distance_to(gap, point) - (if targets.has(gap) { target_pull } else { 0.0 }))
-}
-
-// This goes by the whole of each gap's line and by nothing else, so no job changes its answer.
-pub fn nearest_gap(point: Point) -> Gap? {
-  nearest = try gaps_where(_ => true).min_by(gap => distance_to_line(gap, point))
-  if distance_to(nearest, point) <= tap_reach { nearest } else { none }
-}
-
-fn distance_to_line(gap: Gap, point: Point) -> F64 {
+fn distance_to_whole_line(gap: Gap, point: Point) -> F64 {
   line = gap_curve(gap).points()
-  closest = List.filled_by(line.size - 1, i => closest_on_line(line[i], line[i + 1], point))
+  closest = List.filled_by(line.size - 1, i => closest_on_segment(line[i], line[i + 1], point))
   closest.map(it => (it - point).length()).min() else panic("a line has two ends")
 }
 
@@ -39,12 +46,12 @@ pub data Passing { gap: Gap, point: Point }
 // The gaps whose middles a drag has passed, in the order that it passed them.
 pub fn gaps_passed(from: Point, to: Point) -> List<Passing> {
   gaps_where(_ => true)
-    .map(gap => Passing { gap, point: closest_on_line(from, to, gap_middle(gap)) })
+    .map(gap => Passing { gap, point: closest_on_segment(from, to, gap_middle(gap)) })
     .filter(it => (it.point - gap_middle(it.gap)).length() <= drag_reach)
     .sorted_by(it => (gap_middle(it.gap) - from).length())
 }
 
-fn closest_on_line(from: Point, to: Point, point: Point) -> Point {
+fn closest_on_segment(from: Point, to: Point, point: Point) -> Point {
   (along, offset) = (to - from, point - from)
   if along.length() == 0.0 { return from }
   from.toward(

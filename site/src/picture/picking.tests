@@ -3,19 +3,19 @@ import ../rules/root
 
 test "a tap on a gap's middle picks it, even when all the others are targets" {
   for gap in 0..lattice.gap_count {
-    expect gap_near(gap_middle(gap), gaps_where(other => other != gap)) == gap
+    expect pick_leaning(gap_middle(gap), gaps_where(other => other != gap)) == gap
   }
 }
 
 test "a tap on a loose tip picks the root that can be twisted" {
-  expect gap_near(gap_curve(d(4)).to, [d(4)]) == d(4)
-  expect gap_near(geometry.at(0.0, -300.0), [d(4)]) is none
+  expect pick_leaning(gap_curve(d(4)).to, [d(4)]) == d(4)
+  expect pick_leaning(geometry.at(0.0, -300.0), [d(4)]) is none
 }
 
 test "a point anywhere along a gap's line is nearest to that gap" {
   for gap in 0..lattice.gap_count {
     for percent in 1..100 {
-      expect nearest_gap(gap_curve(gap).point(F64(percent) / 100.0)) == gap
+      expect pick_by_line(gap_curve(gap).point(F64(percent) / 100.0)) == gap
     }
   }
 }
@@ -28,7 +28,7 @@ test "no gap is nearer than the nearest, and a point on any wood has one" (x: Ac
   distances = gaps_where(_ => true)
     .map(gap => gap_curve(gap).points(steps: 200).map(it => (it - point).length()).min() else 0.0)
 
-  match nearest_gap(point) {
+  match pick_by_line(point) {
     some(gap) => expect distances.all(it => it > distances[gap] - 0.5) and distances[gap] <= 42.5
     none => expect distances.all(it => it > layout.root_radius(F64(root.thickest_wood)))
   }
