@@ -1,7 +1,9 @@
-// The bar of tools along the bottom.
+// The bar along the bottom, with the tools, the days that are left and the way to pass the year.
 import icons { Icon }
+import ./orders { obey }
 import ./rules/lattice { gaps_where }
 import ./rules/work { Job, Task }
+import ./saved
 import ./showing
 import ./tending
 
@@ -25,7 +27,11 @@ pub table purpose_of(task: Task) -> Str {
 
 pub fn key_of(task: Task) -> Text { "{Int(task) + 1}" }
 
-pub view Tools() {
+pub view Bar() {
+  <div class="panel bar"><Tools/><YearControls/></div>
+}
+
+view Tools() {
   <div class="tools" role="group" aria-label="Tools">
     for task in Task.all { <Tool task={task}/> }
     <PropUp/>
@@ -82,7 +88,25 @@ pub view ToolIcon(task: Task) {
   }
 }
 
-pub view Days() {
+view YearControls() {
+  <div class="year-controls">
+    <Days/>
+    <button
+      class="ghost icon"
+      aria-label="Undo"
+      data-tip="Undo"
+      disabled={showing.is_playing or not saved.can_undo}
+      on.click={obey(:undo)}
+    >
+      <Icon name={icons.undo_2}/>
+    </button>
+    <button class="primary move-on" on.click={obey(:move_on)}>
+      if showing.is_playing { "Skip ahead" } else { "Let the year pass" }
+    </button>
+  </div>
+}
+
+view Days() {
   <div class="days">
     <span>"{showing.game.days_left.with_noun("day", "days")} left"</span>
     <span class="suns" aria-hidden="true">
