@@ -1,9 +1,17 @@
-.almanac { width: 250px }
+.almanac {
+  width: 250px;
+
+  @variant narrow, flat { width: auto }
+  @variant short { padding: 4px 8px }
+}
 
 h1 {
   margin: 0;
   color: var(--gold);
   font: italic 500 1.05rem/1.3 var(--font-heading);
+
+  @variant narrow, flat { font-size: 0.9rem }
+  @variant flat { display: none }
 }
 
 .date {
@@ -14,22 +22,36 @@ h1 {
   color: var(--faded);
   font-size: 0.875rem;
   white-space: nowrap;
+
+  @variant narrow, flat {
+    gap: 6px;
+    font-size: 0.75rem;
+  }
 }
 
 .date strong {
   color: var(--cream);
   font: 600 1.75rem/1.25 var(--font-heading);
+
+  @variant narrow, flat { font-size: 1.25rem }
 }
 
 dl {
   display: flex;
   gap: 22px;
   margin: 0;
+
+  @variant narrow, flat { gap: 10px }
 }
 
 dt {
   color: var(--faded);
   font-size: 0.75rem;
+
+  @variant narrow, flat {
+    font-size: 0.68rem;
+    white-space: nowrap;
+  }
 }
 
 dd {
@@ -38,6 +60,8 @@ dd {
   align-items: center;
   margin: 0;
   font-size: 0.9rem;
+
+  @variant narrow, flat { font-size: 0.8rem }
 }
 
 .heavy dd { color: var(--gold) }
@@ -60,34 +84,4 @@ dd.at-risk {
 .forecast + .forecast .at-risk {
   background: #ffa51f;
   color: #33240a;
-}
-
-@media (max-width: 840px), (max-height: 520px) {
-  .almanac { width: auto }
-
-  h1 { font-size: 0.9rem }
-
-  .date {
-    gap: 6px;
-    font-size: 0.75rem;
-  }
-
-  .date strong { font-size: 1.25rem }
-
-  dl { gap: 10px }
-
-  dt {
-    font-size: 0.68rem;
-    white-space: nowrap;
-  }
-
-  dd { font-size: 0.8rem }
-}
-
-@media (max-height: 640px) {
-  .almanac { padding: 4px 8px }
-}
-
-@media (max-height: 520px) {
-  h1 { display: none }
 }

@@ -1,10 +1,19 @@
 .goal {
   width: 280px;
+
+  @variant narrow, flat {
+    width: 184px;
+    max-width: 100%;
+  }
+
+  @variant short { padding: 4px 8px }
 }
 
 small {
   color: var(--faded);
   font-size: 0.75rem;
+
+  @variant flat { display: none }
 }
 
 p { margin: 0 }
@@ -15,9 +24,19 @@ p { margin: 0 }
   align-items: baseline;
   justify-content: space-between;
   white-space: nowrap;
+
+  @variant narrow, flat {
+    flex-wrap: wrap;
+    gap: 0 6px;
+    font-size: 0.75rem;
+  }
 }
 
-.party strong { font: 600 1.2rem/1.4 var(--font-heading) }
+.party strong {
+  font: 600 1.2rem/1.4 var(--font-heading);
+
+  @variant narrow, flat { font-size: 0.85rem }
+}
 
 .party span { color: var(--gold) }
 
@@ -26,40 +45,20 @@ progress {
   width: 100%;
   margin: 6px 0;
   background: rgb(255 255 255 / 0.16);
+
+  @variant short { margin-block: 3px }
 }
 
-.bearing { font-size: 0.9rem }
+.bearing {
+  font-size: 0.9rem;
+
+  @variant narrow, flat { font-size: 0.78rem }
+}
 
 .breaking {
   color: var(--ember);
   font-size: 0.85rem;
   line-height: 1.25;
-}
 
-@media (max-width: 840px), (max-height: 520px) {
-  .goal {
-    width: 184px;
-    max-width: 100%;
-  }
-
-  .party {
-    flex-wrap: wrap;
-    gap: 0 6px;
-    font-size: 0.75rem;
-  }
-
-  .party strong { font-size: 0.85rem }
-
-  .bearing,
-  .breaking { font-size: 0.78rem }
-}
-
-@media (max-height: 640px) {
-  .goal { padding: 4px 8px }
-
-  progress { margin-block: 3px }
-}
-
-@media (max-height: 520px) {
-  small { display: none }
+  @variant narrow, flat { font-size: 0.78rem }
 }

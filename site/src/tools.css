@@ -1,6 +1,36 @@
+.bar {
+  display: flex;
+  gap: 18px;
+  align-items: center;
+  padding: 8px 14px 8px 8px;
+
+  @variant narrow {
+    flex-direction: column;
+    gap: 8px;
+    align-items: stretch;
+    width: min(100%, 440px);
+    padding: 8px;
+  }
+
+  @variant tight {
+    gap: 4px 10px;
+    padding: 4px;
+  }
+
+  @variant flat { padding: 2px 4px }
+
+  @variant one-row {
+    flex-direction: row;
+    align-items: center;
+    width: auto;
+  }
+}
+
 .tools {
   display: flex;
   gap: 4px;
+
+  @variant narrow { gap: 0 }
 }
 
 .tool {
@@ -13,18 +43,45 @@
   font-size: 0.875rem;
   line-height: 1.25;
   white-space: nowrap;
+
+  @variant snug {
+    flex: 1 0 auto;
+    width: auto;
+    min-width: 56px;
+    font-size: 0.8rem;
+  }
+
+  /* There isn't room to make each button as wide as the longest label. */
+  @variant narrow {
+    min-width: min(44px, 11vw);
+    padding-inline: 3px;
+    font-size: min(0.8rem, 3.3vw);
+  }
+
+  @variant low {
+    padding-block: 3px;
+    line-height: 1.15;
+  }
+
+  @variant short { gap: 0 }
+  @variant flat { padding-inline: 4px }
 }
 
 .tool :global(svg) {
   width: 22px;
   height: 22px;
   margin-bottom: 3px;
+
+  @variant low { margin: 0 }
+  @variant short { height: 20px }
 }
 
 .tool small {
   color: inherit;
   font-size: 0.72rem;
   opacity: 0.75;
+
+  @variant flat { display: none }
 }
 
 .tool:hover { background: rgb(255 255 255 / 0.09) }
@@ -59,17 +116,56 @@
   text-align: center;
 }
 
+.year-controls {
+  display: flex;
+  gap: 10px;
+  align-items: center;
+
+  @variant narrow { padding-left: 6px }
+
+  @variant one-row {
+    gap: 4px;
+    padding-left: 0;
+  }
+}
+
+.year-controls button {
+  @variant tight {
+    height: 38px;
+    min-height: 0;
+  }
+}
+
+.move-on {
+  width: 164px;
+  height: 48px;
+  font-weight: 600;
+
+  @variant narrow { flex: 1 }
+
+  @variant one-row {
+    flex: none;
+    width: 144px;
+    padding-inline: 0;
+    font-size: 0.875rem;
+  }
+}
+
 .days {
   display: grid;
   gap: 5px;
   min-width: 84px;
   font-size: 0.875rem;
   white-space: nowrap;
+
+  @variant no-dots { min-width: 0 }
 }
 
 .suns {
   display: flex;
   gap: 3px;
+
+  @variant no-dots { display: none }
 }
 
 .suns i {
@@ -81,52 +177,3 @@
 }
 
 .suns i.spent { background: rgb(255 255 255 / 0.16) }
-
-@media (max-width: 1020px) {
-  .tool {
-    flex: 1 0 auto;
-    width: auto;
-    min-width: 56px;
-    font-size: 0.8rem;
-  }
-}
-
-/* There isn't room to make each button as wide as the longest label. */
-@media (max-width: 840px) {
-  .tools { gap: 0 }
-
-  .tool {
-    min-width: min(44px, 11vw);
-    padding-inline: 3px;
-    font-size: min(0.8rem, 3.3vw);
-  }
-}
-
-@media (max-height: 799px) {
-  .tool {
-    padding-block: 3px;
-    line-height: 1.15;
-  }
-
-  .tool :global(svg) { margin: 0 }
-}
-
-@media (max-height: 640px) {
-  .tool { gap: 0 }
-
-  .tool :global(svg) { height: 20px }
-}
-
-@media (max-height: 520px) {
-  .tool { padding-inline: 4px }
-
-  .tool small { display: none }
-}
-
-/* The bar is in one row here, which leaves no room for the suns. */
-@media (max-width: 760px) and (max-height: 520px),
-  (min-width: 667px) and (max-width: 760px) and (min-aspect-ratio: 1) {
-  .days { min-width: 0 }
-
-  .suns { display: none }
-}

@@ -25,6 +25,16 @@ pub table purpose_of(task: Task) -> Str {
   :cut    => "Cut away one root, with its stone and its bamboo."
 }
 
+// These are written out, since the build looks for each class by its whole name.
+table class_of(task: Task) -> Literal {
+  :lead   => "tool-lead"
+  :twist  => "tool-twist"
+  :stone  => "tool-stone"
+  :bamboo => "tool-bamboo"
+  :clear  => "tool-clear"
+  :cut    => "tool-cut"
+}
+
 pub fn key_of(task: Task) -> Text { "{Int(task) + 1}" }
 
 pub view Bar() {
@@ -63,7 +73,7 @@ view Tool(task: Task) {
   }
 
   <button
-    class="plain tool tool-{task.name}"
+    class="plain tool {class_of(task)}"
     aria-label={label_of(task)}
     aria-pressed={tending.tool == task}
     data-tip={purpose_of(task)}
