@@ -6,6 +6,7 @@ import ./visits { click_gap, gorge, open_game }
 
 with test_tabs
 
+// This is the example in README.md.
 test "a new player gets the first child across in six years" {
   set_time_limit(120s)
   tab = test_tabs.open_tab("/")
